@@ -1,0 +1,23 @@
+# Notes
+
+## Open questions about the spec
+
+- **What is the lab's line protocol?** The spec doesn't give it, so README.md defines one.
+- **What are the compliance voltage and the converter?** They are options. The defaults are
+  ±2000 mV, and 16 bits with a step of 0.5 mV. The compliance limit applies to the programmed
+  potential, in both directions, and a potential exactly at the limit is allowed.
+- **Does a cyclic sweep return to its first vertex by itself?** Here it does.
+- **Who owns a program?** The connection that sent it. There is no sign-in, so a name is only a
+  label, and a connection that ends takes its programs with it.
+
+## Rules that must always hold
+
+1. The cell gets exactly the vertices and pulse levels that I sent. One that is off the DAC's grid
+   is refused, and never rounded.
+2. Each segment of my sweep reaches its vertex in a whole number of DAC steps.
+3. The cell is never asked for a potential beyond the compliance limit, or for a code that the
+   converter doesn't have.
+4. A refusal names my first offending segment, and the nearest potential that the grid allows.
+5. Only one program drives the cell at a time, and an aborted one releases it before the next starts.
+6. Programs run in the order they were accepted, and nobody else can abort mine.
+7. I get the current at every step of my program, in order, and nobody else does.
