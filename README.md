@@ -1,0 +1,3 @@
+# Shared potentiostat controller
+
+A TCP server through which students share one simulated electrochemical cell.

@@ -1,0 +1,28 @@
+// potentiostat --listen HOST:PORT
+//
+// Lets students share one simulated cell. README.md describes the protocol.
+
+import cli
+import net
+import tasks
+import server/listener
+import ./session
+
+// Runs students' sweep and pulse programs on one simulated cell.
+data Options is cli.Cli {
+  listen: net.Address,  // where students connect
+}
+
+// The exit code is 2 for a bad option, and 1 for any other failure.
+fn main() {
+  Options { listen: address } = cli.read<Options>("potentiostat")
+  has_listened = listener.serve(
+    address.host,
+    address.port,
+    session.options,
+    port => Console.line("listening on {address.line_with_port(port)}"),
+    connection => session.serve(edit connection),
+    session.send_goodbye,
+  )
+  if not has_listened { tasks.quit(1) }
+}
