@@ -1,4 +1,4 @@
-// potentiostat --listen HOST:PORT
+// potentiostat --listen HOST:PORT [--compliance MV] [--step MV] [--bits N]
 //
 // Lets students share one simulated cell. README.md describes the protocol.
 
@@ -6,22 +6,27 @@ import cli
 import net
 import tasks
 import server/listener
+import ./grid { Bits, Compliance, Grid, StepSize }
 import ./session
 
 // Runs students' sweep and pulse programs on one simulated cell.
 data Options is cli.Cli {
-  listen: net.Address,  // where students connect
+  listen: net.Address,            // where students connect
+  compliance: Compliance = 2000,  // the largest potential in either direction, in mV
+  step: StepSize = 0.5,           // the converter's step size, in mV
+  bits: Bits = 16,                // the converter's width
 }
 
 // The exit code is 2 for a bad option, and 1 for any other failure.
 fn main() {
-  Options { listen: address } = cli.read<Options>("potentiostat")
+  Options { listen: address, compliance, step, bits } = cli.read<Options>("potentiostat")
+  grid = Grid { compliance, step, bits }
   has_listened = listener.serve(
     address.host,
     address.port,
     session.options,
     port => Console.line("listening on {address.line_with_port(port)}"),
-    connection => session.serve(edit connection),
+    connection => session.serve(edit connection, grid),
     session.send_goodbye,
   )
   if not has_listened { tasks.quit(1) }

@@ -3,6 +3,8 @@ import net
 import tasks
 import server/listener
 import ./commands
+import ./grid { Grid }
+import ./units
 
 const max_hello_size = 256
 
@@ -12,13 +14,15 @@ pub const options: listener.Options = listener.Options {
   limits: tasks.Limits { cpu: :per_slice(10s), memory: 1 << 20 },
 }
 
-pub fn serve(edit connection: listener.Connection) {
+pub fn serve(edit connection: listener.Connection, grid: Grid) {
   connection.mark_idle()
 
   // Any other first line closes the connection, since the client may speak some other protocol.
   name = commands.parse_hello(connection.read_line(max_hello_size))
     else return connection.send("bye reason=expected_hello\n")
-  connection.send("welcome name={name}\n")
+  connection.send(
+    "welcome name={name} compliance={units.text(grid.compliance)} step={units.text(grid.step)} bits={grid.bits}\n"
+  )
 }
 
 // The listener calls this whenever a connection ends, unless `serve` returned normally.

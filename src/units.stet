@@ -1,0 +1,6 @@
+// The quantities of the protocol. Each is an exact decimal, so nothing is rounded on the way in.
+
+pub type Millivolts = Decimal(6)
+
+// Writes a quantity as the protocol does.
+pub fn text<D: Decimal>(quantity: D) -> Text { quantity.text().without_trailing_zeros() }
