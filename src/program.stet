@@ -1,7 +1,7 @@
 // Compiles what a student asks for into DAC codes with dwell times. Only this module can make a
 // Program, so its claims hold for everything that reaches the cell.
 import ./grid { Code, Fault, Grid }
-import ./units { Milliseconds, Millivolts }
+import ./units { Milliseconds, Millivolts, MillivoltsPerSecond }
 
 // Every step is reported, so this keeps a program to 10,000 lines a second.
 const min_dwell: Milliseconds = 0.1
@@ -52,12 +52,59 @@ pub fn compile_pulses(grid: Grid, pulses: [Pulse]) -> Program fails Refusal {
     }
   }
 
+  // Nothing that's accepted asks for a potential beyond the compliance limit.
+  claim if succeeds {
+    every pulse in pulses { -grid.compliance <= pulse.level <= grid.compliance }
+  }
+
   compile(grid, pulses.map(pulse => Leg {
     start: pulse.level,
     end: pulse.level,
     includes_start: true,
     dwell: pulse.width,
   }))
+}
+
+pub type ScanRate = MillivoltsPerSecond where it > 0
+
+// Segment n runs from the nth vertex to the next, and the last returns to the first vertex. One
+// that's already at its vertex has no steps.
+pub fn compile_sweep(grid: Grid, rate: ScanRate, vertices: [Millivolts]) -> Program fails Refusal {
+  // Each segment covers exactly the distance between its vertices, in a whole number of steps. The
+  // first has one more, which applies the starting potential.
+  claim if succeeds {
+    result.grid == grid and result.segments.size == vertices.size and every i, vertex in vertices {
+      segment = result.segments[i]
+      next = vertices[(i + 1) % vertices.size]
+      moves = segment.step_count - (if i == 0 { 1 } else { 0 })
+      grid.nanovolts(segment.start) == vertex.units
+        and grid.nanovolts(segment.end) == next.units
+        and moves * grid.step.units == (next.units - vertex.units).abs()
+        and segment.dwell == dwell_at(grid, rate)
+    }
+  }
+
+  // Nothing that's accepted asks for a potential beyond the compliance limit.
+  claim if succeeds {
+    every vertex in vertices { -grid.compliance <= vertex <= grid.compliance }
+  }
+
+  dwell = dwell_at(grid, rate)
+  legs = List.filled_by(vertices.size, i => Leg {
+    start: vertices[i],
+    end: vertices[(i + 1) % vertices.size],
+    includes_start: i == 0,
+    dwell,
+  })
+
+  compile(grid, legs)
+}
+
+// How long one DAC step takes at this rate, to the nearest nanosecond.
+fn dwell_at(grid: Grid, rate: ScanRate) -> Milliseconds {
+  claim 2 * (result.units * rate.units - grid.step.units * 1_000_000_000).abs() <= rate.units
+
+  Milliseconds.units((grid.step.units * 1_000_000_000 + rate.units / 2) / rate.units)
 }
 
 // A segment as it was asked for, before anything has been checked.

@@ -54,3 +54,85 @@ test "a program may take a week and no longer" {
 
   expect train([(0, 9_000_000_000_000)]) fails Refusal { segment: 1, reason: :too_long, .. }
 }
+
+test "a sweep visits every code on the way, and returns to its start" {
+  potentials: List<Millivolts> = [0, 0.5, 1, 0.5, 0, -0.5, 0]
+  expect steps(compile_sweep(usual, 100, [0, 1, -0.5]))
+    == potentials.map(it => (it, Milliseconds(5)))
+}
+
+test "a vertex that's repeated, or that closes the cycle, adds no step" {
+  plain = steps(compile_sweep(usual, 100, [0, 1]))
+  expect steps(compile_sweep(usual, 100, [0, 1, 0])) == plain
+  expect steps(compile_sweep(usual, 100, [0, 0, 1, 1])) == plain
+}
+
+test "a dwell time is rounded to the nanosecond" {
+  expect compile_sweep(usual, 30, [0, 1]).segments[0].dwell == 16.666667
+}
+
+test "a refusal names the segment that first meets a bad vertex" {
+  expect compile_sweep(usual, 100, [0.2, 3000]) fails Refusal {
+    segment: 1,
+    potential: 0.2,
+    nearest: 0,
+    ..,
+  }
+
+  expect compile_sweep(usual, 100, [0, 3000, 0.2]) fails Refusal { segment: 1, nearest: 2000, .. }
+  expect compile_sweep(usual, 100, [0, 500, -0.7]) fails Refusal { segment: 2, nearest: -0.5, .. }
+}
+
+test "a sweep can be too fast or too slow" {
+  expect compile_sweep(usual, 5000, [0, 1]).duration == 0.5
+  expect compile_sweep(usual, each(5001, 9_000_000_000_000), [0, 1]) fails Refusal {
+    segment: 1,
+    reason: :too_fast,
+    ..,
+  }
+
+  expect compile_sweep(usual, 0.005, [0, 2000]) fails Refusal { segment: 2, reason: :too_long, .. }
+  expect compile_sweep(usual, 0.000001, [-2000, 2000]) fails Refusal {
+    segment: 1,
+    reason: :too_long,
+    ..,
+  }
+}
+
+type SmallNumber = Int where 1 <= it <= 5
+type NearZero = Int where -14 <= it <= 14
+
+// The model lists the allowed potentials, and walks along that list.
+test "a sweep agrees with a plain model" (
+  bits: SmallNumber,
+  step: SmallNumber,
+  first: NearZero,
+  rest: List<NearZero>,
+) {
+  half = 2.pow(bits - 1)
+  var allowed = List<Int>()
+  for n in -half..half {
+    if (n * step).abs() <= 12 { allowed.push(n * step) }
+  }
+
+  vertices: List<Int> = [first] + rest.map(vertex => Int(vertex))
+  grid = Grid { compliance: 12, step: Millivolts(step), bits }
+  if vertices.find_where(vertex => not allowed.has(vertex)) is some(at) {
+    nearest = allowed.min_by(it => ((it - vertices[at]).abs(), it.abs())) else panic("0 is allowed")
+    expect compile_sweep(grid, 1000, vertices.map(it => Millivolts(it))) fails refusal
+      and refusal.segment == max(at, 1)
+      and refusal.nearest == Millivolts(nearest)
+    return
+  }
+
+  var now: Int = first, expected: List<Int> = [first]
+  for vertex in vertices + [first] {
+    while now != vertex {
+      now += if now < vertex { step } else { -step }
+      expected.push(now)
+    }
+  }
+
+  program = compile_sweep(grid, 1000, vertices.map(it => Millivolts(it)))
+  expect steps(program) == expected.map(it => (Millivolts(it), Milliseconds(step)))
+}
