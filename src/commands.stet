@@ -1,4 +1,6 @@
 // Reads the lines that a student sends.
+import ./program { Pulse, ScanRate }
+import ./units { Milliseconds, Millivolts, MillivoltsPerSecond }
 
 const max_name_size = 32
 
@@ -13,4 +15,40 @@ fn is_name_byte(byte: u8) -> Bool {
 pub fn parse_hello(line: [u8]) -> Name? {
   ["hello", name] = (try line.utf8()).words().list() else return none
   Name.of(name)
+}
+
+pub type Command = sweep(rate: ScanRate, vertices: List<Millivolts>) | pulses(List<Pulse>)
+
+// `word` counts from 1, which is the command's own name.
+pub type SyntaxError = unknown_command | missing_argument | bad_argument(word: Int)
+
+pub fn parse(line: [u8]) -> Command fails SyntaxError {
+  text = line.utf8_lossy()
+  words = text.words().list()
+  match words {
+    ["sweep", rate, _, _, ..] => :sweep(
+      read_rate(rate) else fail :bad_argument(2),
+      read_each(words, 2, word => Millivolts.read(word)),
+    )
+    ["pulses", _, ..] => :pulses(read_each(words, 1, read_pulse))
+    ["sweep" | "pulses", ..] => fail :missing_argument
+    else => fail :unknown_command
+  }
+}
+
+fn read_each<T>(words: [Str], first: Size, read_one: fn(Str) -> T?) -> List<T> fails SyntaxError {
+  var values = List<T>()
+  for i in first..words.size {
+    values.push(read_one(words[i]) else fail :bad_argument(i + 1))
+  }
+
+  values
+}
+
+fn read_rate(word: Str) -> ScanRate? { ScanRate.of(try MillivoltsPerSecond.read(word)) }
+
+// Reads LEVEL:WIDTH.
+fn read_pulse(word: Str) -> Pulse? {
+  (level, width) = word.cut(':')
+  Pulse { level: try Millivolts.read(level), width: try Milliseconds.read(try width) }
 }

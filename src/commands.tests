@@ -7,3 +7,26 @@ test "a hello has one plain name" {
   expect parse_hello(each("", "hello", "hello ann lee", "hello a=b", "hello \x1b", "hi ann"))
     is none
 }
+
+test "a sweep has a rate and at least two vertices" {
+  expect parse("sweep 100 0 500.5 -1e3") == :sweep(100, [0, 500.5, -1000])
+  expect parse(each("sweep", "sweep 100", "sweep 100 0")) fails :missing_argument
+  expect parse("sweep {each("0", "-5", "fast")} 0 1") fails :bad_argument(2)
+}
+
+test "a number is never rounded" {
+  expect parse("sweep 1 0 0.5000000") == :sweep(1, [0, 0.5])
+  expect parse("sweep 1 0 {each("0.5000001", "1e99", "nan", "1,5", "5mV")}") fails :bad_argument(4)
+}
+
+test "a pulse has a level and a width" {
+  expect parse("pulses 100:50 -0.5:0.25")
+    == :pulses([Pulse { level: 100, width: 50 }, Pulse { level: -0.5, width: 0.25 }])
+  expect parse("pulses") fails :missing_argument
+  expect parse("pulses 1:1 {each("5", "5:", ":5", "5:5:5")}") fails :bad_argument(3)
+}
+
+test "anything else is unknown" {
+  expect parse(each("hello ann", "SWEEP 1 0 1", "swoop")) fails :unknown_command
+  expect parse([255, 254]) fails :unknown_command
+}

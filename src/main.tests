@@ -1,5 +1,5 @@
 // These tests run the real main on a simulated network and clock.
-import server/scenarios { write_bytes }
+import server/scenarios { checkpoint, write_bytes }
 
 with scenarios
 
@@ -9,6 +9,10 @@ fn with_server(options: [Str] = [], scenario: fn()) {
 
 // Sends text on the student's connection, which stays open, and returns what arrives in reply.
 fn send(student: Str, text: Str) -> Text { write_bytes(student, text, 1s).bytes().utf8_lossy() }
+
+fn join(student: Str) {
+  expect send(student, "hello {student}\n").starts_with("welcome ")
+}
 
 test "a student is welcomed with the cell's limits" {
   with_server(() => {
@@ -27,5 +31,52 @@ test "a connection that doesn't begin with hello is closed" {
     reply = write_bytes("ann", each("queue\nhello ann\n", "x".repeat(300)), 1s)
     expect reply.bytes() == "bye reason=expected_hello\n"
     expect reply.is_closed()
+  })
+}
+
+test "a program is compiled, and logged" {
+  with_server(() => {
+    join("ann")
+    since = checkpoint()
+    expect send("ann", "sweep 100 0 500 -500\n") == "compiled steps=4001 duration=20005\n"
+    expect since.was_logged(`compiled student="ann" steps=4001`)
+  })
+}
+
+test "a refusal has the first offending segment and the nearest potential, and is logged" {
+  with_server(() => {
+    join("ann")
+    since = checkpoint()
+    expect send("ann", "sweep 100 0 500 -500.3 9000\n")
+      == "refused segment=2 reason=off_grid potential=-500.3 nearest=-500.5\n"
+    expect since.was_logged(`refused student="ann" segment=2 reason="off_grid"`)
+    expect send("ann", "pulses 0:1 0:1 2000.5:1\n")
+      == "refused segment=3 reason=beyond_compliance potential=2000.5 nearest=2000\n"
+    expect send("ann", "pulses 5:0\n")
+      == "refused segment=1 reason=too_fast potential=5 nearest=5\n"
+    expect send("ann", "pulses 5:1e9\n")
+      == "refused segment=1 reason=too_long potential=5 nearest=5\n"
+  })
+}
+
+test "a converter that ends before the compliance limit is the limit" {
+  with_server(["--bits", "8"], () => {
+    join("ann")
+    expect send("ann", "pulses -64:1 64:1\n")
+      == "refused segment=2 reason=beyond_converter potential=64 nearest=63.5\n"
+  })
+}
+
+test "a mistyped line gets an error, and the connection stays open" {
+  with_server(() => {
+    join("ann")
+    expect send("ann", "swoop\n\nsweep 100\nsweep 100 0 x\n") == """
+      error reason=unknown_command
+      error reason=missing_argument
+      error reason=bad_argument word=4
+
+      """
+    expect send("ann", "pulses{" 0:1".repeat(17_000)}\nswoop\n")
+      == "error reason=line_too_long\nerror reason=unknown_command\n"
   })
 }

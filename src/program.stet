@@ -35,6 +35,14 @@ pub fn Program.step_count(self) -> Int { @segments.sum(segment => segment.step_c
 
 pub type Reason = potential(Fault) | too_fast | too_long
 
+pub fn Reason.name(self) -> Text {
+  match self {
+    :potential(fault) => fault.name
+    :too_fast => "too_fast"
+    :too_long => "too_long"
+  }
+}
+
 // `segment` counts from 1. If it's the timing that's at fault, `potential` is where the segment
 // ends, and is its own nearest.
 pub data Refusal { segment: Int, reason: Reason, potential: Millivolts, nearest: Millivolts }

@@ -1,17 +1,21 @@
 // Serves one student's connection.
+import logging
 import net
 import tasks
 import server/listener
-import ./commands
+import ./commands { Name }
 import ./grid { Grid }
-import ./units
+import ./messages { Message }
+import ./program
 
 const max_hello_size = 256
+const max_line_size = 64 << 10
 
 pub const options: listener.Options = listener.Options {
   shutdown_timeout: 4s,
   files_per_connection: 0,
-  limits: tasks.Limits { cpu: :per_slice(10s), memory: 1 << 20 },
+  memory_per_connection: 256 << 10,
+  limits: tasks.Limits { cpu: :per_slice(10s), memory: 32 << 20 },
 }
 
 pub fn serve(edit connection: listener.Connection, grid: Grid) {
@@ -20,9 +24,36 @@ pub fn serve(edit connection: listener.Connection, grid: Grid) {
   // Any other first line closes the connection, since the client may speak some other protocol.
   name = commands.parse_hello(connection.read_line(max_hello_size))
     else return connection.send("bye reason=expected_hello\n")
-  connection.send(
-    "welcome name={name} compliance={units.text(grid.compliance)} step={units.text(grid.step)} bits={grid.bits}\n"
-  )
+  connection.send(messages.text(:welcome(name, grid)))
+
+  loop {
+    connection.mark_idle()
+    line = connection.read_line(max_line_size) catch :too_long {
+      connection.skip_line()
+      connection.send(messages.text(:error(:line_too_long)))
+      continue
+    }
+
+    if not line.trim().is_empty() { connection.send(messages.text(answer(line, name, grid))) }
+  }
+}
+
+fn answer(line: [u8], name: Name, grid: Grid) -> Message {
+  command = commands.parse(line) catch problem { return :error(:syntax(problem)) }
+  compiled = match command {
+    :sweep(rate, vertices) => program.compile_sweep(grid, rate, vertices)
+    :pulses(pulses) => program.compile_pulses(grid, pulses)
+  } catch refusal {
+    logging.info("refused", [
+      ("student", "{name}"),
+      ("segment", "{refusal.segment}"),
+      ("reason", "{refusal.reason.name()}"),
+    ])
+    return :refused(refusal)
+  }
+
+  logging.info("compiled", [("student", "{name}"), ("steps", "{compiled.step_count()}")])
+  :compiled(compiled.step_count(), compiled.duration)
 }
 
 // The listener calls this whenever a connection ends, unless `serve` returned normally.
