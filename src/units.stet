@@ -3,6 +3,7 @@
 pub type Millivolts = Decimal(6)
 pub type Milliseconds = Decimal(6)
 pub type MillivoltsPerSecond = Decimal(6)
+pub type Microamps = Decimal(6)
 
 // Writes a quantity as the protocol does.
 pub fn text<D: Decimal>(quantity: D) -> Text { quantity.text().without_trailing_zeros() }
