@@ -1,0 +1,58 @@
+// The cell's queue. A job stays in it until it ends, so the first one is the one on the cell.
+import ./commands { Name }
+import ./program { Program }
+
+const max_jobs = 256
+const max_jobs_per_student = 16
+
+// A student is one connection. Two of them may give the same name.
+pub type StudentId = distinct Int
+pub data Student { id: StudentId, name: Name }
+
+pub data Job { id: Int, owner: Student, program: Frozen<Program> }
+
+pub type Denial = queue_full | too_many_programs | no_such_program | not_yours
+
+pub type Lineup { pub readonly jobs: List<Job> = [], next_id: Int = 1 }
+  // Ids are given out in order, so nobody is ever ahead of a job that was accepted before theirs.
+  claim every i in 0..@jobs.size {
+    every j in 0..i { @jobs[j].id < @jobs[i].id }
+  }
+  claim every job in @jobs { job.id < @next_id }
+  claim @jobs.size <= max_jobs
+
+pub fn Lineup.new() -> Lineup { Lineup {} }
+
+// Puts a program at the back of the queue, and returns its id.
+pub fn Lineup.add(edit self, owner: Student, take program: Frozen<Program>) -> Int fails Denial {
+  claim if succeeds { @jobs == old @jobs + [Job { id: result, owner, program }] }
+  claim if fails { @jobs == old @jobs }
+
+  if @jobs.count(job => job.owner.id == owner.id) >= max_jobs_per_student {
+    fail :too_many_programs
+  }
+
+  if @jobs.size >= max_jobs { fail :queue_full }
+
+  id = @next_id
+  @next_id += 1
+  @jobs.push(Job { id, owner, program })
+  id
+}
+
+// Takes one of the student's own jobs out of the queue.
+pub fn Lineup.remove(edit self, student: StudentId, id: Int) -> Job fails Denial {
+  claim succeeds == (old @jobs).any(job => job.id == id and job.owner.id == student)
+  claim if succeeds {
+    result.id == id and every job in @jobs { job.id != id }
+  }
+
+  // Nobody else's job is ever lost.
+  claim every job in old @jobs { job.owner.id == student or @jobs.has(job) }
+
+  place = @jobs.find_where(job => job.id == id) else fail :no_such_program
+  if @jobs[place].owner.id != student { fail :not_yours }
+  @jobs.remove(place)
+}
+
+pub fn Lineup.is_first(self, id: Int) -> Bool { @jobs.first()?.id == id }
