@@ -7,6 +7,7 @@ import net
 import tasks
 import server/listener
 import ./grid { Bits, Compliance, Grid, StepSize }
+import ./outboxes { Outboxes }
 import ./session
 
 // Runs students' sweep and pulse programs on one simulated cell.
@@ -21,13 +22,15 @@ data Options is cli.Cli {
 fn main() {
   Options { listen: address, compliance, step, bits } = cli.read<Options>("potentiostat")
   grid = Grid { compliance, step, bits }
-  has_listened = listener.serve(
-    address.host,
-    address.port,
-    session.options,
-    port => Console.line("listening on {address.line_with_port(port)}"),
-    connection => session.serve(edit connection, grid),
-    session.send_goodbye,
-  )
-  if not has_listened { tasks.quit(1) }
+  with Outboxes = outboxes.new() {
+    has_listened = listener.serve(
+      address.host,
+      address.port,
+      session.options,
+      port => Console.line("listening on {address.line_with_port(port)}"),
+      connection => session.serve(edit connection, grid),
+      session.send_goodbye,
+    )
+    if not has_listened { tasks.quit(1) }
+  }
 }

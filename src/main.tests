@@ -1,5 +1,5 @@
 // These tests run the real main on a simulated network and clock.
-import server/scenarios { checkpoint, write_bytes }
+import server/scenarios { checkpoint, wait, write_bytes }
 
 with scenarios
 
@@ -78,5 +78,18 @@ test "a mistyped line gets an error, and the connection stays open" {
       """
     expect send("ann", "pulses{" 0:1".repeat(17_000)}\nswoop\n")
       == "error reason=line_too_long\nerror reason=unknown_command\n"
+  })
+}
+
+test "a student may stay silent, but not before hello or in the middle of a line" {
+  with_server(() => {
+    join("ann")
+    join("bo")
+    expect send("bo", "sweep 100") == ""
+    expect send("stranger", "hel") == ""
+    wait(5m)
+    expect send("ann", "swoop\n") == "error reason=unknown_command\n"
+    expect send("bo", "") == "bye reason=timed_out\n"
+    expect send("stranger", "") == "bye reason=timed_out\n"
   })
 }

@@ -5,7 +5,9 @@ import tasks
 import server/listener
 import ./commands { Name }
 import ./grid { Grid }
+import ./lineup { Student, StudentId }
 import ./messages { Message }
+import ./outboxes { Outboxes }
 import ./program
 
 const max_hello_size = 256
@@ -18,23 +20,40 @@ pub const options: listener.Options = listener.Options {
   limits: tasks.Limits { cpu: :per_slice(10s), memory: 32 << 20 },
 }
 
-pub fn serve(edit connection: listener.Connection, grid: Grid) {
+// However a connection ends, even in a panic, this is dropped, and that runs the cleanup.
+unique type Presence { student: StudentId } cleanup leave(student)
+
+fn leave(student: StudentId) { Outboxes.close(student) }
+
+pub fn serve(edit connection: listener.Connection, grid: Grid) fails listener.EndReason {
   connection.mark_idle()
 
   // Any other first line closes the connection, since the client may speak some other protocol.
   name = commands.parse_hello(connection.read_line(max_hello_size))
     else return connection.send("bye reason=expected_hello\n")
-  connection.send(messages.text(:welcome(name, grid)))
+  presence = Presence { student: Outboxes.open() }
+  student = Student { id: presence.student, name }
+  Outboxes.post(student.id, :welcome(name, grid))
 
+  // A student may only listen, for as long as the queue takes. TCP keepalive drops a dead one.
+  connection.read_timeout = connection.idle_timeout
+  connection.idle_timeout = forever
   loop {
+    connection.send(Outboxes.take_batch(student.id).map(messages.text).join(""))
     connection.mark_idle()
-    line = connection.read_line(max_line_size) catch :too_long {
+    line = connection.read_line_or(
+      max_line_size,
+      outboxes.notifier(student.id),
+      () => Outboxes.has_messages(student.id),
+    ) catch :too_long {
       connection.skip_line()
-      connection.send(messages.text(:error(:line_too_long)))
+      Outboxes.post(student.id, :error(:line_too_long))
       continue
     }
 
-    if not line.trim().is_empty() { connection.send(messages.text(answer(line, name, grid))) }
+    if line is some(text) and not text.trim().is_empty() {
+      Outboxes.post(student.id, answer(text, name, grid))
+    }
   }
 }
 
