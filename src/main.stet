@@ -6,6 +6,9 @@ import cli
 import net
 import tasks
 import server/listener
+import server/mailbox
+import ./cell { Cell, SimulatedCell }
+import ./controller { Requests }
 import ./grid { Bits, Compliance, Grid, StepSize }
 import ./outboxes { Outboxes }
 import ./session
@@ -22,7 +25,7 @@ data Options is cli.Cli {
 fn main() {
   Options { listen: address, compliance, step, bits } = cli.read<Options>("potentiostat")
   grid = Grid { compliance, step, bits }
-  with Outboxes = outboxes.new() {
+  with Outboxes = outboxes.new(), Requests = mailbox.new(), Cell = SimulatedCell.new(grid) {
     has_listened = listener.serve(
       address.host,
       address.port,
@@ -30,6 +33,7 @@ fn main() {
       port => Console.line("listening on {address.line_with_port(port)}"),
       connection => session.serve(edit connection, grid),
       session.send_goodbye,
+      background: controller.run,
     )
     if not has_listened { tasks.quit(1) }
   }

@@ -1,5 +1,5 @@
 // These tests run the real main on a simulated network and clock.
-import server/scenarios { checkpoint, wait, write_bytes }
+import server/scenarios { checkpoint, wait, write_bytes, write_bytes_until }
 
 with scenarios
 
@@ -9,6 +9,11 @@ fn with_server(options: [Str] = [], scenario: fn()) {
 
 // Sends text on the student's connection, which stays open, and returns what arrives in reply.
 fn send(student: Str, text: Str) -> Text { write_bytes(student, text, 1s).bytes().utf8_lossy() }
+
+// Like `send`, but goes on reading until a line that contains `ending` has arrived.
+fn send_until(student: Str, text: Str, ending: Str) -> Text {
+  write_bytes_until(student, text, 1m, reply => reply.bytes().contains(ending)).bytes().utf8_lossy()
+}
 
 fn join(student: Str) {
   expect send(student, "hello {student}\n").starts_with("welcome ")
@@ -34,12 +39,57 @@ test "a connection that doesn't begin with hello is closed" {
   })
 }
 
-test "a program is compiled, and logged" {
+test "a program's owner gets the current at each step, and nobody else does" {
   with_server(() => {
     join("ann")
+    join("bo")
     since = checkpoint()
-    expect send("ann", "sweep 100 0 500 -500\n") == "compiled steps=4001 duration=20005\n"
-    expect since.was_logged(`compiled student="ann" steps=4001`)
+    expect send_until("ann", "sweep 100 0 1\n", "finished") == """
+      queued program=1 place=0 steps=5 duration=25
+      started program=1
+      step program=1 segment=1 time=5 code=32768 potential=0 current=0
+      step program=1 segment=1 time=10 code=32769 potential=0.5 current=0.475621
+      step program=1 segment=1 time=15 code=32770 potential=1 current=0.928063
+      step program=1 segment=2 time=20 code=32769 potential=0.5 current=0.407227
+      step program=1 segment=2 time=25 code=32768 potential=0 current=-0.088204
+      finished program=1
+
+      """
+    expect send("bo", "") == ""
+    expect since.was_logged(`compiled student="ann" steps=5`)
+    expect since.was_logged(`finished student="ann" program=1`)
+  })
+}
+
+test "a program waits its turn, and each step lasts for its dwell time" {
+  with_server(() => {
+    join("ann")
+    join("bo")
+    began = checkpoint().at
+    expect send("ann", "pulses 100:4000 0:6000\n").ends_with("started program=1\n")
+    expect send("bo", "pulses 100:99\n") == "queued program=2 place=1 steps=1 duration=99\n"
+
+    expect send_until("ann", "", "step").lines().size == 1
+    expect 4000 <= checkpoint().at - began < 4300
+
+    // The current is that of a cell at rest.
+    expect send_until("bo", "", "finished") == """
+      started program=2
+      step program=2 segment=1 time=99 code=32968 potential=100 current=37.420065
+      finished program=2
+
+      """
+    expect 10_099 <= checkpoint().at - began < 10_400
+  })
+}
+
+test "one student can't fill the queue" {
+  with_server(() => {
+    join("ann")
+    replies = send("ann", "pulses 0:60000\n".repeat(17))
+    expect replies.ends_with(
+      "queued program=16 place=15 steps=1 duration=60000\nerror reason=too_many_programs\n"
+    )
   })
 }
 

@@ -1,23 +1,42 @@
 // Everything that a student can be told after `hello`, and how it's written.
 import ./commands { Name, SyntaxError }
-import ./grid { Grid }
+import ./grid { Code, Grid }
+import ./lineup { Denial }
 import ./program { Refusal }
-import ./units { Milliseconds }
+import ./units { Microamps, Milliseconds, Millivolts }
 
 pub type Message =
   | welcome(name: Name, grid: Grid)
-  | compiled(step_count: Int, duration: Milliseconds)
+  | queued(program: Int, place: Size, step_count: Int, duration: Milliseconds)
+  | started(program: Int)
+  | step(Sample)
+  | finished(program: Int)
   | refused(Refusal)
   | error(Problem)
 
-pub type Problem = syntax(SyntaxError) | line_too_long
+// The current at the end of a step, which is `time` after the program started.
+pub data Sample {
+  program: Int,
+  segment: Int,
+  time: Milliseconds,
+  code: Code,
+  potential: Millivolts,
+  current: Microamps,
+}
+
+pub type Problem = syntax(SyntaxError) | line_too_long | denied(Denial)
 
 pub fn text(message: Message) -> Text {
   match message {
     :welcome(name, grid) => "welcome name={name} compliance={units.text(grid.compliance)}"
       + " step={units.text(grid.step)} bits={grid.bits}\n"
-    :compiled(step_count, duration) =>
-      "compiled steps={step_count} duration={units.text(duration)}\n"
+    :queued(id, place, step_count, duration) =>
+      "queued program={id} place={place}" + " steps={step_count} duration={units.text(duration)}\n"
+    :started(id) => "started program={id}\n"
+    :step(sample) => "step program={sample.program} segment={sample.segment}"
+      + " time={units.text(sample.time)} code={sample.code}"
+      + " potential={units.text(sample.potential)} current={units.text(sample.current)}\n"
+    :finished(id) => "finished program={id}\n"
     :refused(refusal) => "refused segment={refusal.segment} reason={refusal.reason.name()}"
       + " potential={units.text(refusal.potential)} nearest={units.text(refusal.nearest)}\n"
     :error(problem) => "error reason={describe(problem)}\n"
@@ -30,5 +49,6 @@ fn describe(problem: Problem) -> Text {
     :syntax(:missing_argument) => "missing_argument"
     :syntax(:bad_argument(word)) => "bad_argument word={word}"
     :line_too_long => "line_too_long"
+    :denied(denial) => denial.name
   }
 }

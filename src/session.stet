@@ -3,12 +3,14 @@ import logging
 import net
 import tasks
 import server/listener
-import ./commands { Name }
+import server/mailbox
+import ./commands { Command }
+import ./controller { Request, Requests }
 import ./grid { Grid }
 import ./lineup { Student, StudentId }
-import ./messages { Message }
+import ./messages
 import ./outboxes { Outboxes }
-import ./program
+import ./program { Program, Refusal }
 
 const max_hello_size = 256
 const max_line_size = 64 << 10
@@ -51,28 +53,39 @@ pub fn serve(edit connection: listener.Connection, grid: Grid) fails listener.En
       continue
     }
 
-    if line is some(text) and not text.trim().is_empty() {
-      Outboxes.post(student.id, answer(text, name, grid))
-    }
+    if line is some(text) and not text.trim().is_empty() { obey(text, student, grid) }
   }
 }
 
-fn answer(line: [u8], name: Name, grid: Grid) -> Message {
-  command = commands.parse(line) catch problem { return :error(:syntax(problem)) }
-  compiled = match command {
-    :sweep(rate, vertices) => program.compile_sweep(grid, rate, vertices)
-    :pulses(pulses) => program.compile_pulses(grid, pulses)
-  } catch refusal {
+fn obey(line: [u8], student: Student, grid: Grid) fails listener.EndReason {
+  command = commands.parse(line) catch problem {
+    return Outboxes.post(student.id, :error(:syntax(problem)))
+  }
+
+  request = request_for(command, student, grid) catch refusal {
     logging.info("refused", [
-      ("student", "{name}"),
+      ("student", "{student.name}"),
       ("segment", "{refusal.segment}"),
       ("reason", "{refusal.reason.name()}"),
     ])
-    return :refused(refusal)
+    return Outboxes.post(student.id, :refused(refusal))
   }
 
-  logging.info("compiled", [("student", "{name}"), ("steps", "{compiled.step_count()}")])
-  :compiled(compiled.step_count(), compiled.duration)
+  // This only fails if the server is stopping, which cancels the session or the controller.
+  mailbox.call(Requests, request) catch _ { fail :draining }
+}
+
+// A program is compiled in its student's own task, so that the controller isn't held up.
+fn request_for(command: Command, student: Student, grid: Grid) -> Request fails Refusal {
+  match command {
+    :sweep(rate, vertices) => submission(student, program.compile_sweep(grid, rate, vertices))
+    :pulses(pulses) => submission(student, program.compile_pulses(grid, pulses))
+  }
+}
+
+fn submission(student: Student, take compiled: Program) -> Request {
+  logging.info("compiled", [("student", "{student.name}"), ("steps", "{compiled.step_count()}")])
+  :submit(student, Frozen.of(compiled))
 }
 
 // The listener calls this whenever a connection ends, unless `serve` returned normally.

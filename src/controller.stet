@@ -1,0 +1,129 @@
+// The one task that owns the cell, its queue and the running program. It answers requests while it
+// waits out each dwell time.
+import logging
+import tasks
+import server/mailbox
+import ./cell { Cell }
+import ./lineup { Job, Lineup, Student }
+import ./messages { Sample }
+import ./outboxes { Outboxes }
+import ./program { Program }
+import ./units { Milliseconds }
+
+// A request's answer goes to the student's outbox, so that it's in order with their measurements.
+pub type Request = submit(Student, Frozen<Program>)
+
+pub shared port Requests = mailbox.Mailbox<Request, ()>
+
+// Runs the queue's programs in turn, until it's canceled.
+pub fn run() {
+  // The cell is connected only when the program before has released it.
+  claim before Cell.connect() { Cell.release.calls.size == Cell.connect.calls.size }
+  claim never uses Cell except [run_job]
+
+  var queue = Lineup.new()
+  while not tasks.is_canceled() {
+    invariant Cell.release.calls.size == Cell.connect.calls.size
+
+    if queue.jobs.first() is some(job) {
+      run_job(edit queue, copy job)
+    } else {
+      serve_one(edit queue, forever)
+    }
+  }
+
+  Requests.close()
+}
+
+fn run_job(edit queue: Lineup, job: Job) {
+  // A program drives the cell only while it has it, and releases it however it ends.
+  claim before Cell.apply(_) { Cell.connect called and not Cell.release called }
+  claim Cell.connect.calls.size == 1 and Cell.release.calls.size == 1
+
+  // Whatever the cell is given is a code of the converter's, within the compliance limit.
+  claim before Cell.apply(code) { job.program.grid.allows(code) }
+
+  Cell.connect()
+  Outboxes.post(job.owner.id, :started(job.id))
+  is_complete = play(edit queue, job)
+  Cell.release()
+
+  if is_complete {
+    _ = queue.remove(job.owner.id, job.id) catch _ {
+      panic("a job that wasn't aborted is still queued")
+    }
+
+    log("finished", job)
+    Outboxes.post(job.owner.id, :finished(job.id))
+  }
+}
+
+// Applies each of the job's steps, and reports its current. Returns false if it had to stop early.
+fn play(edit queue: Lineup, job: Job) -> Bool {
+  // Each deadline is counted from the start, so that late wakes don't add up.
+  start = Clock.monotonic()
+  var time: Milliseconds = 0
+  for i, segment in job.program.segments {
+    for index in 0..segment.step_count {
+      code = segment.code_at(index)
+      Cell.apply(code)
+      time += segment.dwell
+      if not hold(edit queue, start + 1us * time.units.ceil_div(1000)) { return false }
+
+      potential = job.program.grid.potential(code)
+      current = Cell.measure(segment.dwell)
+      Outboxes.post(job.owner.id, :step(Sample {
+        program: job.id,
+        segment: i + 1,
+        time,
+        code,
+        potential,
+        current,
+      }))
+    }
+  }
+
+  true
+}
+
+// Serves requests until the deadline, or returns false if the running job has to stop before then.
+// It looks for one even if the deadline has passed, so a program that's behind can't shut them out.
+fn hold(edit queue: Lineup, deadline: MonotonicTime) -> Bool {
+  loop {
+    serve_one(edit queue, deadline - Clock.monotonic())
+    if tasks.is_canceled() { return false }
+    if Clock.monotonic() >= deadline { return true }
+  }
+}
+
+// Answers the next request, if there's one within `patience`.
+fn serve_one(edit queue: Lineup, patience: Duration) {
+  if not tasks.yield_now() { return }
+  received = if patience > 0s {
+    tasks.limit_waits(patience, () => mailbox.receive(Requests))
+  } else {
+    Requests.try_receive()
+  }
+
+  (ticket, request) = received else return
+  match request {
+    :submit(student, program) => submit(edit queue, student, program)
+  }
+
+  Requests.reply(ticket, ())
+}
+
+fn submit(edit queue: Lineup, student: Student, program: Frozen<Program>) {
+  place = queue.jobs.size
+  id = queue.add(student, program) catch denial {
+    logging.info("refused", [("student", "{student.name}"), ("reason", "{denial.name}")])
+    return Outboxes.post(student.id, :error(:denied(denial)))
+  }
+
+  log("queued", queue.jobs[place])
+  Outboxes.post(student.id, :queued(id, place, program.step_count(), program.duration))
+}
+
+fn log(event: LogLine, job: Job) {
+  logging.info(event, [("student", "{job.owner.name}"), ("program", "{job.id}")])
+}
