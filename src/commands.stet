@@ -17,7 +17,10 @@ pub fn parse_hello(line: [u8]) -> Name? {
   Name.of(name)
 }
 
-pub type Command = sweep(rate: ScanRate, vertices: List<Millivolts>) | pulses(List<Pulse>)
+pub type Command =
+  | sweep(rate: ScanRate, vertices: List<Millivolts>)
+  | pulses(List<Pulse>)
+  | abort(program: Int)
 
 // `word` counts from 1, which is the command's own name.
 pub type SyntaxError = unknown_command | missing_argument | bad_argument(word: Int)
@@ -31,7 +34,9 @@ pub fn parse(line: [u8]) -> Command fails SyntaxError {
       read_each(words, 2, word => Millivolts.read(word)),
     )
     ["pulses", _, ..] => :pulses(read_each(words, 1, read_pulse))
-    ["sweep" | "pulses", ..] => fail :missing_argument
+    ["abort", id] => :abort(id.to_int() else fail :bad_argument(2))
+    ["abort", _, _, ..] => fail :bad_argument(3)
+    ["sweep" | "pulses" | "abort", ..] => fail :missing_argument
     else => fail :unknown_command
   }
 }

@@ -26,6 +26,13 @@ test "a pulse has a level and a width" {
   expect parse("pulses 1:1 {each("5", "5:", ":5", "5:5:5")}") fails :bad_argument(3)
 }
 
+test "an abort names one program" {
+  expect parse("abort 7") == :abort(7)
+  expect parse("abort") fails :missing_argument
+  expect parse("abort all") fails :bad_argument(2)
+  expect parse("abort 7 8") fails :bad_argument(3)
+}
+
 test "anything else is unknown" {
   expect parse(each("hello ann", "SWEEP 1 0 1", "swoop")) fails :unknown_command
   expect parse([255, 254]) fails :unknown_command

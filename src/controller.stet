@@ -4,14 +4,17 @@ import logging
 import tasks
 import server/mailbox
 import ./cell { Cell }
-import ./lineup { Job, Lineup, Student }
-import ./messages { Sample }
+import ./lineup { Job, Lineup, Student, StudentId }
+import ./messages { AbortReason, Sample }
 import ./outboxes { Outboxes }
 import ./program { Program }
 import ./units { Milliseconds }
 
 // A request's answer goes to the student's outbox, so that it's in order with their measurements.
-pub type Request = submit(Student, Frozen<Program>)
+pub type Request =
+  | submit(Student, Frozen<Program>)
+  | abort(StudentId, program: Int)
+  | leave(StudentId)
 
 pub shared port Requests = mailbox.Mailbox<Request, ()>
 
@@ -68,7 +71,7 @@ fn play(edit queue: Lineup, job: Job) -> Bool {
       code = segment.code_at(index)
       Cell.apply(code)
       time += segment.dwell
-      if not hold(edit queue, start + 1us * time.units.ceil_div(1000)) { return false }
+      if not hold(edit queue, job, start + 1us * time.units.ceil_div(1000)) { return false }
 
       potential = job.program.grid.potential(code)
       current = Cell.measure(segment.dwell)
@@ -88,10 +91,10 @@ fn play(edit queue: Lineup, job: Job) -> Bool {
 
 // Serves requests until the deadline, or returns false if the running job has to stop before then.
 // It looks for one even if the deadline has passed, so a program that's behind can't shut them out.
-fn hold(edit queue: Lineup, deadline: MonotonicTime) -> Bool {
+fn hold(edit queue: Lineup, job: Job, deadline: MonotonicTime) -> Bool {
   loop {
     serve_one(edit queue, deadline - Clock.monotonic())
-    if tasks.is_canceled() { return false }
+    if not queue.is_first(job.id) or tasks.is_canceled() { return false }
     if Clock.monotonic() >= deadline { return true }
   }
 }
@@ -108,6 +111,10 @@ fn serve_one(edit queue: Lineup, patience: Duration) {
   (ticket, request) = received else return
   match request {
     :submit(student, program) => submit(edit queue, student, program)
+    :abort(student, id) => abort(edit queue, student, id, :requested)
+    :leave(student) => for job in queue.jobs.filter(job => job.owner.id == student) {
+      abort(edit queue, student, job.id, :disconnected)
+    }
   }
 
   Requests.reply(ticket, ())
@@ -124,6 +131,18 @@ fn submit(edit queue: Lineup, student: Student, program: Frozen<Program>) {
   Outboxes.post(student.id, :queued(id, place, program.step_count(), program.duration))
 }
 
-fn log(event: LogLine, job: Job) {
-  logging.info(event, [("student", "{job.owner.name}"), ("program", "{job.id}")])
+// If the job is running, `hold` sees that it has gone, and the cell is released before the next
+// wait.
+fn abort(edit queue: Lineup, student: StudentId, id: Int, reason: AbortReason) {
+  job = queue.remove(student, id) catch denial {
+    return Outboxes.post(student, :error(:denied(denial)))
+  }
+
+  log("aborted", job, [("reason", "{reason.name}")])
+  Outboxes.post(student, :aborted(id, reason))
+}
+
+fn log(event: LogLine, job: Job, details: [(LogLine, LogLine)] = []) {
+  fields: List<(LogLine, LogLine)> = [("student", "{job.owner.name}"), ("program", "{job.id}")]
+  logging.info(event, fields + details)
 }

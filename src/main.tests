@@ -1,5 +1,5 @@
 // These tests run the real main on a simulated network and clock.
-import server/scenarios { checkpoint, wait, write_bytes, write_bytes_until }
+import server/scenarios { checkpoint, close, wait, write_bytes, write_bytes_until }
 
 with scenarios
 
@@ -141,5 +141,54 @@ test "a student may stay silent, but not before hello or in the middle of a line
     expect send("ann", "swoop\n") == "error reason=unknown_command\n"
     expect send("bo", "") == "bye reason=timed_out\n"
     expect send("stranger", "") == "bye reason=timed_out\n"
+  })
+}
+
+test "an abort frees the cell at once, even in the middle of a long step" {
+  with_server(() => {
+    join("ann")
+    join("bo")
+    _ = send("ann", "pulses 100:3600000\n")
+    _ = send("bo", "pulses 0:3600000\n")
+    since = checkpoint()
+    expect send("ann", "abort 1\n") == "aborted program=1 reason=requested\n"
+    expect send("bo", "") == "started program=2\n"
+    expect since.was_logged(`aborted student="ann" program=1 reason="requested"`)
+    expect send("ann", "abort 1\n") == "error reason=no_such_program\n"
+  })
+}
+
+test "aborting a waiting program leaves the running one alone" {
+  with_server(() => {
+    join("ann")
+    _ = send("ann", "pulses 0:5000\npulses 0:1\n")
+    expect send("ann", "abort 2\n") == "aborted program=2 reason=requested\n"
+    expect send_until("ann", "", "finished").ends_with("current=0\nfinished program=1\n")
+    expect send("ann", "") == ""
+  })
+}
+
+test "nobody else can abort a program, even under its owner's name" {
+  with_server(() => {
+    join("ann")
+    _ = send("ann", "pulses 0:5000\n")
+    _ = send("impostor", "hello ann\n")
+    expect send("impostor", "abort 1\n") == "error reason=not_yours\n"
+    close("impostor")
+    expect send_until("ann", "", "finished").ends_with("finished program=1\n")
+  })
+}
+
+test "a student who disconnects gives up the cell and their places" {
+  with_server(() => {
+    join("ann")
+    join("bo")
+    _ = send("ann", "pulses 100:3600000\npulses 200:3600000\n")
+    _ = send("bo", "pulses 0:3600000\n")
+    since = checkpoint()
+    close("ann")
+    expect send("bo", "") == "started program=3\n"
+    expect since.was_logged(`aborted student="ann" program=1 reason="disconnected"`)
+    expect since.was_logged(`aborted student="ann" program=2 reason="disconnected"`)
   })
 }

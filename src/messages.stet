@@ -11,6 +11,7 @@ pub type Message =
   | started(program: Int)
   | step(Sample)
   | finished(program: Int)
+  | aborted(program: Int, reason: AbortReason)
   | refused(Refusal)
   | error(Problem)
 
@@ -23,6 +24,8 @@ pub data Sample {
   potential: Millivolts,
   current: Microamps,
 }
+
+pub type AbortReason = requested | disconnected
 
 pub type Problem = syntax(SyntaxError) | line_too_long | denied(Denial)
 
@@ -37,6 +40,7 @@ pub fn text(message: Message) -> Text {
       + " time={units.text(sample.time)} code={sample.code}"
       + " potential={units.text(sample.potential)} current={units.text(sample.current)}\n"
     :finished(id) => "finished program={id}\n"
+    :aborted(id, reason) => "aborted program={id} reason={reason.name}\n"
     :refused(refusal) => "refused segment={refusal.segment} reason={refusal.reason.name()}"
       + " potential={units.text(refusal.potential)} nearest={units.text(refusal.nearest)}\n"
     :error(problem) => "error reason={describe(problem)}\n"

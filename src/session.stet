@@ -25,7 +25,12 @@ pub const options: listener.Options = listener.Options {
 // However a connection ends, even in a panic, this is dropped, and that runs the cleanup.
 unique type Presence { student: StudentId } cleanup leave(student)
 
-fn leave(student: StudentId) { Outboxes.close(student) }
+fn leave(student: StudentId) {
+  Outboxes.close(student)
+
+  // This only fails if the server is stopping, and then no program goes on running.
+  mailbox.call(Requests, :leave(student)) catch _ {}
+}
 
 pub fn serve(edit connection: listener.Connection, grid: Grid) fails listener.EndReason {
   connection.mark_idle()
@@ -80,6 +85,7 @@ fn request_for(command: Command, student: Student, grid: Grid) -> Request fails 
   match command {
     :sweep(rate, vertices) => submission(student, program.compile_sweep(grid, rate, vertices))
     :pulses(pulses) => submission(student, program.compile_pulses(grid, pulses))
+    :abort(id) => :abort(student.id, id)
   }
 }
 
