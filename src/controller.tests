@@ -1,0 +1,114 @@
+// These tests run the controller with several students at once, and watch the cell itself.
+import ./grid { Code, Grid }
+import ./messages { Message }
+import ./program { Pulse }
+import ./units { Microamps, Millivolts }
+
+const usual = Grid { compliance: 2000, step: 1, bits: 16 }
+const zero_code = 32768
+const pulse_count = 3
+
+// `turns` has the codes that were applied after each `connect`.
+shared type WatchedCell { drivers: Int = 0, turns: List<List<Code>> = [] }
+
+WatchedCell is Cell {
+  fn connect(edit self) {
+    @drivers += 1
+    @turns.push([])
+  }
+
+  fn apply(edit self, code: Code) {
+    expect @drivers == 1
+    @turns[@turns.size - 1].push(code)
+  }
+
+  fn measure(edit self, _dwell: Milliseconds) -> Microamps {
+    expect @drivers == 1
+    0
+  }
+
+  fn release(edit self) { @drivers -= 1 }
+}
+
+with Cell = WatchedCell {}, Outboxes = outboxes.new(), Requests = mailbox.new()
+
+// Student 1's levels are 100, 101 and 102 mV, and so on, so a code shows whose program it's from.
+fn codes_of(student: StudentId) -> List<Code> {
+  List.filled_by(pulse_count, i => Code(zero_code + 100 * Int(student) + i))
+}
+
+fn student_of(code: Code) -> StudentId { StudentId((code - zero_code) / 100) }
+
+fn submit_pulses() -> StudentId {
+  id = Outboxes.open()
+  pulses =
+    List.filled_by(pulse_count, i => Pulse { level: Millivolts(100 * Int(id) + i), width: 10 })
+  mailbox.call(
+    Requests,
+    :submit(Student { id, name: "ann" }, Frozen.of(program.compile_pulses(usual, pulses))),
+  )
+  id
+}
+
+fn one_program_drives() -> Bool {
+  0 <= Cell.drivers <= 1
+    and Cell.turns.all(codes => codes.all(code => student_of(code) == student_of(codes[0])))
+}
+
+type Act = stay | leave | abort_everything
+type Delay = Int where 0 <= it <= 100
+data Plan { act: Act, delay_ms: Delay }
+
+// Submits a program, acts on the plan, and returns all that the student was told.
+fn follow(plan: Plan) -> (StudentId, List<Message>) {
+  student = submit_pulses()
+  _ = tasks.sleep(1ms * plan.delay_ms)
+  match plan.act {
+    :stay => {}
+    :leave => mailbox.call(Requests, :leave(student))
+    :abort_everything => for id in 1..=3 { mailbox.call(Requests, :abort(student, id)) }
+  }
+
+  _ = tasks.sleep(1m)
+  (student, Outboxes.take_batch(student).filter(message => message is not :error(_)))
+}
+
+test "one program drives the cell at a time, whoever aborts or leaves" (plans: [Plan; 3]) {
+  outcomes = always(
+    one_program_drives,
+    () => simulate(only: [], () => tasks.cancel_when(() => tasks.map(plans, follow), run)),
+  )
+  expect Cell.drivers == 0
+
+  var started = List<(Int, StudentId)>()
+  for i, (student, told) in outcomes {
+    [:queued(id, _, _, _), ..] = told else panic("the first message isn't `queued`")
+    codes = told.filter_map(message => if message is :step(sample) { sample.code } else { none })
+    expect codes == codes_of(student).first_items(codes.size)
+
+    // A program ends once, and nothing follows. It's only cut short by its own student.
+    expect told.count(message => message is :finished(_) | :aborted(_, _)) == 1
+    if told.last() == :finished(id) {
+      expect codes.size == pulse_count
+    } else {
+      expect told.last() is some(:aborted(_, _)) and plans[i].act is not :stay
+    }
+
+    if told.has(:started(id)) { started.push((id, student)) }
+  }
+
+  // The cell saw them in the order that they were accepted.
+  expect Cell.turns.map(codes => student_of(codes[0]))
+    == started.sorted().map(((_, student)) => student)
+}
+
+test "the cell is released when the controller is stopped in the middle of a program" {
+  tasks.cancel_when(() => {
+    _ = submit_pulses()
+    _ = submit_pulses()
+    _ = tasks.sleep(5ms)
+    expect Cell.drivers == 1
+  }, run)
+
+  expect Cell.drivers == 0 and Cell.turns.size == 1
+}
