@@ -21,6 +21,7 @@ pub type Command =
   | sweep(rate: ScanRate, vertices: List<Millivolts>)
   | pulses(List<Pulse>)
   | abort(program: Int)
+  | queue
 
 // `word` counts from 1, which is the command's own name.
 pub type SyntaxError = unknown_command | missing_argument | bad_argument(word: Int)
@@ -36,6 +37,8 @@ pub fn parse(line: [u8]) -> Command fails SyntaxError {
     ["pulses", _, ..] => :pulses(read_each(words, 1, read_pulse))
     ["abort", id] => :abort(id.to_int() else fail :bad_argument(2))
     ["abort", _, _, ..] => fail :bad_argument(3)
+    ["queue"] => :queue
+    ["queue", ..] => fail :bad_argument(2)
     ["sweep" | "pulses" | "abort", ..] => fail :missing_argument
     else => fail :unknown_command
   }

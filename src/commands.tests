@@ -33,6 +33,11 @@ test "an abort names one program" {
   expect parse("abort 7 8") fails :bad_argument(3)
 }
 
+test "queue has no arguments" {
+  expect parse("queue") == :queue
+  expect parse("queue 1") fails :bad_argument(2)
+}
+
 test "anything else is unknown" {
   expect parse(each("hello ann", "SWEEP 1 0 1", "swoop")) fails :unknown_command
   expect parse([255, 254]) fails :unknown_command

@@ -5,7 +5,7 @@ import tasks
 import server/mailbox
 import ./cell { Cell }
 import ./lineup { Job, Lineup, Student, StudentId }
-import ./messages { AbortReason, Sample }
+import ./messages { AbortReason, Entry, Sample }
 import ./outboxes { Outboxes }
 import ./program { Program }
 import ./units { Milliseconds }
@@ -14,6 +14,7 @@ import ./units { Milliseconds }
 pub type Request =
   | submit(Student, Frozen<Program>)
   | abort(StudentId, program: Int)
+  | show_queue(StudentId)
   | leave(StudentId)
 
 pub shared port Requests = mailbox.Mailbox<Request, ()>
@@ -112,6 +113,7 @@ fn serve_one(edit queue: Lineup, patience: Duration) {
   match request {
     :submit(student, program) => submit(edit queue, student, program)
     :abort(student, id) => abort(edit queue, student, id, :requested)
+    :show_queue(student) => show_queue(queue, student)
     :leave(student) => for job in queue.jobs.filter(job => job.owner.id == student) {
       abort(edit queue, student, job.id, :disconnected)
     }
@@ -140,6 +142,17 @@ fn abort(edit queue: Lineup, student: StudentId, id: Int, reason: AbortReason) {
 
   log("aborted", job, [("reason", "{reason.name}")])
   Outboxes.post(student, :aborted(id, reason))
+}
+
+fn show_queue(queue: Lineup, student: StudentId) {
+  entries = queue.jobs.map(job => Entry {
+    program: job.id,
+    owner: job.owner.name,
+    is_yours: job.owner.id == student,
+    duration: job.program.duration,
+  })
+
+  Outboxes.post(student, :queue(entries))
 }
 
 fn log(event: LogLine, job: Job, details: [(LogLine, LogLine)] = []) {

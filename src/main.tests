@@ -1,4 +1,5 @@
 // These tests run the real main on a simulated network and clock.
+import tasks
 import server/scenarios { checkpoint, close, wait, write_bytes, write_bytes_until }
 
 with scenarios
@@ -190,5 +191,39 @@ test "a student who disconnects gives up the cell and their places" {
     expect send("bo", "") == "started program=3\n"
     expect since.was_logged(`aborted student="ann" program=1 reason="disconnected"`)
     expect since.was_logged(`aborted student="ann" program=2 reason="disconnected"`)
+  })
+}
+
+test "everyone can see the queue, and their own place in it" {
+  with_server(() => {
+    join("ann")
+    join("bo")
+    expect send("bo", "queue\n") == "queue size=0\n"
+    _ = send("ann", "pulses 0:60000\npulses 0:2\n")
+    _ = send("bo", "sweep 100 0 500 -500\n")
+    expect send("bo", "queue\n") == """
+      queue size=3
+      entry place=0 program=1 owner=ann yours=false duration=60000
+      entry place=1 program=2 owner=ann yours=false duration=2
+      entry place=2 program=3 owner=bo yours=true duration=20005
+
+      """
+
+    _ = send("ann", "abort 2\n")
+    expect send("bo", "queue\n")
+      .ends_with("entry place=1 program=3 owner=bo yours=true duration=20005\n")
+  })
+}
+
+test "students who submit at once each get a place of their own" {
+  with_server(() => {
+    for i in 0..3 { join("student-{i}") }
+    replies =
+      simulate(only: [], () => tasks.map_index(3, i => send("student-{i}", "pulses 0:60000\n")))
+    expect replies.sorted() == [
+      "queued program=1 place=0 steps=1 duration=60000\nstarted program=1\n",
+      "queued program=2 place=1 steps=1 duration=60000\n",
+      "queued program=3 place=2 steps=1 duration=60000\n",
+    ]
   })
 }

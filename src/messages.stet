@@ -12,6 +12,7 @@ pub type Message =
   | step(Sample)
   | finished(program: Int)
   | aborted(program: Int, reason: AbortReason)
+  | queue(List<Entry>)
   | refused(Refusal)
   | error(Problem)
 
@@ -24,6 +25,9 @@ pub data Sample {
   potential: Millivolts,
   current: Microamps,
 }
+
+// What anyone may see of a program in the queue. Its potentials are its owner's business.
+pub data Entry { program: Int, owner: Name, is_yours: Bool, duration: Milliseconds }
 
 pub type AbortReason = requested | disconnected
 
@@ -41,10 +45,21 @@ pub fn text(message: Message) -> Text {
       + " potential={units.text(sample.potential)} current={units.text(sample.current)}\n"
     :finished(id) => "finished program={id}\n"
     :aborted(id, reason) => "aborted program={id} reason={reason.name}\n"
+    :queue(entries) => listing(entries)
     :refused(refusal) => "refused segment={refusal.segment} reason={refusal.reason.name()}"
       + " potential={units.text(refusal.potential)} nearest={units.text(refusal.nearest)}\n"
     :error(problem) => "error reason={describe(problem)}\n"
   }
+}
+
+fn listing(entries: [Entry]) -> Text {
+  var lines = "queue size={entries.size}\n"
+  for place, entry in entries {
+    lines.add("entry place={place} program={entry.program} owner={entry.owner}")
+    lines.add(" yours={entry.is_yours} duration={units.text(entry.duration)}\n")
+  }
+
+  lines
 }
 
 fn describe(problem: Problem) -> Text {

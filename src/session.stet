@@ -86,6 +86,7 @@ fn request_for(command: Command, student: Student, grid: Grid) -> Request fails 
     :sweep(rate, vertices) => submission(student, program.compile_sweep(grid, rate, vertices))
     :pulses(pulses) => submission(student, program.compile_pulses(grid, pulses))
     :abort(id) => :abort(student.id, id)
+    :queue => :show_queue(student.id)
   }
 }
 
