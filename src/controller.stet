@@ -10,6 +10,9 @@ import ./outboxes { Outboxes }
 import ./program { Program }
 import ./units { Milliseconds }
 
+// A program is aborted, and doesn't skip measurements, once its owner is this many messages behind.
+const max_backlog = 100_000
+
 // A request's answer goes to the student's outbox, so that it's in order with their measurements.
 pub type Request =
   | submit(Student, Frozen<Program>)
@@ -69,6 +72,11 @@ fn play(edit queue: Lineup, job: Job) -> Bool {
   var time: Milliseconds = 0
   for i, segment in job.program.segments {
     for index in 0..segment.step_count {
+      if Outboxes.backlog(job.owner.id) >= max_backlog {
+        abort(edit queue, job.owner.id, job.id, :not_reading)
+        return false
+      }
+
       code = segment.code_at(index)
       Cell.apply(code)
       time += segment.dwell

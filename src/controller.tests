@@ -112,3 +112,17 @@ test "the cell is released when the controller is stopped in the middle of a pro
 
   expect Cell.drivers == 0 and Cell.turns.size == 1
 }
+
+test "a program whose owner isn't reading is aborted, and the next one runs" {
+  tasks.cancel_when(() => {
+    deaf = submit_pulses()
+    next = submit_pulses()
+    while Outboxes.backlog(deaf) < max_backlog { Outboxes.post(deaf, :error(:line_too_long)) }
+    _ = tasks.sleep(1m)
+
+    var last: Message? = none
+    while Outboxes.backlog(deaf) > 0 { last = Outboxes.take_batch(deaf).last() }
+    expect last == :aborted(1, :not_reading)
+    expect Cell.turns == [codes_of(deaf)[..1], codes_of(next)]
+  }, run)
+}

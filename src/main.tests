@@ -227,3 +227,17 @@ test "students who submit at once each get a place of their own" {
     ]
   })
 }
+
+test "a student who has fallen behind can abort, and misses no step before that" {
+  with_server(() => {
+    join("ann")
+    var told = write_bytes("ann", "sweep 1000 -2000 2000\n", 100ms).bytes().utf8_lossy()
+    wait(2s)
+    told.add(send_until("ann", "abort 1\n", "aborted"))
+    expect told.ends_with("aborted program=1 reason=requested\n")
+
+    steps = told.lines().filter(line => line.starts_with("step "))
+    expect steps.size > 4000
+    for i, line in steps { expect line.contains(" code={28768 + i} ") }
+  })
+}

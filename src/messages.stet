@@ -29,7 +29,7 @@ pub data Sample {
 // What anyone may see of a program in the queue. Its potentials are its owner's business.
 pub data Entry { program: Int, owner: Name, is_yours: Bool, duration: Milliseconds }
 
-pub type AbortReason = requested | disconnected
+pub type AbortReason = requested | disconnected | not_reading
 
 pub type Problem = syntax(SyntaxError) | line_too_long | denied(Denial)
 

@@ -9,7 +9,7 @@ const max_batch_size = 1000
 
 const message_added = tasks.Notify.new()
 
-pub shared port Outboxes = Store { open, close, post, has_messages, take_batch }
+pub shared port Outboxes = Store { open, close, post, backlog, take_batch }
 
 pub type Store { boxes: Map<StudentId, Deque<Message>> = Map(), next_id: StudentId = 1 }
 
@@ -34,9 +34,8 @@ fn Store.post(edit self, student: StudentId, take message: Message) {
   notifier(student).wake_all()
 }
 
-fn Store.has_messages(self, student: StudentId) -> Bool {
-  @boxes.get(student) is some(box) and not box.is_empty()
-}
+// How many messages are waiting to be sent.
+fn Store.backlog(self, student: StudentId) -> Size { @boxes.get(student)?.size else 0 }
 
 fn Store.take_batch(edit self, student: StudentId) -> List<Message> {
   edit box = @boxes.get(student) else return []

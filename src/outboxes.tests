@@ -7,10 +7,10 @@ test "a student's messages come out in order, a batch at a time" {
   bo = Outboxes.open()
   for n in 0..1001 { Outboxes.post(ann, numbered(n)) }
 
-  expect not Outboxes.has_messages(bo)
+  expect Outboxes.backlog(ann) == 1001 and Outboxes.backlog(bo) == 0
   expect Outboxes.take_batch(ann) == List.filled_by(1000, n => numbered(n))
   expect Outboxes.take_batch(ann) == [numbered(1000)]
-  expect not Outboxes.has_messages(ann)
+  expect Outboxes.backlog(ann) == 0
 }
 
 test "a newcomer doesn't get the messages of a student who has left" {
@@ -18,5 +18,5 @@ test "a newcomer doesn't get the messages of a student who has left" {
   Outboxes.close(ann)
   bo = Outboxes.open()
   Outboxes.post(ann, numbered(1))
-  expect not Outboxes.has_messages(ann) and not Outboxes.has_messages(bo)
+  expect Outboxes.backlog(ann) == 0 and Outboxes.backlog(bo) == 0
 }

@@ -51,7 +51,7 @@ pub fn serve(edit connection: listener.Connection, grid: Grid) fails listener.En
     line = connection.read_line_or(
       max_line_size,
       outboxes.notifier(student.id),
-      () => Outboxes.has_messages(student.id),
+      () => Outboxes.backlog(student.id) > 0,
     ) catch :too_long {
       connection.skip_line()
       Outboxes.post(student.id, :error(:line_too_long))
