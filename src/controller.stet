@@ -2,6 +2,7 @@
 // waits out each dwell time.
 import logging
 import tasks
+import server/listener
 import server/mailbox
 import ./cell { Cell }
 import ./lineup { Job, Lineup, Student, StudentId }
@@ -32,7 +33,8 @@ pub fn run() {
   while not tasks.is_canceled() {
     invariant Cell.release.calls.size == Cell.connect.calls.size
 
-    if queue.jobs.first() is some(job) {
+    // In a shutdown, each student's leaving would otherwise start the next one's program.
+    if not listener.is_draining() and queue.jobs.first() is some(job) {
       run_job(edit queue, copy job)
     } else {
       serve_one(edit queue, forever)

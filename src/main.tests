@@ -1,6 +1,6 @@
 // These tests run the real main on a simulated network and clock.
 import tasks
-import server/scenarios { checkpoint, close, wait, write_bytes, write_bytes_until }
+import server/scenarios { checkpoint, close, send_sigterm, wait, write_bytes, write_bytes_until }
 
 with scenarios
 
@@ -239,5 +239,31 @@ test "a student who has fallen behind can abort, and misses no step before that"
     steps = told.lines().filter(line => line.starts_with("step "))
     expect steps.size > 4000
     for i, line in steps { expect line.contains(" code={28768 + i} ") }
+  })
+}
+
+test "measurements keep coming while a command is half typed" {
+  with_server(() => {
+    join("ann")
+    expect send_until("ann", "pulses 0:2000 0:60000\nabo", "step ").ends_with("current=0\n")
+    expect send("ann", "rt 1\n") == "aborted program=1 reason=requested\n"
+  })
+}
+
+test "a shutdown aborts every program at once, and tells the students" {
+  with_server(() => {
+    join("ann")
+    join("bo")
+    _ = send("ann", each("pulses 0:3600000\n", "sweep 500 -2000 2000\n"))
+    _ = send("bo", "pulses 0:1\n")
+    since = checkpoint()
+    simulate(only: [], () => send_sigterm())
+
+    expect since.exit_codes() == [0]
+    expect checkpoint().at - since.at < 1000
+    expect send("ann", "").ends_with("bye reason=shutting_down\n")
+    expect send("bo", "") == "bye reason=shutting_down\n"
+    expect since.was_logged(`aborted student="ann" program=1`)
+    expect since.was_logged(`aborted student="bo" program=2`)
   })
 }
