@@ -3,6 +3,72 @@
 import exec
 import net
 import settings
+import tasks
+
+// These are the longest lines that the server takes.
+const longest_sweep = "sweep 1" + " 0 1".repeat(16_382) + "\n"
+const longest_train = "pulses" + " 0:1".repeat(16_382) + "\n"
+
+// Sends text, and returns the lines that arrive, up to the one that contains `ending`.
+fn ask(student: net.Conn, text: Str, ending: Str) -> List<Text> {
+  student.add(text.bytes)
+  var received = List<u8>()
+  loop {
+    received.extend(student.next() else panic("the connection closed before `{ending}`"))
+    if received.ends_with("\n") and received.last_items(300).contains(ending) {
+      return received.utf8_lossy().lines().map(line => Text(line))
+    }
+  }
+}
+
+fn join(port: net.Port, name: Str) -> net.Conn {
+  student = net.connect("127.0.0.1", port)
+  _ = ask(student, "hello {name}\n", "welcome")
+  student
+}
+
+// Scans the whole range four times, at the shortest dwell time.
+fn check_fastest_sweep(port: net.Port) {
+  student = join(port, "fast")
+  began = Clock.monotonic()
+  lines = ask(student, "sweep 5000 -2000 2000 -2000 2000\n", "finished")
+  elapsed = Clock.monotonic() - began
+  if elapsed < 3.2s or elapsed > 10s { panic("a sweep of 3.2 s took {elapsed}") }
+
+  steps = lines.filter(line => line.starts_with("step "))
+  if steps.size != 32_001 { panic("got {steps.size} steps") }
+  for i, line in steps {
+    code = 36_768 - (i % 16_000 - 8000).abs()
+    if not line.contains(" code={code} ") { panic("step {i} is {line}") }
+  }
+}
+
+// Fills the queue with the largest programs, and then has their owners disconnect.
+fn check_full_queue(port: net.Port) {
+  var students = List<net.Conn>()
+  for i in 0..16 {
+    student = join(port, "student-{i}")
+    _ = ask(
+      student,
+      if i == 0 { "pulses 0:3600000\n" } else { longest_train },
+      if i == 0 { "started" } else { "queued" },
+    )
+    for _ in 1..16 { _ = ask(student, longest_sweep, "queued") }
+    students.push(student)
+  }
+
+  late = join(port, "late")
+  if ask(late, "pulses 0:1\n", "reason=") != ["error reason=queue_full"] {
+    panic("the queue isn't full")
+  }
+
+  if ask(late, "queue\n", "place=255").size != 257 { panic("the listing is incomplete") }
+
+  _ = ask(students[15], "abort 257\n", "aborted")
+  _ = ask(late, "pulses 0:1\n", "place=255")
+  students.clear()
+  _ = ask(late, "", "finished")
+}
 
 fn main() {
   program = Env.get("PROGRAM") else panic("PROGRAM isn't set")
@@ -12,9 +78,10 @@ fn main() {
     else panic("the server didn't start")
   if Exec.stream(server, :output)?.next() is none { panic("the server didn't start") }
 
-  student = net.connect("127.0.0.1", port)
-  student.add("hello ann\n".bytes)
-  if not (student.next() else []).starts_with("welcome name=ann") { panic("no welcome") }
+  tasks.limit_waits(1m, () => {
+    check_fastest_sweep(port)
+    check_full_queue(port)
+  })
 
   if exec.stop(server, :term, 10s) is not :exited(0) { panic("the server didn't stop cleanly") }
 }
