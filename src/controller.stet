@@ -2,10 +2,11 @@
 // waits out each dwell time.
 import logging
 import tasks
+import server/config
 import server/listener
 import server/mailbox
 import ./cell { Cell }
-import ./lineup { Job, Lineup, Student, StudentId }
+import ./lineup { Denial, Job, Lineup, Student, StudentId }
 import ./messages { AbortReason, Entry, Sample }
 import ./outboxes { Outboxes }
 import ./program { Program }
@@ -133,14 +134,18 @@ fn serve_one(edit queue: Lineup, patience: Duration) {
 }
 
 fn submit(edit queue: Lineup, student: Student, program: Frozen<Program>) {
-  place = queue.jobs.size
-  id = queue.add(student, program) catch denial {
-    logging.info("refused", [("student", "{student.name}"), ("reason", "{denial.name}")])
-    return Outboxes.post(student.id, :error(:denied(denial)))
-  }
+  // Near the memory limit, the listener would otherwise end the student's connection.
+  if not config.has_memory_for_growth() { return turn_away(student, :queue_full) }
 
+  place = queue.jobs.size
+  id = queue.add(student, program) catch denial { return turn_away(student, denial) }
   log("queued", queue.jobs[place])
   Outboxes.post(student.id, :queued(id, place, program.step_count(), program.duration))
+}
+
+fn turn_away(student: Student, denial: Denial) {
+  logging.info("refused", [("student", "{student.name}"), ("reason", "{denial.name}")])
+  Outboxes.post(student.id, :error(:denied(denial)))
 }
 
 // If the job is running, `hold` sees that it has gone, and the cell is released before the next

@@ -64,24 +64,44 @@ fn check_full_queue(port: net.Port) {
 
   if ask(late, "queue\n", "place=255").size != 257 { panic("the listing is incomplete") }
 
-  _ = ask(students[15], "abort 257\n", "aborted")
+  _ = ask(students[15], "abort 256\n", "aborted")
   _ = ask(late, "pulses 0:1\n", "place=255")
   students.clear()
   _ = ask(late, "", "finished")
 }
 
-fn main() {
+// With little memory, the queue is full before it has 256 of the largest programs.
+fn check_short_memory(port: net.Port) {
+  var students = List<net.Conn>(), last_reply = ""
+  for i in 0..8 {
+    student = join(port, "student-{i}")
+    if i == 0 { _ = ask(student, "pulses 0:3600000\n", "started") }
+    for _ in 1..16 { last_reply = ask(student, longest_sweep, "=").join("\n") }
+    students.push(student)
+  }
+
+  if last_reply != "error reason=queue_full" { panic("the last reply was {last_reply}") }
+}
+
+fn with_server<E>(memory: Setting, check: fn(net.Port) fails E) {
   program = Env.get("PROGRAM") else panic("PROGRAM isn't set")
   port = settings.port("PORT") else panic("PORT isn't set")
   command = exec.any_program(program, ["--listen", "127.0.0.1:{port}"])
-  :started(server) = exec.start(command, exec.Start { output: :pipe, error: :inherit })
-    else panic("the server didn't start")
+  start = exec.Start {
+    output: :pipe,
+    error: :inherit,
+    settings: [exec.EnvVar { name: "STET_MEMORY", value: memory }],
+  }
+
+  :started(server) = exec.start(command, start) else panic("the server didn't start")
   if Exec.stream(server, :output)?.next() is none { panic("the server didn't start") }
 
-  tasks.limit_waits(1m, () => {
-    check_fastest_sweep(port)
-    check_full_queue(port)
-  })
-
+  tasks.limit_waits(1m, () => check(port))
   if exec.stop(server, :term, 10s) is not :exited(0) { panic("the server didn't stop cleanly") }
+}
+
+fn main() {
+  with_server("1G", check_fastest_sweep)
+  with_server("1G", check_full_queue)
+  with_server("128M", check_short_memory)
 }
