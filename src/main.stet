@@ -21,6 +21,9 @@ data Options is cli.Cli {
   bits: Bits = 16,                // the converter's width
 }
 
+// The controller's claims about the cell hold for the whole server, since nothing else reaches it.
+claim never uses Cell except [controller.run]
+
 // The exit code is 2 for a bad option, and 1 for any other failure.
 fn main() {
   Options { listen: address, compliance, step, bits } = cli.read<Options>("potentiostat")

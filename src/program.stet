@@ -65,6 +65,13 @@ pub fn compile_pulses(grid: Grid, pulses: [Pulse]) -> Program fails Refusal {
     every pulse in pulses { -grid.compliance <= pulse.level <= grid.compliance }
   }
 
+  // A refusal is about the pulse that it names, and no level before that one is at fault.
+  claim if fails refusal {
+    refusal.potential == pulses[refusal.segment - 1].level
+      and refusal.nearest == grid.nearest(refusal.potential)
+      and every i in 0..refusal.segment - 1 { grid.has(pulses[i].level) }
+  }
+
   compile(grid, pulses.map(pulse => Leg {
     start: pulse.level,
     end: pulse.level,
@@ -95,6 +102,15 @@ pub fn compile_sweep(grid: Grid, rate: ScanRate, vertices: [Millivolts]) -> Prog
   // Nothing that's accepted asks for a potential beyond the compliance limit.
   claim if succeeds {
     every vertex in vertices { -grid.compliance <= vertex <= grid.compliance }
+  }
+
+  // A refusal is about a vertex of the segment that it names, and none before it is at fault.
+  claim if fails refusal {
+    start = vertices[refusal.segment - 1]
+    end = vertices[refusal.segment % vertices.size]
+    refusal.potential == (if grid.has(start) { end } else { start })
+      and refusal.nearest == grid.nearest(refusal.potential)
+      and every i in 0..refusal.segment - 1 { grid.has(vertices[i]) and grid.has(vertices[i + 1]) }
   }
 
   dwell = dwell_at(grid, rate)
