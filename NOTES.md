@@ -21,3 +21,21 @@
 5. Only one program drives the cell at a time, and an aborted one releases it before the next starts.
 6. Programs run in the order they were accepted, and nobody else can abort mine.
 7. I get the current at every step of my program, in order, and nobody else does.
+
+## Other rules
+
+- If two allowed potentials are equally near, the one closer to 0 mV is suggested.
+- Within a segment, a fault in a potential is reported before one in the timing. A refusal for
+  timing gives the segment's end as both `potential` and `nearest`.
+- A number with a nonzero seventh decimal, or a scan rate of 0 or less, is a `bad_argument`.
+- A sweep's first step applies its first vertex. A vertex that repeats the one before it, or that
+  closes the cycle, adds no step.
+- The cell starts each program at rest. `time` and `current` follow the dwell times, so a server that
+  was held up catches up with the same measurements.
+- Closing only the sending side of a connection counts as disconnecting.
+- A student who reads nothing for a minute while output is waiting is disconnected, and their
+  commands may wait until they read again.
+- A connection that's silent for a minute before `hello`, or in the middle of a line, is closed.
+  Otherwise it may be silent for any time, and blank lines are ignored.
+- Nothing is saved. A shutdown aborts every program, and may drop measurements that haven't been sent.
+  Program numbers start from 1 again after a restart.

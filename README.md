@@ -1,3 +1,93 @@
 # Shared potentiostat controller
 
-A TCP server through which students share one simulated electrochemical cell.
+A TCP server through which students share one simulated electrochemical cell. It compiles cyclic
+sweeps and pulse trains into DAC codes with dwell times, runs them one at a time, and sends each
+program's owner the current at every step.
+
+    stet build
+    tmp/main --listen 127.0.0.1:9000
+
+| Option | Default | Meaning |
+|-|-|-|
+| `--listen HOST:PORT` | | Where students connect. There's no sign-in, so keep it to the lab's network |
+| `--compliance MV` | 2000 | The largest potential allowed, in either direction |
+| `--step MV` | 0.5 | The converter's step size |
+| `--bits N` | 16 | The converter's width. Codes run from 0 to 2^N − 1, and the middle one is 0 mV |
+
+Compiled, refused, queued, finished and aborted programs are logged to standard error.
+
+## The protocol
+
+Connect with any line client, and stay connected until your programs have ended. Here, `>` marks
+what the student sends.
+
+    > hello ann
+    welcome name=ann compliance=2000 step=0.5 bits=16
+    > sweep 100 0 500 -500.3
+    refused segment=2 reason=off_grid potential=-500.3 nearest=-500.5
+    > sweep 100 0 1
+    queued program=1 place=0 steps=5 duration=25
+    started program=1
+    step program=1 segment=1 time=5 code=32768 potential=0 current=0
+    step program=1 segment=1 time=10 code=32769 potential=0.5 current=0.475621
+    step program=1 segment=1 time=15 code=32770 potential=1 current=0.928063
+    step program=1 segment=2 time=20 code=32769 potential=0.5 current=0.407227
+    step program=1 segment=2 time=25 code=32768 potential=0 current=-0.088204
+    finished program=1
+    > pulses 250:60000 0:1000
+    queued program=2 place=0 steps=2 duration=61000
+    started program=2
+    > queue
+    queue size=1
+    entry place=0 program=2 owner=ann yours=true duration=61000
+    > abort 2
+    aborted program=2 reason=requested
+
+Potentials are in mV, times in ms, scan rates in mV/s and currents in µA, with up to six decimals.
+
+| Command | What it does |
+|-|-|
+| `hello NAME` | Comes first. A name is up to 32 ASCII letters, digits, `-`, `_` and `.` |
+| `sweep RATE VERTEX VERTEX …` | Starts at the first vertex, scans to each of the others, and returns to the first. Segment n runs from the nth vertex to the next |
+| `pulses LEVEL:WIDTH …` | Holds each level for its width. Segment n is the nth pulse |
+| `queue` | Lists the queue. Place 0 is the program on the cell |
+| `abort PROGRAM` | Aborts a running or waiting program that this connection sent |
+
+Each command gets one reply, in order. `started`, `step`, `finished` and `aborted` lines may arrive
+between replies. A step's current is measured at the end of its dwell time.
+
+| Line | Its `reason` |
+|-|-|
+| `refused` | `off_grid`, `beyond_compliance`, `beyond_converter`, `too_fast` (a dwell under 0.1 ms) or `too_long` (a program over a week) |
+| `error` | `unknown_command`, `missing_argument`, `bad_argument` (with the `word`, counting from 1), `line_too_long` (over 64 KiB), `too_many_programs` (16 for a connection), `queue_full` (256 programs, or no memory), `no_such_program` or `not_yours` |
+| `aborted` | `requested`, or `not_reading` if you fall 100,000 lines behind |
+| `bye` | `expected_hello`, `timed_out`, `server_full` or `shutting_down`. The connection then closes |
+
+The cell is a dummy cell: 1 kΩ in series with 99 kΩ and 100 µF in parallel.
+
+## What's proved
+
+- Every vertex and pulse level of a compiled program is exactly the potential of a DAC code, and
+  each sweep segment covers the distance to its vertex in a whole number of steps.
+- A pulse's dwell time is its width. A sweep's is the step size over the rate, to the nearest
+  nanosecond.
+- No accepted program has a potential beyond the compliance limit. Every code that the cell is given
+  is in the converter's range, and within the limit that its program was compiled for.
+- The compiler refuses a program only if a segment is at fault, and names the first such segment.
+  The potential that it suggests is allowed, and no allowed one is closer.
+- The cell is connected for one program at a time, is given codes only while it's connected, and is
+  released before it's connected again, whether the program finished or was aborted.
+- The queue stays in the order of acceptance, and a removal on one student's behalf never takes out
+  another's program.
+
+## What's only tested
+
+- Reading commands and options, writing replies, and which `reason` a refusal gives.
+- That the controller runs the queue from the front, passes on the right student's identity, and
+  plays every step in order and on time.
+- That measurements reach their owner and nobody else, and the simulated currents themselves.
+- Disconnects, slow readers, shutdown, the quotas and the log. Students who submit, abort and leave
+  at once are tested in simulation, and test/run.stet runs the fastest sweep and a full queue of the
+  largest programs through the built server.
+
+Arithmetic that isn't proved to fit is checked at run time.
