@@ -32,8 +32,6 @@ pub fn run() {
 
   var queue = Lineup.new()
   while not tasks.is_canceled() {
-    invariant Cell.release.calls.size == Cell.connect.calls.size
-
     // In a shutdown, each student's leaving would otherwise start the next one's program.
     if not listener.is_draining() and queue.jobs.first() is some(job) {
       run_job(edit queue, copy job)

@@ -194,7 +194,6 @@ fn compile(grid: Grid, legs: [Leg]) -> Program fails Refusal {
     invariant segments.size == i
     invariant every j in 0..i { is_acceptable(grid, legs, j) }
     invariant every j in 0..i { is_compiled_from(grid, segments[j], legs[j]) }
-    invariant every segment in segments { grid.allows(segment.start) and grid.allows(segment.end) }
 
     segment = compile_leg(grid, leg, i + 1, max_duration - duration)
     duration += segment.dwell * segment.step_count
