@@ -33,8 +33,8 @@
 - The cell starts each program at rest. `time` and `current` follow the dwell times, so a server that
   was held up catches up with the same measurements.
 - Closing only the sending side of a connection counts as disconnecting.
-- A student who reads nothing for a minute while output is waiting is disconnected, and their
-  commands may wait until they read again.
+- Once unread output has filled a student's connection, their commands wait until they read again,
+  and they are disconnected if they read nothing for a minute.
 - A connection that's silent for a minute before `hello`, or in the middle of a line, is closed.
   Otherwise it may be silent for any time, and blank lines are ignored.
 - Nothing is saved. A shutdown aborts every program, and may drop measurements that haven't been sent.
