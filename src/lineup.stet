@@ -20,13 +20,20 @@ pub type Lineup { pub readonly jobs: List<Job> = [], next_id: Int = 1 }
   }
   claim every job in @jobs { job.id < @next_id }
   claim @jobs.size <= max_jobs
+  // An id is never given out again, so a late `abort` can't hit a newer program.
+  claim every method { @next_id >= old @next_id }
 
 pub fn Lineup.new() -> Lineup { Lineup {} }
 
 // Puts a program at the back of the queue, and returns its id.
 pub fn Lineup.add(edit self, owner: Student, take program: Frozen<Program>) -> Int fails Denial {
   claim if succeeds { @jobs == old @jobs + [Job { id: result, owner, program }] }
-  claim if fails { @jobs == old @jobs }
+  claim if succeeds { result >= old @next_id }
+  claim if fails { identical(self, old self) }
+
+  // Only a quota turns a program away.
+  spec owned = (old @jobs).count(job => job.owner.id == owner.id)
+  claim succeeds == (owned < max_jobs_per_student and (old @jobs).size < max_jobs)
 
   if @jobs.count(job => job.owner.id == owner.id) >= max_jobs_per_student {
     fail :too_many_programs
@@ -46,6 +53,18 @@ pub fn Lineup.remove(edit self, student: StudentId, id: Int) -> Job fails Denial
   claim if succeeds {
     result.id == id and every job in @jobs { job.id != id }
   }
+
+  // It takes out just the job that it returns, and a refusal changes nothing.
+  claim if succeeds {
+    any place in 0..(old @jobs).size {
+      (old @jobs)[place] == result and @jobs == (old @jobs).without(place)
+    }
+  }
+
+  claim if fails { identical(self, old self) }
+
+  // No job is lost but the one that was named, even if it's the same student's.
+  claim every job in old @jobs { job.id == id or @jobs.has(job) }
 
   // Nobody else's job is ever lost.
   claim every job in old @jobs { job.owner.id == student or @jobs.has(job) }

@@ -28,6 +28,15 @@ test "only its owner can remove a job, even if another student has the same name
   expect lineup.remove(1, id) fails :no_such_program
 }
 
+test "a removal leaves the same student's other jobs, whether or not it succeeds" {
+  var lineup = Lineup.new()
+  for student in [1, 1, 2, 1] { _ = lineup.add_for(student) }
+  expect lineup.remove(1, 3) fails :not_yours
+  expect lineup.remove(1, 9) fails :no_such_program
+  expect lineup.remove(1, 2).id == 2
+  expect lineup.jobs.map(job => job.id) == [1, 3, 4]
+}
+
 test "a student may have 16 jobs, and the queue 256" {
   var lineup = Lineup.new()
   for student in 0..16 {
