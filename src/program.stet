@@ -30,6 +30,10 @@ pub type Program {
   pub readonly duration: Milliseconds,
 }
   claim every segment in @segments { @grid.allows(segment.start) and @grid.allows(segment.end) }
+  // The duration that the queue shows is the time that the steps take, which is at most a week.
+  claim @duration.units == @segments.sum(segment => segment.step_count * segment.dwell.units)
+  claim 0 <= @duration <= max_duration
+  claim every segment in @segments { segment.dwell >= min_dwell }
 
 pub fn Program.step_count(self) -> Int { @segments.sum(segment => segment.step_count) }
 
@@ -58,6 +62,10 @@ pub fn compile_pulses(grid: Grid, pulses: [Pulse]) -> Program fails Refusal {
         and segment.step_count == 1
         and segment.dwell == pulse.width
     }
+  }
+
+  claim if succeeds {
+    result.duration.units == pulses.sum(pulse => pulse.width.units)
   }
 
   // Nothing that's accepted asks for a potential beyond the compliance limit.
@@ -97,6 +105,11 @@ pub fn compile_sweep(grid: Grid, rate: ScanRate, vertices: [Millivolts]) -> Prog
         and moves * grid.step.units == (next.units - vertex.units).abs()
         and segment.dwell == dwell_at(grid, rate)
     }
+  }
+
+  claim if succeeds {
+    step_count = result.segments.sum(segment => segment.step_count)
+    result.duration.units == step_count * dwell_at(grid, rate).units
   }
 
   // Nothing that's accepted asks for a potential beyond the compliance limit.
@@ -191,6 +204,7 @@ fn compile(grid: Grid, legs: [Leg]) -> Program fails Refusal {
   var segments = List<Segment>(), duration: Milliseconds = 0
   for i, leg in legs {
     invariant 0 <= duration <= max_duration and duration.units == nanoseconds(grid, legs[..i])
+    invariant duration.units == segments.sum(segment => segment.step_count * segment.dwell.units)
     invariant segments.size == i
     invariant every j in 0..i { is_acceptable(grid, legs, j) }
     invariant every j in 0..i { is_compiled_from(grid, segments[j], legs[j]) }

@@ -135,4 +135,6 @@ test "a sweep agrees with a plain model" (
 
   program = compile_sweep(grid, 1000, vertices.map(it => Millivolts(it)))
   expect steps(program) == expected.map(it => (Millivolts(it), Milliseconds(step)))
+  expect program.step_count() == expected.size
+  expect program.duration == Milliseconds(step * expected.size)
 }
