@@ -27,6 +27,17 @@ pub spec fn Grid.has(self, potential: Millivolts) -> Bool {
   potential.units % @step.units == 0 and @allows((1 << (@bits - 1)) + potential.units / @step.units)
 }
 
+// Whether this is a true reason for refusing the potential. The compliance limit comes first.
+pub spec fn Grid.has_fault(self, potential: Millivolts, fault: Fault) -> Bool {
+  is_compliant = potential.units.abs() <= @compliance.units
+  is_in_range = @nanovolts(0) <= potential.units <= @nanovolts((1 << @bits) - 1)
+  match fault {
+    :beyond_compliance => not is_compliant
+    :beyond_converter => is_compliant and not is_in_range
+    :off_grid => is_compliant and is_in_range and potential.units % @step.units != 0
+  }
+}
+
 fn Grid.zero_code(self) -> Int {
   claim result == 1 << (@bits - 1) and 2 * result == 1 << @bits
   claim 1 <= result <= 1 << 31
@@ -45,6 +56,7 @@ pub fn Grid.code_for(self, potential: Millivolts) -> Code fails Fault {
   claim succeeds == @has(potential)
   claim if succeeds { @allows(result) and @nanovolts(result) == potential.units }
   claim if succeeds { -@compliance <= potential <= @compliance }
+  claim if fails fault { @has_fault(potential, fault) }
 
   if potential < -@compliance or potential > @compliance { fail :beyond_compliance }
   if potential < @step * -@zero_code() or potential > @step * (@zero_code() - 1) {
@@ -63,6 +75,11 @@ pub fn Grid.nearest(self, potential: Millivolts) -> Millivolts {
     if @allows(code) {
       (result.units - potential.units).abs() <= (@nanovolts(code) - potential.units).abs()
     }
+  }
+
+  claim every code: Int {
+    is_tie = (result.units - potential.units).abs() == (@nanovolts(code) - potential.units).abs()
+    if @allows(code) and is_tie { result.units.abs() <= @nanovolts(code).abs() }
   }
 
   compliant_steps = @compliance.units / @step.units

@@ -51,7 +51,31 @@ pub fn Reason.name(self) -> Text {
 // ends, and is its own nearest.
 pub data Refusal { segment: Int, reason: Reason, potential: Millivolts, nearest: Millivolts }
 
+// Whether the refusal's reason is true of a segment that has this dwell time, and that would end
+// this many nanoseconds into its program. A fault in a potential comes before one in the timing.
+spec fn is_true_reason(grid: Grid, refusal: Refusal, dwell: Milliseconds, ends_at: Int) -> Bool {
+  match refusal.reason {
+    :potential(fault) => grid.has_fault(refusal.potential, fault)
+    :too_fast => grid.has(refusal.potential) and dwell < min_dwell
+    :too_long => grid.has(refusal.potential) and dwell >= min_dwell and ends_at > max_duration.units
+  }
+}
+
 pub data Pulse { level: Millivolts, width: Milliseconds }
+
+// When pulse i ends, in nanoseconds from the start.
+spec fn pulse_ends_at(pulses: [Pulse], i: Int) -> Int {
+  require 0 <= i < pulses.size
+
+  pulses[..i + 1].sum(pulse => pulse.width.units)
+}
+
+spec fn is_valid_pulse(grid: Grid, pulses: [Pulse], i: Int) -> Bool {
+  0 <= i < pulses.size
+    and grid.has(pulses[i].level)
+    and pulses[i].width >= min_dwell
+    and pulse_ends_at(pulses, i) <= max_duration.units
+}
 
 pub fn compile_pulses(grid: Grid, pulses: [Pulse]) -> Program fails Refusal {
   // Each pulse is one step, at exactly its level and for exactly its width.
@@ -80,15 +104,55 @@ pub fn compile_pulses(grid: Grid, pulses: [Pulse]) -> Program fails Refusal {
       and every i in 0..refusal.segment - 1 { grid.has(pulses[i].level) }
   }
 
-  compile(grid, pulses.map(pulse => Leg {
+  // A train is accepted if every pulse is valid. If not, the first invalid one is named, and why.
+  claim succeeds == every i in 0..pulses.size { is_valid_pulse(grid, pulses, i) }
+  claim if fails refusal {
+    at = refusal.segment - 1
+    not is_valid_pulse(grid, pulses, at)
+      and is_true_reason(grid, refusal, pulses[at].width, pulse_ends_at(pulses, at))
+      and every i in 0..at { is_valid_pulse(grid, pulses, i) }
+  }
+
+  legs = pulses.map(pulse => Leg {
     start: pulse.level,
     end: pulse.level,
     includes_start: true,
     dwell: pulse.width,
-  }))
+  })
+
+  // A pulse is valid just when its leg is acceptable.
+  prove every i in 0..pulses.size {
+    nanoseconds(grid, legs[..i + 1]) == pulse_ends_at(pulses, i)
+      and is_acceptable(grid, legs, i) == is_valid_pulse(grid, pulses, i)
+  }
+
+  compile(grid, legs)
 }
 
 pub type ScanRate = MillivoltsPerSecond where it > 0
+
+// When a sweep's segment i ends, in nanoseconds from the start. It has taken one step to apply the
+// first vertex, and one for each DAC step that it has covered since.
+spec fn sweep_ends_at(grid: Grid, dwell: Milliseconds, vertices: [Millivolts], i: Int) -> Int {
+  require 0 <= i < vertices.size
+
+  moves = range_list(0, i + 1).sum(j => moves_from(grid, vertices, j))
+  (1 + moves) * dwell.units
+}
+
+// How many DAC steps there are from vertex i to the next.
+spec fn moves_from(grid: Grid, vertices: [Millivolts], i: Int) -> Int {
+  if not 0 <= i < vertices.size { return 0 }
+  (vertices[(i + 1) % vertices.size].units - vertices[i].units).abs() / grid.step.units
+}
+
+spec fn is_valid_scan(grid: Grid, dwell: Milliseconds, vertices: [Millivolts], i: Int) -> Bool {
+  0 <= i < vertices.size
+    and grid.has(vertices[i])
+    and grid.has(vertices[(i + 1) % vertices.size])
+    and dwell >= min_dwell
+    and sweep_ends_at(grid, dwell, vertices, i) <= max_duration.units
+}
 
 // Segment n runs from the nth vertex to the next, and the last returns to the first vertex. One
 // that's already at its vertex has no steps.
@@ -126,6 +190,16 @@ pub fn compile_sweep(grid: Grid, rate: ScanRate, vertices: [Millivolts]) -> Prog
       and every i in 0..refusal.segment - 1 { grid.has(vertices[i]) and grid.has(vertices[i + 1]) }
   }
 
+  // A sweep is accepted if every segment is valid. If not, the first invalid one is named, and why.
+  spec step_time = dwell_at(grid, rate)
+  claim succeeds == every i in 0..vertices.size { is_valid_scan(grid, step_time, vertices, i) }
+  claim if fails refusal {
+    at = refusal.segment - 1
+    not is_valid_scan(grid, step_time, vertices, at)
+      and is_true_reason(grid, refusal, step_time, sweep_ends_at(grid, step_time, vertices, at))
+      and every i in 0..at { is_valid_scan(grid, step_time, vertices, i) }
+  }
+
   dwell = dwell_at(grid, rate)
   legs = List.filled_by(vertices.size, i => Leg {
     start: vertices[i],
@@ -134,7 +208,33 @@ pub fn compile_sweep(grid: Grid, rate: ScanRate, vertices: [Millivolts]) -> Prog
     dwell,
   })
 
+  prove every i in 0..vertices.size {
+    nanoseconds(grid, legs[..i + 1]) == sweep_ends_at(grid, dwell, vertices, i)
+      and is_acceptable(grid, legs, i) == is_valid_scan(grid, dwell, vertices, i)
+  } by {
+    legs_end_on_time(grid, dwell, vertices, legs, i)
+  }
+
   compile(grid, legs)
+}
+
+// Adding up a sweep's legs gives the same time as counting its steps.
+proof fn legs_end_on_time(
+  grid: Grid,
+  dwell: Milliseconds,
+  vertices: [Millivolts],
+  legs: [Leg],
+  i: Int,
+) {
+  require 0 <= i < vertices.size == legs.size
+  require every j, leg in legs {
+    leg.dwell == dwell
+      and steps_in(grid, leg) == moves_from(grid, vertices, j) + (if j == 0 { 1 } else { 0 })
+  }
+
+  claim nanoseconds(grid, legs[..i + 1]) == sweep_ends_at(grid, dwell, vertices, i)
+
+  if i > 0 { legs_end_on_time(grid, dwell, vertices, legs, i - 1) }
 }
 
 // How long one DAC step takes at this rate, to the nearest nanosecond.
@@ -199,6 +299,11 @@ fn compile(grid: Grid, legs: [Leg]) -> Program fails Refusal {
     leg = legs[refusal.segment - 1]
     refusal.potential == (if grid.has(leg.start) { leg.end } else { leg.start })
       and refusal.nearest == grid.nearest(refusal.potential)
+  }
+
+  claim if fails refusal {
+    at = refusal.segment - 1
+    is_true_reason(grid, refusal, legs[at].dwell, nanoseconds(grid, legs[..at + 1]))
   }
 
   var segments = List<Segment>(), duration: Milliseconds = 0
