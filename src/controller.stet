@@ -43,6 +43,15 @@ pub fn run() {
   Requests.close()
 }
 
+// The codes that the cell has been given so far, and how long it held each that it has measured.
+spec fn applied() -> List<Int> { Cell.apply.calls.map(call => Int(call.args.code)) }
+spec fn held() -> List<Int> { Cell.measure.calls.map(call => call.args.dwell.units) }
+
+spec fn is_played(compiled: Program) -> Bool {
+  applied() == program.codes_in(compiled.segments)
+    and held() == program.dwells_in(compiled.segments)
+}
+
 fn run_job(edit queue: Lineup, job: Job) {
   // A program drives the cell only while it has it, and releases it however it ends.
   claim before Cell.apply(_) { Cell.connect called and not Cell.release called }
@@ -50,6 +59,22 @@ fn run_job(edit queue: Lineup, job: Job) {
 
   // Whatever the cell is given is a code of the converter's, within the compliance limit.
   claim before Cell.apply(code) { job.program.grid.allows(code) }
+
+  // The cell is given the program's steps once each and in order, and measures each of them for its
+  // dwell time before the next. Nobody is told that a program has finished before all that is done.
+  claim before Cell.apply(code) {
+    Cell.measure.calls.size == Cell.apply.calls.size
+      and program.codes_in(job.program.segments).get(Cell.apply.calls.size) == code
+  }
+
+  claim before Cell.measure(dwell) {
+    Cell.apply.calls.size == Cell.measure.calls.size + 1
+      and program.dwells_in(job.program.segments).get(Cell.measure.calls.size) == dwell.units
+  }
+
+  claim before Outboxes.post(_, message) {
+    if message is :finished(id) { id == job.id and is_played(job.program) }
+  }
 
   Cell.connect()
   Outboxes.post(job.owner.id, :started(job.id))
@@ -68,11 +93,22 @@ fn run_job(edit queue: Lineup, job: Job) {
 
 // Applies each of the job's steps, and reports its current. Returns false if it had to stop early.
 fn play(edit queue: Lineup, job: Job) -> Bool {
+  spec segments = job.program.segments
+  claim if result { is_played(job.program) }
+
   // Each deadline is counted from the start, so that late wakes don't add up.
   start = Clock.monotonic()
   var time: Milliseconds = 0
   for i, segment in job.program.segments {
+    invariant applied() == program.codes_in(segments[..i])
+    invariant held() == program.dwells_in(segments[..i])
+    invariant Cell.measure.calls.size == Cell.apply.calls.size
+
     for index in 0..segment.step_count {
+      invariant applied() == program.codes_in(segments[..i]) + segment.codes()[..index]
+      invariant held() == program.dwells_in(segments[..i]) + segment.dwells()[..index]
+      invariant Cell.measure.calls.size == Cell.apply.calls.size
+
       if Outboxes.backlog(job.owner.id) >= max_backlog {
         abort(edit queue, job.owner.id, job.id, :not_reading)
         return false

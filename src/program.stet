@@ -1,5 +1,7 @@
 // Compiles what a student asks for into DAC codes with dwell times. Only this module can make a
 // Program, so its claims hold for everything that reaches the cell.
+part proofs/program
+
 import ./grid { Code, Fault, Grid }
 import ./units { Milliseconds, Millivolts, MillivoltsPerSecond }
 
@@ -14,11 +16,20 @@ const max_duration: Milliseconds = 7 * 24 * 60 * 60 * 1000
 pub data Segment { start: Code, end: Code, step_count: Size, dwell: Milliseconds }
   where step_count <= (end - start).abs() + 1
 
+// The segment's codes, in order.
+pub spec fn Segment.codes(self) -> List<Int> {
+  range_list(1 - @step_count, 1).map(offset => @end + offset * (@end - @start).sign())
+}
+
+// How long each of them is held, in nanoseconds.
+pub spec fn Segment.dwells(self) -> List<Int> { range_list(0, @step_count).map(_ => @dwell.units) }
+
 // Returns the code for one of the segment's steps, counting from 0.
 pub fn Segment.code_at(self, index: Size) -> Code {
   require index < @step_count
   claim min(@start, @end) <= result <= max(@start, @end)
   claim (@end - result).abs() == @step_count - 1 - index
+  claim result == @codes()[index]
 
   steps_left = @step_count - 1 - index
   if @start < @end { @end - steps_left } else { @end + steps_left }
@@ -34,6 +45,20 @@ pub type Program {
   claim @duration.units == @segments.sum(segment => segment.step_count * segment.dwell.units)
   claim 0 <= @duration <= max_duration
   claim every segment in @segments { segment.dwell >= min_dwell }
+
+// Every code that these segments give the cell, in order.
+pub spec fn codes_in(segments: [Segment]) -> List<Int> {
+  segments.flat_map(segment => segment.codes())
+}
+
+pub spec fn dwells_in(segments: [Segment]) -> List<Int> {
+  segments.flat_map(segment => segment.dwells())
+}
+
+// The potential of each step, in nanovolts.
+spec fn Program.potentials(self) -> List<Int> {
+  codes_in(@segments).map(code => @grid.nanovolts(code))
+}
 
 pub fn Program.step_count(self) -> Int { @segments.sum(segment => segment.step_count) }
 
@@ -146,6 +171,14 @@ spec fn moves_from(grid: Grid, vertices: [Millivolts], i: Int) -> Int {
   (vertices[(i + 1) % vertices.size].units - vertices[i].units).abs() / grid.step.units
 }
 
+// The potentials on the way from vertex i to the next, in nanovolts, leaving out the one it's at.
+spec fn ramp_from(grid: Grid, vertices: [Millivolts], i: Int) -> List<Int> {
+  if not 0 <= i < vertices.size { return [] }
+  from = vertices[i].units
+  direction = (vertices[(i + 1) % vertices.size].units - from).sign()
+  range_list(1, moves_from(grid, vertices, i) + 1).map(n => from + n * direction * grid.step.units)
+}
+
 spec fn is_valid_scan(grid: Grid, dwell: Milliseconds, vertices: [Millivolts], i: Int) -> Bool {
   0 <= i < vertices.size
     and grid.has(vertices[i])
@@ -169,6 +202,14 @@ pub fn compile_sweep(grid: Grid, rate: ScanRate, vertices: [Millivolts]) -> Prog
         and moves * grid.step.units == (next.units - vertex.units).abs()
         and segment.dwell == dwell_at(grid, rate)
     }
+  }
+
+  // Step by step, that's the first vertex, and then every potential on the way round the cycle.
+  claim if succeeds and vertices.size > 0 {
+    ramps = range_list(0, vertices.size).flat_map(i => ramp_from(grid, vertices, i))
+    result.potentials() == [vertices[0].units] + ramps
+  } by {
+    sweep_follows_ramps(grid, vertices, result.segments, vertices.size)
   }
 
   claim if succeeds {
@@ -216,25 +257,6 @@ pub fn compile_sweep(grid: Grid, rate: ScanRate, vertices: [Millivolts]) -> Prog
   }
 
   compile(grid, legs)
-}
-
-// Adding up a sweep's legs gives the same time as counting its steps.
-proof fn legs_end_on_time(
-  grid: Grid,
-  dwell: Milliseconds,
-  vertices: [Millivolts],
-  legs: [Leg],
-  i: Int,
-) {
-  require 0 <= i < vertices.size == legs.size
-  require every j, leg in legs {
-    leg.dwell == dwell
-      and steps_in(grid, leg) == moves_from(grid, vertices, j) + (if j == 0 { 1 } else { 0 })
-  }
-
-  claim nanoseconds(grid, legs[..i + 1]) == sweep_ends_at(grid, dwell, vertices, i)
-
-  if i > 0 { legs_end_on_time(grid, dwell, vertices, legs, i - 1) }
 }
 
 // How long one DAC step takes at this rate, to the nearest nanosecond.

@@ -1,0 +1,50 @@
+// Lemmas for the claims about a sweep.
+part of program
+
+// Adding up a sweep's legs gives the same time as counting its steps.
+proof fn legs_end_on_time(
+  grid: Grid,
+  dwell: Milliseconds,
+  vertices: [Millivolts],
+  legs: [Leg],
+  i: Int,
+) {
+  require 0 <= i < vertices.size == legs.size
+  require every j, leg in legs {
+    leg.dwell == dwell
+      and steps_in(grid, leg) == moves_from(grid, vertices, j) + (if j == 0 { 1 } else { 0 })
+  }
+
+  claim nanoseconds(grid, legs[..i + 1]) == sweep_ends_at(grid, dwell, vertices, i)
+
+  if i > 0 { legs_end_on_time(grid, dwell, vertices, legs, i - 1) }
+}
+
+spec fn is_scan_of(grid: Grid, vertices: [Millivolts], i: Int, segment: Segment) -> Bool {
+  0 <= i < vertices.size
+    and grid.nanovolts(segment.start) == vertices[i].units
+    and grid.nanovolts(segment.end) == vertices[(i + 1) % vertices.size].units
+    and segment.step_count == (segment.end - segment.start).abs() + (if i == 0 { 1 } else { 0 })
+}
+
+proof fn segment_follows_ramp(grid: Grid, vertices: [Millivolts], i: Int, segment: Segment) {
+  require is_scan_of(grid, vertices, i, segment)
+  claim segment.codes().map(code => grid.nanovolts(code))
+    == (if i == 0 { [vertices[0].units] } else { [] }) + ramp_from(grid, vertices, i)
+
+  prove moves_from(grid, vertices, i) == (segment.end - segment.start).abs()
+  prove (grid.nanovolts(segment.end) - grid.nanovolts(segment.start)).sign()
+    == (segment.end - segment.start).sign()
+}
+
+// The first `count` segments give the first vertex, and then the first `count` ramps.
+proof fn sweep_follows_ramps(grid: Grid, vertices: [Millivolts], segments: [Segment], count: Int) {
+  require 1 <= count <= vertices.size == segments.size
+  require every i, segment in segments { is_scan_of(grid, vertices, i, segment) }
+  claim codes_in(segments[..count]).map(code => grid.nanovolts(code))
+    == [vertices[0].units] + range_list(0, count).flat_map(i => ramp_from(grid, vertices, i))
+
+  if count > 1 { sweep_follows_ramps(grid, vertices, segments, count - 1) }
+  segment_follows_ramp(grid, vertices, count - 1, segments[count - 1])
+  prove codes_in(segments[..count]) == codes_in(segments[..count - 1]) + segments[count - 1].codes()
+}
