@@ -6,6 +6,7 @@ import server/config
 import server/listener
 import server/mailbox
 import ./cell { Cell }
+import ./grid { Grid }
 import ./lineup { Denial, Job, Lineup, Student, StudentId }
 import ./messages { AbortReason, Entry, Sample }
 import ./outboxes { Outboxes }
@@ -25,15 +26,20 @@ pub type Request =
 pub shared port Requests = mailbox.Mailbox<Request, ()>
 
 // Runs the queue's programs in turn, until it's canceled.
-pub fn run() {
+pub fn run(grid: Grid) {
   // The cell is connected only when the program before has released it.
   claim before Cell.connect() { Cell.release.calls.size == Cell.connect.calls.size }
   claim never uses Cell except [run_job]
+
+  // Whatever is sent to the controller, the cell only gets codes that this grid allows.
+  claim before Cell.apply(code) { grid.allows(code) }
 
   var queue = Lineup.new()
   while not tasks.is_canceled() {
     // In a shutdown, each student's leaving would otherwise start the next one's program.
     if not listener.is_draining() and queue.jobs.first() is some(job) {
+      // A proof can't follow a program through the mailbox, so this is checked.
+      if job.program.grid != grid { panic("every program is compiled for the cell's own grid") }
       run_job(edit queue, copy job)
     } else {
       serve_one(edit queue, forever)

@@ -1,4 +1,5 @@
 // These tests run the controller with several students at once, and watch the cell itself.
+import sim
 import ./grid { Code, Grid }
 import ./messages { Message }
 import ./program { Pulse }
@@ -50,6 +51,8 @@ fn submit_pulses() -> StudentId {
   id
 }
 
+fn run_usual() { run(usual) }
+
 fn one_program_drives() -> Bool {
   0 <= Cell.drivers <= 1
     and Cell.turns.all(codes => codes.all(code => student_of(code) == student_of(codes[0])))
@@ -76,7 +79,7 @@ fn follow(plan: Plan) -> (StudentId, List<Message>) {
 test "one program drives the cell at a time, whoever aborts or leaves" (plans: [Plan; 3]) {
   outcomes = always(
     one_program_drives,
-    () => simulate(only: [], () => tasks.cancel_when(() => tasks.map(plans, follow), run)),
+    () => simulate(only: [], () => tasks.cancel_when(() => tasks.map(plans, follow), run_usual)),
   )
   expect Cell.drivers == 0
 
@@ -108,7 +111,7 @@ test "the cell is released when the controller is stopped in the middle of a pro
     _ = submit_pulses()
     _ = tasks.sleep(5ms)
     expect Cell.drivers == 1
-  }, run)
+  }, run_usual)
 
   expect Cell.drivers == 0 and Cell.turns.size == 1
 }
@@ -124,5 +127,21 @@ test "a program whose owner isn't reading is aborted, and the next one runs" {
     while Outboxes.backlog(deaf) > 0 { last = Outboxes.take_batch(deaf).last() }
     expect last == :aborted(1, :not_reading)
     expect Cell.turns == [codes_of(deaf)[..1], codes_of(next)]
-  }, run)
+  }, run_usual)
+}
+
+test "a program that was compiled for other limits never reaches the cell" {
+  sim.allow_panics(1)
+  stricter = Grid { ..usual, compliance: 50 }
+  expect tasks.isolated(
+    () => tasks.cancel_when(
+      () => {
+        _ = submit_pulses()
+        _ = tasks.sleep(1m)
+      },
+      () => run(stricter),
+    )
+  ) fails tasks.StopReport { .. }
+
+  expect Cell.turns.is_empty()
 }

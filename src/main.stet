@@ -11,6 +11,7 @@ import ./cell { Cell, SimulatedCell }
 import ./controller { Requests }
 import ./grid { Bits, Compliance, Grid, StepSize }
 import ./outboxes { Outboxes }
+import ./program
 import ./session
 
 // Runs students' sweep and pulse programs on one simulated cell.
@@ -24,6 +25,18 @@ data Options is cli.Cli {
 // The controller's claims about the cell hold for the whole server, since nothing else reaches it.
 claim never uses Cell except [controller.run]
 
+spec fn is_operators(grid: Grid) -> Bool {
+  any cli.read<Options>(_, _, _, _, _) returned options {
+    grid == Grid { compliance: options.compliance, step: options.step, bits: options.bits }
+  }
+}
+
+// The limits that the operator set are the ones that the cell is built on, that every program is
+// compiled for, and that the controller holds each code to.
+claim before SimulatedCell.new(grid) { is_operators(grid) }
+claim before program.compile(grid, _) { is_operators(grid) }
+claim before controller.run(grid) { is_operators(grid) }
+
 // The exit code is 2 for a bad option, and 1 for any other failure.
 fn main() {
   Options { listen: address, compliance, step, bits } = cli.read<Options>("potentiostat")
@@ -36,7 +49,7 @@ fn main() {
       port => Console.line("listening on {address.line_with_port(port)}"),
       connection => session.serve(edit connection, grid),
       session.send_goodbye,
-      background: controller.run,
+      background: () => controller.run(grid),
     )
     if not has_listened { tasks.quit(1) }
   }

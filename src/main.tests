@@ -32,6 +32,22 @@ test "the operator chooses the limits" {
   })
 }
 
+test "the compiler and the cell both go by the operator's limits" {
+  with_server(["--compliance", "100", "--step", "4", "--bits", "8"], () => {
+    join("ann")
+    expect send("ann", "pulses 104:99\nsweep 100 0 -2\n") == """
+      refused segment=1 reason=beyond_compliance potential=104 nearest=100
+      refused segment=1 reason=off_grid potential=-2 nearest=0
+
+      """
+
+    // This is the current for 100 mV, which the cell only sees if it reads the code in the same
+    // way.
+    expect send_until("ann", "pulses 100:99\n", "finished")
+      .contains(" code=153 potential=100 current=37.420065\n")
+  })
+}
+
 test "a connection that doesn't begin with hello is closed" {
   with_server(() => {
     reply = write_bytes("ann", each("queue\nhello ann\n", "x".repeat(300)), 1s)
