@@ -53,9 +53,15 @@ pub fn run(grid: Grid) {
 spec fn applied() -> List<Int> { Cell.apply.calls.map(call => Int(call.args.code)) }
 spec fn held() -> List<Int> { Cell.measure.calls.map(call => call.args.dwell.units) }
 
+// How many measurements have been posted, to anyone.
+spec fn reported() -> Int {
+  Outboxes.post.calls.count(call => call.args.message is :step(_))
+}
+
 spec fn is_played(compiled: Program) -> Bool {
   applied() == program.codes_in(compiled.segments)
     and held() == program.dwells_in(compiled.segments)
+    and reported() == Cell.measure.calls.size
 }
 
 fn run_job(edit queue: Lineup, job: Job) {
@@ -82,6 +88,22 @@ fn run_job(edit queue: Lineup, job: Job) {
     if message is :finished(id) { id == job.id and is_played(job.program) }
   }
 
+  // Each measurement is posted once, in order, as it was made, and only to the program's owner.
+  claim before Outboxes.post(student, message) {
+    if message is :step(sample) {
+      student == job.owner.id
+        and sample.program == job.id
+        and reported() + 1 == Cell.measure.calls.size
+        and applied().last() == sample.code
+        and sample.potential.units == job.program.grid.nanovolts(sample.code)
+        and sample.time.units == held().sum()
+        and last Cell.measure returned current
+        and current == sample.current
+    }
+  }
+
+  claim before Cell.apply(_) { reported() == Cell.measure.calls.size }
+
   Cell.connect()
   Outboxes.post(job.owner.id, :started(job.id))
   is_complete = play(edit queue, job)
@@ -107,13 +129,14 @@ fn play(edit queue: Lineup, job: Job) -> Bool {
   var time: Milliseconds = 0
   for i, segment in job.program.segments {
     invariant applied() == program.codes_in(segments[..i])
-    invariant held() == program.dwells_in(segments[..i])
-    invariant Cell.measure.calls.size == Cell.apply.calls.size
+    invariant held() == program.dwells_in(segments[..i]) and time.units == held().sum()
+    invariant reported() == Cell.measure.calls.size == Cell.apply.calls.size
 
     for index in 0..segment.step_count {
       invariant applied() == program.codes_in(segments[..i]) + segment.codes()[..index]
       invariant held() == program.dwells_in(segments[..i]) + segment.dwells()[..index]
-      invariant Cell.measure.calls.size == Cell.apply.calls.size
+      invariant time.units == held().sum()
+      invariant reported() == Cell.measure.calls.size == Cell.apply.calls.size
 
       if Outboxes.backlog(job.owner.id) >= max_backlog {
         abort(edit queue, job.owner.id, job.id, :not_reading)
@@ -144,7 +167,11 @@ fn play(edit queue: Lineup, job: Job) -> Bool {
 // Serves requests until the deadline, or returns false if the running job has to stop before then.
 // It looks for one even if the deadline has passed, so a program that's behind can't shut them out.
 fn hold(edit queue: Lineup, job: Job, deadline: MonotonicTime) -> Bool {
+  claim reported() == 0
+
   loop {
+    invariant reported() == 0
+
     serve_one(edit queue, deadline - Clock.monotonic())
     if not queue.is_first(job.id) or tasks.is_canceled() { return false }
     if Clock.monotonic() >= deadline { return true }
@@ -153,6 +180,9 @@ fn hold(edit queue: Lineup, job: Job, deadline: MonotonicTime) -> Bool {
 
 // Answers the next request, if there's one within `patience`.
 fn serve_one(edit queue: Lineup, patience: Duration) {
+  // No request gets anyone a measurement.
+  claim reported() == 0
+
   if not tasks.yield_now() { return }
   received = if patience > 0s {
     tasks.limit_waits(patience, () => mailbox.receive(Requests))

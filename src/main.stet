@@ -25,6 +25,10 @@ data Options is cli.Cli {
 // The controller's claims about the cell hold for the whole server, since nothing else reaches it.
 claim never uses Cell except [controller.run]
 
+// Nor does anything reach the outboxes, but the two functions whose claims say who gets what.
+claim never uses Outboxes except [controller.run, session.serve]
+claim never uses Outboxes.take_batch except [session.serve]
+
 spec fn is_operators(grid: Grid) -> Bool {
   any cli.read<Options>(_, _, _, _, _) returned options {
     grid == Grid { compliance: options.compliance, step: options.step, bits: options.bits }

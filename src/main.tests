@@ -78,6 +78,40 @@ test "a program's owner gets the current at each step, and nobody else does" {
   })
 }
 
+// Bo is told exactly the same in every case, down to the current that he measures after Ann.
+test "nothing that another student is told depends on a program's potentials" {
+  levels = each("0:5000 0:5000", "2000:5000 -2000:5000", "-0.5:5000 1234.5:5000")
+  with_server(() => {
+    join("ann")
+    _ = send("ann", "pulses {levels}\n")
+    told = send_until("bo", "hello ann\nqueue\nabort 1\npulses 0.2:1\npulses 100:99\n", "finished")
+    expect told == """
+      welcome name=ann compliance=2000 step=0.5 bits=16
+      queue size=1
+      entry place=0 program=1 owner=ann yours=false duration=10000
+      error reason=not_yours
+      refused segment=1 reason=off_grid potential=0.2 nearest=0
+      queued program=2 place=1 steps=1 duration=99
+      started program=2
+      step program=2 segment=1 time=99 code=32968 potential=100 current=37.420065
+      finished program=2
+
+      """
+  })
+}
+
+test "a student who reconnects gets nothing from the connection before" {
+  with_server(() => {
+    join("ann")
+    _ = write_bytes("ann", "sweep 100 0 2000\npulses 5:1\n", 100ms)
+    wait(1s)
+    close("ann")
+    expect send("ann", "hello ann\n") == "welcome name=ann compliance=2000 step=0.5 bits=16\n"
+    wait(1m)
+    expect send("ann", "queue\n") == "queue size=0\n"
+  })
+}
+
 test "a program waits its turn, and each step lasts for its dwell time" {
   with_server(() => {
     join("ann")

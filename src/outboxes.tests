@@ -19,4 +19,5 @@ test "a newcomer doesn't get the messages of a student who has left" {
   bo = Outboxes.open()
   Outboxes.post(ann, numbered(1))
   expect Outboxes.backlog(ann) == 0 and Outboxes.backlog(bo) == 0
+  expect Outboxes.take_batch(ann).is_empty() and Outboxes.take_batch(bo).is_empty()
 }
