@@ -23,6 +23,14 @@ pub type Request =
   | show_queue(StudentId)
   | leave(StudentId)
 
+// The student on whose behalf a request is made.
+pub spec fn Request.sender(self) -> StudentId {
+  match self {
+    :submit(student, _) => student.id
+    :abort(student, _) | :show_queue(student) | :leave(student) => student
+  }
+}
+
 pub shared port Requests = mailbox.Mailbox<Request, ()>
 
 // Runs the queue's programs in turn, until it's canceled.
@@ -30,12 +38,13 @@ pub fn run(grid: Grid) {
   // The cell is connected only when the program before has released it.
   claim before Cell.connect() { Cell.release.calls.size == Cell.connect.calls.size }
   claim never uses Cell except [run_job]
+  claim never uses Lineup.remove except [run_job, answer]
 
   // Whatever is sent to the controller, the cell only gets codes that this grid allows.
   claim before Cell.apply(code) { grid.allows(code) }
 
   var queue = Lineup.new()
-  while not tasks.is_canceled() {
+  while not is_stopping() {
     // In a shutdown, each student's leaving would otherwise start the next one's program.
     if not listener.is_draining() and queue.jobs.first() is some(job) {
       // A proof can't follow a program through the mailbox, so this is checked.
@@ -48,6 +57,9 @@ pub fn run(grid: Grid) {
 
   Requests.close()
 }
+
+// A claim can ask what this returned, as it can't of a function in `tasks`.
+fn is_stopping() -> Bool { tasks.is_canceled() }
 
 // The codes that the cell has been given so far, and how long it held each that it has measured.
 spec fn applied() -> List<Int> { Cell.apply.calls.map(call => Int(call.args.code)) }
@@ -64,7 +76,22 @@ spec fn is_played(compiled: Program) -> Bool {
     and reported() == Cell.measure.calls.size
 }
 
+spec fn is_deaf(student: StudentId) -> Bool {
+  last Outboxes.backlog(student) returned backlog and backlog >= max_backlog
+}
+
 fn run_job(edit queue: Lineup, job: Job) {
+  // Only the program at the front runs, and it doesn't stay there to be run again.
+  proved require queue.jobs.first() == job
+  claim not queue.is_first(job.id) or is_stopping returned true
+
+  // It's taken out when it has finished or its owner has stopped reading. Any other removal is one
+  // that the student has just asked for.
+  claim before Lineup.remove(_, student, id) {
+    (id == job.id and (is_played(job.program) or is_deaf(job.owner.id)))
+      or (last next_request returned some((_, request)) and withdraws(request, student, id))
+  }
+
   // A program drives the cell only while it has it, and releases it however it ends.
   claim before Cell.apply(_) { Cell.connect called and not Cell.release called }
   claim Cell.connect.calls.size == 1 and Cell.release.calls.size == 1
@@ -122,7 +149,9 @@ fn run_job(edit queue: Lineup, job: Job) {
 // Applies each of the job's steps, and reports its current. Returns false if it had to stop early.
 fn play(edit queue: Lineup, job: Job) -> Bool {
   spec segments = job.program.segments
-  claim if result { is_played(job.program) }
+  proved require queue.jobs.first() == job
+  claim if result { is_played(job.program) and queue.jobs.first() == job }
+  claim result or not queue.is_first(job.id) or is_stopping returned true
 
   // Each deadline is counted from the start, so that late wakes don't add up.
   start = Clock.monotonic()
@@ -131,14 +160,17 @@ fn play(edit queue: Lineup, job: Job) -> Bool {
     invariant applied() == program.codes_in(segments[..i])
     invariant held() == program.dwells_in(segments[..i]) and time.units == held().sum()
     invariant reported() == Cell.measure.calls.size == Cell.apply.calls.size
+    invariant queue.jobs.first() == job
 
     for index in 0..segment.step_count {
       invariant applied() == program.codes_in(segments[..i]) + segment.codes()[..index]
       invariant held() == program.dwells_in(segments[..i]) + segment.dwells()[..index]
       invariant time.units == held().sum()
       invariant reported() == Cell.measure.calls.size == Cell.apply.calls.size
+      invariant queue.jobs.first() == job
 
       if Outboxes.backlog(job.owner.id) >= max_backlog {
+        prove queue.jobs.has(job)  // So the abort succeeds.
         abort(edit queue, job.owner.id, job.id, :not_reading)
         return false
       }
@@ -167,30 +199,63 @@ fn play(edit queue: Lineup, job: Job) -> Bool {
 // Serves requests until the deadline, or returns false if the running job has to stop before then.
 // It looks for one even if the deadline has passed, so a program that's behind can't shut them out.
 fn hold(edit queue: Lineup, job: Job, deadline: MonotonicTime) -> Bool {
+  proved require queue.jobs.first() == job
+  claim if result { queue.jobs.first() == job }
+  claim result or not queue.is_first(job.id) or is_stopping returned true
   claim reported() == 0
 
   loop {
-    invariant reported() == 0
+    invariant reported() == 0 and queue.jobs.first() == job
 
     serve_one(edit queue, deadline - Clock.monotonic())
-    if not queue.is_first(job.id) or tasks.is_canceled() { return false }
+    if not queue.is_first(job.id) or is_stopping() { return false }
     if Clock.monotonic() >= deadline { return true }
   }
 }
 
 // Answers the next request, if there's one within `patience`.
 fn serve_one(edit queue: Lineup, patience: Duration) {
-  // No request gets anyone a measurement.
   claim reported() == 0
 
-  if not tasks.yield_now() { return }
-  received = if patience > 0s {
+  (ticket, request) = next_request(patience) else return
+  answer(edit queue, request)
+  Requests.reply(ticket, ())
+}
+
+fn next_request(patience: Duration) -> (mailbox.Ticket, Request)? {
+  if not tasks.yield_now() { return none }
+  if patience > 0s {
     tasks.limit_waits(patience, () => mailbox.receive(Requests))
   } else {
     Requests.try_receive()
   }
+}
 
-  (ticket, request) = received else return
+// Whether the request is this student asking to take this program out of the queue.
+spec fn withdraws(request: Request, student: StudentId, id: Int) -> Bool {
+  request == :abort(student, id) or request == :leave(student)
+}
+
+fn answer(edit queue: Lineup, request: Request) {
+  // A program leaves the queue if its owner withdraws it, and stays if not.
+  claim every job in (old queue).jobs {
+    queue.jobs.has(job) == not withdraws(request, job.owner.id, job.id)
+  }
+
+  // The only one that joins it is the one that's submitted, and it belongs to its sender.
+  claim every job in queue.jobs {
+    (old queue).jobs.has(job)
+      or (request == :submit(job.owner, job.program) and queue.jobs == (old queue).jobs + [job])
+  }
+
+  // The sender is answered and nobody else is told anything. No request gets anyone a result.
+  claim request is :leave(_) or Outboxes.post.calls.size == 1
+  claim before Outboxes.post(student, message) {
+    student == request.sender() and message is not :finished(_)
+  }
+
+  claim reported() == 0
+
   match request {
     :submit(student, program) => submit(edit queue, student, program)
     :abort(student, id) => abort(edit queue, student, id, :requested)
@@ -199,8 +264,6 @@ fn serve_one(edit queue: Lineup, patience: Duration) {
       abort(edit queue, student, job.id, :disconnected)
     }
   }
-
-  Requests.reply(ticket, ())
 }
 
 fn submit(edit queue: Lineup, student: Student, program: Frozen<Program>) {
@@ -230,6 +293,18 @@ fn abort(edit queue: Lineup, student: StudentId, id: Int, reason: AbortReason) {
 }
 
 fn show_queue(queue: Lineup, student: StudentId) {
+  // The listing is the whole queue in order, with each program's own duration.
+  claim before Outboxes.post(_, message) {
+    message is :queue(listed)
+      and listed.size == queue.jobs.size
+      and every place, job in queue.jobs {
+        listed[place].program == job.id
+          and listed[place].owner == job.owner.name
+          and listed[place].is_yours == (job.owner.id == student)
+          and listed[place].duration == job.program.duration
+      }
+  }
+
   entries = queue.jobs.map(job => Entry {
     program: job.id,
     owner: job.owner.name,

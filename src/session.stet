@@ -33,11 +33,11 @@ fn leave(student: StudentId) {
 }
 
 pub fn serve(edit connection: listener.Connection, grid: Grid) fails listener.EndReason {
-  // A connection reads no outbox but the one that it opened, and posts no measurements.
+  // A connection reads no outbox but the one that it opened, and posts no results.
   claim Outboxes.open.calls.size <= 1
   claim before Outboxes.take_batch(student) { Outboxes.open returned student }
   claim before Outboxes.post(student, message) {
-    Outboxes.open returned student and message is not :step(_)
+    Outboxes.open returned student and message is not :step(_) | :finished(_)
   }
 
   connection.mark_idle()
