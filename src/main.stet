@@ -25,9 +25,11 @@ data Options is cli.Cli {
 // The controller's claims about the cell hold for the whole server, since nothing else reaches it.
 claim never uses Cell except [controller.run]
 
-// Nor does anything reach the outboxes, but the two functions whose claims say who gets what.
+// Nor does anything reach the outboxes or the mailbox, but the functions whose claims say who is
+// told what, and on whose behalf a request is made.
 claim never uses Outboxes except [controller.run, session.serve]
 claim never uses Outboxes.take_batch except [session.serve]
+claim never uses Requests except [controller.run, session.serve]
 
 spec fn is_operators(grid: Grid) -> Bool {
   any cli.read<Options>(_, _, _, _, _) returned options {

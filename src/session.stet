@@ -26,6 +26,8 @@ pub const options: listener.Options = listener.Options {
 unique type Presence { student: StudentId } cleanup leave(student)
 
 fn leave(student: StudentId) {
+  claim before mailbox.call<Request, ()>(_, sent, _) { sent == :leave(student) }
+
   Outboxes.close(student)
 
   // This only fails if the server is stopping, and then no program goes on running.
@@ -39,6 +41,10 @@ pub fn serve(edit connection: listener.Connection, grid: Grid) fails listener.En
   claim before Outboxes.post(student, message) {
     Outboxes.open returned student and message is not :step(_) | :finished(_)
   }
+
+  // Its commands are obeyed on nobody's behalf but its own.
+  claim before obey(_, student, _) { Outboxes.open returned student.id }
+  claim never uses Requests except [obey, leave]
 
   connection.mark_idle()
 
@@ -70,6 +76,19 @@ pub fn serve(edit connection: listener.Connection, grid: Grid) fails listener.En
 }
 
 fn obey(line: [u8], student: Student, grid: Grid) fails listener.EndReason {
+  // What the controller is sent, or the student is refused, is what came of this line.
+  claim before request_for(asked, _, _) { commands.parse(line) returned asked }
+  claim before mailbox.call<Request, ()>(_, sent, _) {
+    request_for returned sent and sent.sender() == student.id
+  }
+
+  claim before Outboxes.post(_, message) {
+    if message is :refused(told) { request_for failed told }
+  }
+
+  // Each line gets an error or is passed on, once.
+  claim if succeeds { Outboxes.post.calls.size + mailbox.call.calls.size == 1 }
+
   command = commands.parse(line) catch problem {
     return Outboxes.post(student.id, :error(:syntax(problem)))
   }
@@ -89,6 +108,33 @@ fn obey(line: [u8], student: Student, grid: Grid) fails listener.EndReason {
 
 // A program is compiled in its student's own task, so that the controller isn't held up.
 fn request_for(command: Command, student: Student, grid: Grid) -> Request fails Refusal {
+  // A program is compiled from just the numbers in the command.
+  claim before program.compile_sweep(_, rate, vertices) {
+    command is :sweep(asked_rate, asked_vertices)
+      and rate == asked_rate
+      and vertices == asked_vertices
+  }
+
+  claim before program.compile_pulses(_, pulses) { command is :pulses(asked) and pulses == asked }
+  claim if fails refusal {
+    program.compile_sweep failed refusal or program.compile_pulses failed refusal
+  }
+
+  claim if succeeds {
+    match command {
+      :sweep(_, _) => result is :submit(owner, sent)
+        and owner == student
+        and last program.compile_sweep returned compiled
+        and sent == compiled
+      :pulses(_) => result is :submit(owner, sent)
+        and owner == student
+        and last program.compile_pulses returned compiled
+        and sent == compiled
+      :abort(id) => result == :abort(student.id, id)
+      :queue => result == :show_queue(student.id)
+    }
+  }
+
   match command {
     :sweep(rate, vertices) => submission(student, program.compile_sweep(grid, rate, vertices))
     :pulses(pulses) => submission(student, program.compile_pulses(grid, pulses))
