@@ -28,7 +28,25 @@ pub type SyntaxError = unknown_command | missing_argument | bad_argument(word: I
 
 pub fn parse(line: [u8]) -> Command fails SyntaxError {
   text = line.utf8_lossy()
-  words = text.words().list()
+  parse_words(text.words().list())
+}
+
+fn parse_words(words: [Str]) -> Command fails SyntaxError {
+  // A command has the value of every number that was sent, in order, and nothing else.
+  claim if succeeds {
+    match result {
+      :sweep(rate, vertices) => words[0] == "sweep"
+        and MillivoltsPerSecond.read(words[1]) == rate
+        and vertices.size == words.size - 2
+        and every i, vertex in vertices { Millivolts.read(words[i + 2]) == vertex }
+      :pulses(pulses) => words[0] == "pulses"
+        and pulses.size == words.size - 1
+        and every i, pulse in pulses { read_pulse(words[i + 1]) == pulse }
+      :abort(id) => words.size == 2 and words[0] == "abort" and words[1].to_int() == id
+      :queue => words.size == 1 and words[0] == "queue"
+    }
+  }
+
   match words {
     ["sweep", rate, _, _, ..] => :sweep(
       read_rate(rate) else fail :bad_argument(2),
@@ -57,6 +75,12 @@ fn read_rate(word: Str) -> ScanRate? { ScanRate.of(try MillivoltsPerSecond.read(
 
 // Reads LEVEL:WIDTH.
 fn read_pulse(word: Str) -> Pulse? {
+  claim if result is some(pulse) {
+    word.cut(':') is (level, some(width))
+      and Millivolts.read(level) == pulse.level
+      and Milliseconds.read(width) == pulse.width
+  }
+
   (level, width) = word.cut(':')
   Pulse { level: try Millivolts.read(level), width: try Milliseconds.read(try width) }
 }

@@ -1,3 +1,5 @@
+import ./units
+
 test "a hello has one plain name" {
   expect parse_hello("hello ann") == "ann"
   expect parse_hello(" hello  Bo_2.b-c ") == "Bo_2.b-c"
@@ -24,6 +26,25 @@ test "a pulse has a level and a width" {
     == :pulses([Pulse { level: 100, width: 50 }, Pulse { level: -0.5, width: 0.25 }])
   expect parse("pulses") fails :missing_argument
   expect parse("pulses 1:1 {each("5", "5:", ":5", "5:5:5")}") fails :bad_argument(3)
+}
+
+// The numbers are written as the server writes them, so a student can send back a `nearest`.
+test "any sweep reads back as it was written" (
+  rate: ScanRate,
+  first: Millivolts,
+  second: Millivolts,
+  rest: List<Millivolts>,
+) {
+  vertices = [first, second] + rest
+  line = "sweep {units.text(MillivoltsPerSecond(rate))} "
+    + vertices.map(vertex => units.text(vertex)).join(" ")
+  expect parse(line) == :sweep(rate, vertices)
+}
+
+test "any train reads back as it was written" (first: Pulse, rest: List<Pulse>) {
+  pulses = [first] + rest
+  words = pulses.map(pulse => "{units.text(pulse.level)}:{units.text(pulse.width)}")
+  expect parse("pulses " + words.join(" ")) == :pulses(pulses)
 }
 
 test "an abort names one program" {
