@@ -1,6 +1,8 @@
 // These tests run the real main on a simulated network and clock.
 import tasks
-import server/scenarios { checkpoint, close, send_sigterm, wait, write_bytes, write_bytes_until }
+import server/scenarios {
+  checkpoint, close, run_command, send_sigterm, wait, write_bytes, write_bytes_until,
+}
 
 with scenarios
 
@@ -29,6 +31,27 @@ test "a student is welcomed with the cell's limits" {
 test "the operator chooses the limits" {
   with_server(["--compliance", "1500.5", "--step", "0.0625", "--bits", "18"], () => {
     expect send("ann", "hello ann\n") == "welcome name=ann compliance=1500.5 step=0.0625 bits=18\n"
+  })
+}
+
+test "the server doesn't start with limits that make no sense" {
+  option = each(
+    "--compliance 0",
+    "--compliance -5",
+    "--step 0",
+    "--step 0.0000001",
+    "--bits 0",
+    "--bits 33",
+  )
+  scenarios.run(main, autostart: false, () => {
+    expect run_command("--listen 127.0.0.1:8090 {option}").exit_code == 2
+  })
+}
+
+test "a second server can't take the first one's address" {
+  with_server(() => {
+    expect run_command("--listen 127.0.0.1:8090").exit_code == 1
+    join("ann")
   })
 }
 
@@ -289,6 +312,21 @@ test "a student who has fallen behind can abort, and misses no step before that"
     steps = told.lines().filter(line => line.starts_with("step "))
     expect steps.size > 4000
     for i, line in steps { expect line.contains(" code={28768 + i} ") }
+  })
+}
+
+test "a student who reads nothing for a minute is disconnected, and gives up the cell" {
+  with_server(() => {
+    join("ann")
+    join("bo")
+    _ = write_bytes("ann", "sweep 100 -2000 2000 -2000 2000\n", 1ms)
+    since = checkpoint()
+    expect send("bo", "pulses 0:1\n") == "queued program=2 place=1 steps=1 duration=1\n"
+
+    // It takes a few seconds to fill Ann's connection, and her sweep would run for 160.
+    _ = write_bytes_until("bo", "", 2m, reply => reply.bytes().contains("finished program=2"))
+    expect 60_000 <= checkpoint().at - since.at < 75_000
+    expect since.was_logged(`aborted student="ann" program=1 reason="disconnected"`)
   })
 }
 

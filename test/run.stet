@@ -83,6 +83,28 @@ fn check_short_memory(port: net.Port) {
   if last_reply != "error reason=queue_full" { panic("the last reply was {last_reply}") }
 }
 
+// With 32 MB, there's room for 64 connections. The next is turned away, and nobody is pushed out.
+fn check_full_server(port: net.Port) {
+  var students = List<net.Conn>()
+  for i in 0..64 { students.push(join(port, "student-{i}")) }
+  _ = ask(students[0], "pulses 0:3600000\n", "started")
+
+  late = net.connect("127.0.0.1", port)
+  reply = ask(late, "hello late\n", "=")
+  if reply != ["bye reason=server_full"] { panic("a full server said {reply}") }
+  if late.next() is not none { panic("the connection stayed open after `bye`") }
+
+  for student in students {
+    if ask(student, "queue\n", "entry")[0] != "queue size=1" { panic("the queue has changed") }
+  }
+
+  // A student who leaves makes room. The next program's end shows that the server has noticed.
+  _ = ask(students[1], "pulses 0:1\n", "queued")
+  _ = students.remove(0)
+  _ = ask(students[0], "", "finished")
+  _ = ask(join(port, "late"), "pulses 0:1\n", "finished")
+}
+
 fn with_server<E>(memory: Setting, check: fn(net.Port) fails E) {
   program = Env.get("PROGRAM") else panic("PROGRAM isn't set")
   port = settings.port("PORT") else panic("PORT isn't set")
@@ -104,4 +126,5 @@ fn main() {
   with_server("1G", check_fastest_sweep)
   with_server("1G", check_full_queue)
   with_server("128M", check_short_memory)
+  with_server("32M", check_full_server)
 }
