@@ -355,3 +355,117 @@ test "a shutdown aborts every program at once, and tells the students" {
     expect since.was_logged(`aborted student="bo" program=2`)
   })
 }
+
+type Member = ann | bo | cy
+type Place = Int where 0 <= it <= 3
+
+// An abort names the program at a place in the queue, or one that doesn't exist if there's none.
+type Action =
+  | submit(Member)
+  | abort(Member, Place)
+  | list(Member)
+  | reconnect(Member)
+  | wait_an_hour
+
+type Actions = List<Action> where it.size <= 24
+
+// Each program is two pulses of an hour, at 100 times its id in millivolts and then at minus that.
+data ModelJob { id: Int, owner: Member, is_half_done: Bool = false }
+
+// `unread` is what each member has yet to be told.
+type Model { jobs: List<ModelJob> = [], last_id: Int = 0, unread: [Text; 3] = ["", "", ""] }
+
+fn Model.tell(edit self, member: Member, line: Str) { @unread[Int(member)].add("{line}\n") }
+
+// After an hour the double layer is charged, so the current is that of 100 kΩ.
+fn Model.end_step(edit self) {
+  job = copy @jobs.first() else return
+  (segment, current) = if job.is_half_done { (2, -job.id) } else { (1, job.id) }
+  @tell(
+    job.owner,
+    "step program={job.id} segment={segment} time={segment * 3_600_000}"
+      + " code={32768 + 200 * current} potential={100 * current} current={current}",
+  )
+  @jobs[0].is_half_done = true
+  if job.is_half_done {
+    @tell(job.owner, "finished program={job.id}")
+    _ = @jobs.remove(0)
+  }
+}
+
+// Takes the action in the model. If it takes a line to do the same on the server, returns that line
+// and who has to send it.
+fn Model.act(edit self, action: Action) -> (Member, Text)? {
+  match action {
+    :submit(member) => {
+      level = 100 * (@last_id + 1)
+      if @jobs.count(job => job.owner == member) == 16 {
+        @tell(member, "error reason=too_many_programs")
+      } else {
+        @last_id += 1
+        @tell(member, "queued program={@last_id} place={@jobs.size} steps=2 duration=7200000")
+        @jobs.push(ModelJob { id: @last_id, owner: member })
+      }
+
+      (member, "pulses {level}:3600000 -{level}:3600000\n")
+    }
+    :abort(member, place) => {
+      id = @jobs.get(place)?.id else @last_id + 1
+      if place >= @jobs.size {
+        @tell(member, "error reason=no_such_program")
+      } else if @jobs[place].owner != member {
+        @tell(member, "error reason=not_yours")
+      } else {
+        _ = @jobs.remove(place)
+        @tell(member, "aborted program={id} reason=requested")
+      }
+
+      (member, "abort {id}\n")
+    }
+    :list(member) => {
+      @tell(member, "queue size={@jobs.size}")
+      for place, job in copy @jobs {
+        @tell(
+          member,
+          "entry place={place} program={job.id} owner={job.owner.name}"
+            + " yours={job.owner == member} duration=7200000",
+        )
+      }
+
+      (member, "queue\n")
+    }
+    :reconnect(member) => {
+      close(member.name)
+      @jobs.retain(job => job.owner != member)
+      @tell(member, "welcome name={member.name} compliance=5000 step=0.5 bits=16")
+      (member, "hello {member.name}\n")
+    }
+    :wait_an_hour => {
+      wait(1h)
+      @end_step()
+      none
+    }
+  }
+}
+
+test "every student is told just what a plain list of programs says" (actions: Actions) {
+  with_server(["--compliance", "5000"], () => {
+    for member in Member.all { join(member.name) }
+    var model = Model {}
+    for action in actions {
+      running = model.jobs.first()?.id
+      sent = model.act(action)
+      if model.jobs.first() is some(job) and job.id != running {
+        model.tell(job.owner, "started program={job.id}")
+      }
+
+      if sent is some((member, line)) {
+        expect send(member.name, line) == replace(edit model.unread[Int(member)], "")
+      }
+
+      for member in Member.all {
+        expect send(member.name, "") == replace(edit model.unread[Int(member)], "")
+      }
+    }
+  })
+}
