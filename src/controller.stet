@@ -83,7 +83,7 @@ spec fn is_deaf(student: StudentId) -> Bool {
 fn run_job(edit queue: Lineup, job: Job) {
   // Only the program at the front runs, and it doesn't stay there to be run again.
   proved require queue.jobs.first() == job
-  claim not queue.is_first(job.id) or is_stopping returned true
+  claim queue.jobs.first()?.id != job.id or is_stopping returned true
 
   // It's taken out when it has finished or its owner has stopped reading. Any other removal is one
   // that the student has just asked for.
@@ -114,6 +114,9 @@ fn run_job(edit queue: Lineup, job: Job) {
   claim before Outboxes.post(_, message) {
     if message is :finished(id) { id == job.id and is_played(job.program) }
   }
+
+  // A program that runs to its end is reported as finished.
+  claim not play returned true or Outboxes.post(job.owner.id, :finished(job.id)) called
 
   // Each measurement is posted once, in order, as it was made, and only to the program's owner.
   claim before Outboxes.post(student, message) {
@@ -170,7 +173,6 @@ fn play(edit queue: Lineup, job: Job) -> Bool {
       invariant queue.jobs.first() == job
 
       if Outboxes.backlog(job.owner.id) >= max_backlog {
-        prove queue.jobs.has(job)  // So the abort succeeds.
         abort(edit queue, job.owner.id, job.id, :not_reading)
         return false
       }
@@ -248,6 +250,12 @@ fn answer(edit queue: Lineup, request: Request) {
       or (request == :submit(job.owner, job.program) and queue.jobs == (old queue).jobs + [job])
   }
 
+  // A submission is only turned away by the queue's own quotas, or for lack of memory.
+  claim if request is :submit(student, compiled) {
+    Lineup.add(owner: student, program: compiled) called
+      or config.has_memory_for_growth returned false
+  }
+
   // The sender is answered and nobody else is told anything. No request gets anyone a result.
   claim request is :leave(_) or Outboxes.post.calls.size == 1
   claim before Outboxes.post(student, message) {
@@ -267,6 +275,12 @@ fn answer(edit queue: Lineup, request: Request) {
 }
 
 fn submit(edit queue: Lineup, student: Student, program: Frozen<Program>) {
+  claim before Outboxes.post(_, message) {
+    if message is :queued(id, place, _, duration) {
+      Lineup.add returned id and place == (old queue).jobs.size and duration == program.duration
+    }
+  }
+
   // Near the memory limit, the listener would otherwise end the student's connection.
   if not config.has_memory_for_growth() { return turn_away(student, :queue_full) }
 
@@ -284,6 +298,12 @@ fn turn_away(student: Student, denial: Denial) {
 // If the job is running, `hold` sees that it has gone, and the cell is released before the next
 // wait.
 fn abort(edit queue: Lineup, student: StudentId, id: Int, reason: AbortReason) {
+  claim if (old queue).jobs.first() is some(running)
+      and running.id == id
+      and running.owner.id == student {
+    not queue.is_first(id)
+  }
+
   job = queue.remove(student, id) catch denial {
     return Outboxes.post(student, :error(:denied(denial)))
   }
