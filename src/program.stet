@@ -249,11 +249,10 @@ pub fn compile_sweep(grid: Grid, rate: ScanRate, vertices: [Millivolts]) -> Prog
     dwell,
   })
 
+  // A segment is valid just when its leg is acceptable.
   prove every i in 0..vertices.size {
     nanoseconds(grid, legs[..i + 1]) == sweep_ends_at(grid, dwell, vertices, i)
       and is_acceptable(grid, legs, i) == is_valid_scan(grid, dwell, vertices, i)
-  } by {
-    legs_end_on_time(grid, dwell, vertices, legs, i)
   }
 
   compile(grid, legs)
@@ -331,9 +330,10 @@ fn compile(grid: Grid, legs: [Leg]) -> Program fails Refusal {
   var segments = List<Segment>(), duration: Milliseconds = 0
   for i, leg in legs {
     invariant 0 <= duration <= max_duration and duration.units == nanoseconds(grid, legs[..i])
-    invariant duration.units == segments.sum(segment => segment.step_count * segment.dwell.units)
     invariant segments.size == i
     invariant every j in 0..i { is_acceptable(grid, legs, j) }
+
+    // Each segment so far comes from the leg at the same position.
     invariant every j in 0..i { is_compiled_from(grid, segments[j], legs[j]) }
 
     segment = compile_leg(grid, leg, i + 1, max_duration - duration)

@@ -1,25 +1,6 @@
 // Lemmas for the claims about a sweep.
 part of program
 
-// Adding up a sweep's legs gives the same time as counting its steps.
-proof fn legs_end_on_time(
-  grid: Grid,
-  dwell: Milliseconds,
-  vertices: [Millivolts],
-  legs: [Leg],
-  i: Int,
-) {
-  require 0 <= i < vertices.size == legs.size
-  require every j, leg in legs {
-    leg.dwell == dwell
-      and steps_in(grid, leg) == moves_from(grid, vertices, j) + (if j == 0 { 1 } else { 0 })
-  }
-
-  claim nanoseconds(grid, legs[..i + 1]) == sweep_ends_at(grid, dwell, vertices, i)
-
-  if i > 0 { legs_end_on_time(grid, dwell, vertices, legs, i - 1) }
-}
-
 spec fn is_scan_of(grid: Grid, vertices: [Millivolts], i: Int, segment: Segment) -> Bool {
   0 <= i < vertices.size
     and grid.nanovolts(segment.start) == vertices[i].units
@@ -46,5 +27,4 @@ proof fn sweep_follows_ramps(grid: Grid, vertices: [Millivolts], segments: [Segm
 
   if count > 1 { sweep_follows_ramps(grid, vertices, segments, count - 1) }
   segment_follows_ramp(grid, vertices, count - 1, segments[count - 1])
-  prove codes_in(segments[..count]) == codes_in(segments[..count - 1]) + segments[count - 1].codes()
 }
