@@ -32,6 +32,11 @@
   closes the cycle, adds no step.
 - The cell starts each program at rest. `time` and `current` follow the dwell times, so a server that
   was held up catches up with the same measurements.
+- Everyone sees a program's owner and duration, but never its potentials or currents. A sweep's
+  duration does reflect how far it scans at its rate.
+- The server takes a connection for each 512 KiB of its memory limit, if it may open that many files.
+  After that, a newcomer gets `bye reason=server_full`, unless it can take the place of one that has
+  sent nothing at all or is stalled in the middle of a line.
 - Closing only the sending side of a connection counts as disconnecting.
 - Once unread output has filled a student's connection, their commands wait until they read again,
   and they are disconnected if they read nothing for a minute.

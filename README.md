@@ -67,27 +67,62 @@ The cell is a dummy cell: 1 kΩ in series with 99 kΩ and 100 µF in parallel.
 
 ## What's proved
 
-- Every vertex and pulse level of a compiled program is exactly the potential of a DAC code, and
-  each sweep segment covers the distance to its vertex in a whole number of steps.
-- A pulse's dwell time is its width. A sweep's is the step size over the rate, to the nearest
-  nanosecond.
-- No accepted program has a potential beyond the compliance limit. Every code that the cell is given
-  is in the converter's range, and within the limit that its program was compiled for.
-- The compiler refuses a program only if a segment is at fault, and names the first such segment.
-  The potential that it suggests is allowed, and no allowed one is closer.
+Compiling a program:
+
+- A command that's understood has exactly the numbers in its words, in order, and those are what's
+  compiled.
+- A pulse train's steps are exactly its levels, each for its width. A sweep's are its first vertex
+  and then every potential on the grid on the way round, so it reaches each vertex in a whole number
+  of steps. Its dwell time is the step size over the rate, to the nearest nanosecond.
+- A program compiles if all of its potentials are allowed, no dwell is too short and it doesn't run
+  too long, and otherwise it's refused. A refusal names the first segment at fault, and gives a true
+  reason. The potential that it suggests is allowed, and no allowed one is closer.
+- A program's `duration`, in its `queued` reply and in the queue's listing, is the sum of its steps'
+  dwell times.
+
+The cell:
+
+- The cell, the compiler and the controller all get the limits that the operator set. Every code that
+  the cell is given is in the converter's range and within that compliance limit. This rests on one
+  check at run time, described below.
+- A running program's steps are applied once each and in order, and each is measured once, with its
+  own dwell time, before the next. Its owner is told `finished` only after the last. It's cut short
+  only if its owner aborts it, leaves or falls too far behind, or if the server is stopping.
 - The cell is connected for one program at a time, is given codes only while it's connected, and is
   released before it's connected again, whether the program finished or was aborted.
-- The queue stays in the order of acceptance, and a removal on one student's behalf never takes out
-  another's program.
+
+The queue, and who is told what:
+
+- A compiled program is queued unless a quota is reached or memory is short. The queue stays in the
+  order of acceptance, and only the program at its front runs.
+- An abort takes out just the program that it names, and only for its owner. A student's leaving
+  takes out all of their programs and nobody else's. A connection makes its commands' requests only
+  as itself.
+- Each measurement goes once, in order and as it was measured, into its owner's outbox and no other.
+  An outbox keeps its messages in order, a connection reads only its own, and a newcomer never gets
+  an old one.
+
+## Where the proofs stop
+
+- **At the mailbox** between the connections and the controller. Each side is proved by itself, and
+  that a request arrives as it was sent is left to the library and the tests. So the controller checks
+  at run time that each program was compiled for the cell's limits, and stops the server if not.
+- **At the socket.** They begin at a line's words, and end where messages leave an outbox.
+- **At the clock.** They say what happens and in which order, but not when, or that a waiting program
+  ever starts.
+
+Arithmetic that isn't proved to fit is checked at run time.
 
 ## What's only tested
 
-- Reading commands and options, writing replies, and which `reason` a refusal gives.
-- That the controller runs the queue from the front, passes on the right student's identity, and
-  plays every step in order and on time.
-- That measurements reach their owner and nobody else, and the simulated currents themselves.
-- Disconnects, slow readers, shutdown, the quotas and the log. Students who submit, abort and leave
-  at once are tested in simulation, and test/run.stet runs the fastest sweep and a full queue of the
-  largest programs through the built server.
-
-Arithmetic that isn't proved to fit is checked at run time.
+- Splitting input into lines and words, that a well-formed command is understood, reading `hello` and
+  the options, and writing messages to the socket. That includes a step's `segment`, a program's
+  `steps`, and the `started`, `aborted` and `error` lines.
+- That each step lasts for its dwell time on the clock, that the next program then starts, and the
+  simulated currents themselves.
+- That nothing another student is told depends on a pulse train's levels.
+- That a connection which ends gives up its programs, and the handling of slow readers, a full server,
+  shutdown and the log. The values of the quotas and of the limits on timing are tested too.
+- All that three students are told is compared with a plain model. Students who submit, abort and
+  leave at once are tested in simulation. test/run.stet runs the fastest sweep, a full queue of the
+  largest programs and a server with no room for another connection through the built program.
