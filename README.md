@@ -95,9 +95,9 @@ The queue, and who is told what:
 
 - A compiled program is queued unless a quota is reached or memory is short. The queue stays in the
   order of acceptance, and only the program at its front runs.
-- An abort takes out just the program that it names, and only for its owner. A student's leaving
-  takes out all of their programs and nobody else's. A connection makes its commands' requests only
-  as itself.
+- An abort takes out just the program that it names, and only for its owner. When the controller
+  is told that a student has left, it takes out all of their programs and nobody else's. A connection
+  sends commands to the controller only as itself.
 - Each measurement goes once, in order and as it was measured, into its owner's outbox and no other.
   An outbox keeps its messages in order, a connection reads only its own, and a newcomer never gets
   an old one.

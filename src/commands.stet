@@ -27,6 +27,8 @@ pub type Command =
 pub type SyntaxError = unknown_command | missing_argument | bad_argument(word: Int)
 
 pub fn parse(line: [u8]) -> Command fails SyntaxError {
+  claim if succeeds { parse_words returned result }
+
   text = line.utf8_lossy()
   parse_words(text.words().list())
 }

@@ -84,6 +84,7 @@ fn run_job(edit queue: Lineup, job: Job) {
   // Only the program at the front runs, and it doesn't stay there to be run again.
   proved require queue.jobs.first() == job
   claim queue.jobs.first()?.id != job.id or is_stopping returned true
+  claim Lineup.remove called or is_stopping returned true
 
   // It's taken out when it has finished or its owner has stopped reading. Any other removal is one
   // that the student has just asked for.
@@ -154,7 +155,7 @@ fn play(edit queue: Lineup, job: Job) -> Bool {
   spec segments = job.program.segments
   proved require queue.jobs.first() == job
   claim if result { is_played(job.program) and queue.jobs.first() == job }
-  claim result or not queue.is_first(job.id) or is_stopping returned true
+  claim result or (Lineup.remove called and not queue.is_first(job.id)) or is_stopping returned true
 
   // Each deadline is counted from the start, so that late wakes don't add up.
   start = Clock.monotonic()
@@ -203,7 +204,7 @@ fn play(edit queue: Lineup, job: Job) -> Bool {
 fn hold(edit queue: Lineup, job: Job, deadline: MonotonicTime) -> Bool {
   proved require queue.jobs.first() == job
   claim if result { queue.jobs.first() == job }
-  claim result or not queue.is_first(job.id) or is_stopping returned true
+  claim result or (Lineup.remove called and not queue.is_first(job.id)) or is_stopping returned true
   claim reported() == 0
 
   loop {
@@ -217,6 +218,7 @@ fn hold(edit queue: Lineup, job: Job, deadline: MonotonicTime) -> Bool {
 
 // Answers the next request, if there's one within `patience`.
 fn serve_one(edit queue: Lineup, patience: Duration) {
+  claim Lineup.remove called or (old queue).jobs.is_prefix_of(queue.jobs)
   claim reported() == 0
 
   (ticket, request) = next_request(patience) else return
@@ -298,6 +300,10 @@ fn turn_away(student: Student, denial: Denial) {
 // If the job is running, `hold` sees that it has gone, and the cell is released before the next
 // wait.
 fn abort(edit queue: Lineup, student: StudentId, id: Int, reason: AbortReason) {
+  claim every job in (old queue).jobs {
+    queue.jobs.has(job) == (job.id != id or job.owner.id != student)
+  }
+
   claim if (old queue).jobs.first() is some(running)
       and running.id == id
       and running.owner.id == student {

@@ -86,7 +86,8 @@ fn obey(line: [u8], student: Student, grid: Grid) fails listener.EndReason {
     if message is :refused(told) { request_for failed told }
   }
 
-  // Each line gets an error or is passed on, once.
+  // Each line gets one error or is passed on once, and it's passed on if it parses and compiles.
+  claim commands.parse failed _ or request_for failed _ or mailbox.call called
   claim if succeeds { Outboxes.post.calls.size + mailbox.call.calls.size == 1 }
 
   command = commands.parse(line) catch problem {
