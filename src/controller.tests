@@ -145,3 +145,45 @@ test "a program that was compiled for other limits never reaches the cell" {
 
   expect Cell.turns.is_empty()
 }
+
+// A cell during whose steps the whole server is held up, as on a machine that's paused or swapping.
+// `hold_ups` has how long that lasts at each of the first steps.
+shared type StallingCell { hold_ups: List<Duration>, applied_at: List<MonotonicTime> = [] }
+
+StallingCell is Cell {
+  fn connect(edit self) {}
+
+  fn apply(edit self, _code: Code) { @applied_at.push(Clock.monotonic()) }
+
+  fn measure(edit self, _dwell: Milliseconds) -> Microamps {
+    if @hold_ups.get(@applied_at.size - 1) is some(time) { sim.block_core(time) }
+    0
+  }
+
+  fn release(edit self) {}
+}
+
+fn submit_as_newcomer(take compiled: Program) -> StudentId {
+  id = Outboxes.open()
+  mailbox.call(Requests, :submit(Student { id, name: "ann" }, Frozen.of(compiled)))
+  id
+}
+
+test "a student who reads twice as fast as the sweep runs isn't blamed for a server's hold-up"
+    with Cell = StallingCell { hold_ups: [20s] } {
+  set_time_limit(120s)
+  tasks.cancel_when(() => {
+    cycle: List<Millivolts> = [-2000, 2000]
+    ann = submit_as_newcomer(program.compile_sweep(usual, 10_000, cycle.repeat(15)))
+    var told = 0, last: Message? = none
+    while last is not some(:finished(_) | :aborted(_, _)) {
+      _ = tasks.sleep(50ms)
+      batch = Outboxes.take_batch(ann)
+      told += batch.size
+      last = batch.last()
+    }
+
+    // There are 120,001 steps, besides `queued`, `started` and `finished`.
+    expect last == :finished(1) and told == 120_004
+  }, run_usual)
+}
