@@ -187,3 +187,32 @@ test "a student who reads twice as fast as the sweep runs isn't blamed for a ser
     expect last == :finished(1) and told == 120_004
   }, run_usual)
 }
+
+type Millis = Int where 0 <= it <= 5000
+data Beat { width_ms: Millis, hold_up_ms: Millis }
+type Beats = List<Beat> where it.size <= 12
+
+test "no run of steps is rushed, and only a hold-up makes one late" (beats: Beats) {
+  pulses = beats.map(beat => Pulse { level: 0, width: Milliseconds(beat.width_ms + 1) })
+  with Cell = StallingCell { hold_ups: beats.map(beat => 1ms * beat.hold_up_ms) } {
+    tasks.cancel_when(
+      () => {
+        _ = submit_as_newcomer(
+          program.compile_pulses(usual, pulses + [Pulse { level: 0, width: 1 }])
+        )
+        _ = tasks.sleep(1h)
+      },
+      () => run(usual),
+    )
+
+    expect Cell.applied_at.size == beats.size + 1
+    for end in 1..=beats.size {
+      for start in 0..end {
+        taken = Cell.applied_at[end] - Cell.applied_at[start]
+        planned = 1ms * beats[start..end].sum(beat => beat.width_ms + 1)
+        held_up = 1ms * beats[start..end].sum(beat => beat.hold_up_ms)
+        expect planned - 100ms <= taken <= planned + held_up
+      }
+    }
+  }
+}
