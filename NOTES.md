@@ -31,7 +31,8 @@
 - A sweep's first step applies its first vertex. A vertex that repeats the one before it, or that
   closes the cycle, adds no step.
 - The cell starts each program at rest. `time` and `current` follow the dwell times, so a server that
-  was held up catches up with the same measurements.
+  was held up gives the same measurements. It makes up 100 ms at most, and the program ends later by
+  the rest.
 - Everyone sees a program's owner and duration, but never its potentials or currents. A sweep's
   duration does reflect how far it scans at its rate.
 - The server takes a connection for each 512 KiB of its memory limit, if it may open that many files.

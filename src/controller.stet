@@ -16,6 +16,9 @@ import ./units { Milliseconds }
 // A program is aborted, and doesn't skip measurements, once its owner is this many messages behind.
 const max_backlog = 100_000
 
+// How much lost time a program makes up. Any more would rush its steps and flood its owner.
+const max_catch_up = 100ms
+
 // A request's answer goes to the student's outbox, so that it's in order with their measurements.
 pub type Request =
   | submit(Student, Frozen<Program>)
@@ -157,9 +160,9 @@ fn play(edit queue: Lineup, job: Job) -> Bool {
   claim if result { is_played(job.program) and queue.jobs.first() == job }
   claim result or (Lineup.remove called and not queue.is_first(job.id)) or is_stopping returned true
 
-  // Each deadline is counted from the start, so that late wakes don't add up.
-  start = Clock.monotonic()
-  var time: Milliseconds = 0
+  // Each deadline is counted from the start, so that late wakes don't add up. A longer hold-up
+  // moves the start, and so delays the rest of the program.
+  var start = Clock.monotonic(), time: Milliseconds = 0
   for i, segment in job.program.segments {
     invariant applied() == program.codes_in(segments[..i])
     invariant held() == program.dwells_in(segments[..i]) and time.units == held().sum()
@@ -180,8 +183,9 @@ fn play(edit queue: Lineup, job: Job) -> Bool {
 
       code = segment.code_at(index)
       Cell.apply(code)
+      start = max(start, Clock.monotonic() - on_clock(time) - max_catch_up)
       time += segment.dwell
-      if not hold(edit queue, job, start + 1us * time.units.ceil_div(1000)) { return false }
+      if not hold(edit queue, job, start + on_clock(time)) { return false }
 
       potential = job.program.grid.potential(code)
       current = Cell.measure(segment.dwell)
@@ -198,6 +202,8 @@ fn play(edit queue: Lineup, job: Job) -> Bool {
 
   true
 }
+
+fn on_clock(time: Milliseconds) -> Duration { 1us * time.units.ceil_div(1000) }
 
 // Serves requests until the deadline, or returns false if the running job has to stop before then.
 // It looks for one even if the deadline has passed, so a program that's behind can't shut them out.
