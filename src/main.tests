@@ -338,6 +338,20 @@ test "measurements keep coming while a command is half typed" {
   })
 }
 
+test "measurements keep coming while a line that's too long is still arriving" {
+  with_server(() => {
+    join("ann")
+    _ = send("ann", "pulses 0:5000\n")
+    expect send("ann", "pulses{" 0:1".repeat(17_000)}") == ""
+    expect send_until("ann", "", "finished") == """
+      step program=1 segment=1 time=5000 code=32768 potential=0 current=0
+      finished program=1
+
+      """
+    expect send("ann", "\n") == "error reason=line_too_long\n"
+  })
+}
+
 test "a shutdown aborts every program at once, and tells the students" {
   with_server(() => {
     join("ann")
