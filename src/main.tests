@@ -352,6 +352,31 @@ test "measurements keep coming while a line that's too long is still arriving" {
   })
 }
 
+// A size that's close to a multiple of 64 KiB.
+type Multiple = Int where 0 <= it <= 3
+type Offset = Int where -9 <= it <= 9
+data LineSize { multiple: Multiple, offset: Offset }
+
+fn LineSize.bytes(self) -> Int { @multiple * 65_536 + @offset }
+
+// The line ends in a command, which mustn't be obeyed if the line is too long.
+test "a line that pauses anywhere holds up no measurement, and gets one reply" (
+  size: LineSize,
+  pause_at: LineSize,
+  has_crlf: Bool,
+) {
+  command = "abort 9".pad_start(max(size.bytes(), 0))
+  line = command + (if has_crlf { "\r\n" } else { "\n" })
+  cut = pause_at.bytes().clamp(0, line.size - 1)
+  reason = if command.size > 65_536 { "line_too_long" } else { "no_such_program" }
+  with_server(() => {
+    join("ann")
+    _ = send("ann", "pulses 0:5000\n")
+    expect send_until("ann", line[..cut], "finished").ends_with("finished program=1\n")
+    expect send("ann", line[cut..] + "queue\n") == "error reason={reason}\nqueue size=0\n"
+  })
+}
+
 test "a shutdown aborts every program at once, and tells the students" {
   with_server(() => {
     join("ann")
