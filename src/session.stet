@@ -58,6 +58,7 @@ pub fn serve(edit connection: listener.Connection, grid: Grid) fails listener.En
   // A student may only listen, for as long as the queue takes. TCP keepalive drops a dead one.
   connection.read_timeout = connection.idle_timeout
   connection.idle_timeout = forever
+  var is_too_long = false
   loop {
     connection.send(Outboxes.take_batch(student.id).map(messages.text).join(""))
     connection.mark_idle()
@@ -66,12 +67,19 @@ pub fn serve(edit connection: listener.Connection, grid: Grid) fails listener.En
       outboxes.notifier(student.id),
       () => Outboxes.backlog(student.id) > 0,
     ) catch :too_long {
-      connection.skip_line()
-      Outboxes.post(student.id, :error(:line_too_long))
+      // The line is dropped a piece at a time, since `skip_line` would send nothing until its end.
+      connection.skip(max_line_size)
+      is_too_long = true
       continue
     }
 
-    if line is some(text) and not text.trim().is_empty() { obey(text, student, grid) }
+    text = line else continue
+    if is_too_long {
+      Outboxes.post(student.id, :error(:line_too_long))
+      is_too_long = false
+    } else if not text.trim().is_empty() {
+      obey(text, student, grid)
+    }
   }
 }
 
