@@ -21,3 +21,15 @@ test "a newcomer doesn't get the messages of a student who has left" {
   expect Outboxes.backlog(ann) == 0 and Outboxes.backlog(bo) == 0
   expect Outboxes.take_batch(ann).is_empty() and Outboxes.take_batch(bo).is_empty()
 }
+
+// Each backlog takes about 2 MB, so the limit has room for one of them and not for all.
+test "students who have caught up hold no memory for what they were behind by" {
+  tasks.isolated(limits: tasks.Limits { memory: 8 << 20 }, () => {
+    var store = new()
+    for _ in 0..10 {
+      student = store.open()
+      for n in 0..20_000 { store.post(student, numbered(n)) }
+      for _ in 0..20 { expect store.take_batch(student).size == 1000 }
+    }
+  })
+}
