@@ -74,5 +74,8 @@ fn Store.take_batch(edit self, student: StudentId) -> List<Message> {
   edit box = @boxes.get(student) else return []
   var batch = List<Message>()
   while batch.size < max_batch_size and box.pop_front() is some(message) { batch.push(message) }
+
+  // The room that a backlog took would otherwise be held for as long as the student stays.
+  if box.is_empty() { box.shrink_to_fit() }
   batch
 }
