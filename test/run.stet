@@ -126,5 +126,6 @@ fn main() {
   with_server("1G", check_fastest_sweep)
   with_server("1G", check_full_queue)
   with_server("128M", check_short_memory)
+  with_server("32M", check_short_memory)
   with_server("32M", check_full_server)
 }
