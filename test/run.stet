@@ -83,6 +83,30 @@ fn check_short_memory(port: net.Port) {
   if last_reply != "error reason=queue_full" { panic("the last reply was {last_reply}") }
 }
 
+// However little memory is left, each of the largest lines gets its reply, even if many come at
+// once. Nobody loses their connection, or a program that they had queued.
+fn check_rush(port: net.Port) {
+  first = join(port, "first")
+  _ = ask(first, "pulses 0:3600000\n", "started")
+  students = List.filled_by(30, i => join(port, "student-{i}"))
+  replies = tasks
+    .map(students, student => {
+      lines = [longest_sweep, longest_train].repeat(4)
+      lines.flat_map(line => ask(student, line, "="))
+    })
+    .flat_map(told => told)
+
+  queued = replies.count(reply => reply.starts_with("queued "))
+  turned_away = replies.count(reply => reply == "error reason=queue_full")
+  if queued == 0 or turned_away == 0 or queued + turned_away != 240 {
+    panic("of 240 programs, {queued} were queued and {turned_away} were turned away")
+  }
+
+  if ask(first, "queue\n", "place={queued} ")[0] != "queue size={queued + 1}" {
+    panic("the queue has changed")
+  }
+}
+
 // With 32 MB, there's room for 64 connections. The next is turned away, and nobody is pushed out.
 fn check_full_server(port: net.Port) {
   var students = List<net.Conn>()
@@ -126,6 +150,10 @@ fn main() {
   with_server("1G", check_fastest_sweep)
   with_server("1G", check_full_queue)
   with_server("128M", check_short_memory)
+
   with_server("32M", check_short_memory)
   with_server("32M", check_full_server)
+  with_server("16M", check_rush)
+  with_server("48M", check_rush)
+  with_server("128M", check_rush)
 }
