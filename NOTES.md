@@ -38,6 +38,7 @@
 - The server takes a connection for each 512 KiB of its memory limit, if it may open that many files.
   After that, a newcomer gets `bye reason=server_full`, unless it can take the place of one that has
   sent nothing at all or is stalled in the middle of a line.
+- When memory is short, a line of over 1 KiB gets `queue_full` without being checked.
 - Closing only the sending side of a connection counts as disconnecting.
 - Once unread output has filled a student's connection, their commands wait until they read again,
   and they are disconnected if they read nothing for a minute.

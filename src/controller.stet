@@ -298,7 +298,7 @@ fn submit(edit queue: Lineup, student: Student, program: Frozen<Program>) {
   Outboxes.post(student.id, :queued(id, place, program.step_count(), program.duration))
 }
 
-fn turn_away(student: Student, denial: Denial) {
+pub fn turn_away(student: Student, denial: Denial) {
   logging.info("refused", [("student", "{student.name}"), ("reason", "{denial.name}")])
   Outboxes.post(student.id, :error(:denied(denial)))
 }

@@ -9,7 +9,7 @@ const max_batch_size = 1000
 
 const message_added = tasks.Notify.new()
 
-pub shared port Outboxes = Store { open, close, post, backlog, take_batch }
+pub shared port Outboxes = Store { open, close, count, post, backlog, take_batch }
 
 pub type Store { boxes: Map<StudentId, Deque<Message>> = Map(), next_id: StudentId = 1 }
   claim every student, _ in @boxes { student < @next_id }
@@ -48,6 +48,8 @@ fn Store.close(edit self, student: StudentId) {
 
   @boxes.swap_remove(student)
 }
+
+fn Store.count(self) -> Size { @boxes.size }
 
 // A message for a student who has left is dropped.
 fn Store.post(edit self, student: StudentId, take message: Message) {

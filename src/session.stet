@@ -8,6 +8,7 @@ import ./commands { Command }
 import ./controller { Request, Requests }
 import ./grid { Grid }
 import ./lineup { Student, StudentId }
+import ./memory
 import ./messages
 import ./outboxes { Outboxes }
 import ./program { Program, Refusal }
@@ -15,10 +16,15 @@ import ./program { Program, Refusal }
 const max_hello_size = 256
 const max_line_size = 64 << 10
 
+// Parsing and compiling take up to this much memory for each byte of a line. A short line's fits in
+// what every connection is allowed, so `abort` and `queue` work however little is left.
+const memory_per_byte = 64
+const max_short_line_size = 1 << 10
+
 pub const options: listener.Options = listener.Options {
   shutdown_timeout: 4s,
   files_per_connection: 0,
-  memory_per_connection: 256 << 10,
+  memory_per_connection: memory.per_connection,
   limits: tasks.Limits { cpu: :per_slice(10s), memory: 32 << 20 },
 }
 
@@ -94,9 +100,17 @@ fn obey(line: [u8], student: Student, grid: Grid) fails listener.EndReason {
     if message is :refused(told) { request_for failed told }
   }
 
-  // Each line gets one error or is passed on once, and it's passed on if it parses and compiles.
-  claim commands.parse failed _ or request_for failed _ or mailbox.call called
+  // Each line gets one error or is passed on once. It's passed on if it parses and compiles, unless
+  // it's long and memory is short.
+  claim commands.parse failed _
+    or request_for failed _
+    or mailbox.call called
+    or (line.size > max_short_line_size and memory.has_room_for returned false)
   claim if succeeds { Outboxes.post.calls.size + mailbox.call.calls.size == 1 }
+
+  if line.size > max_short_line_size and not memory.has_room_for(memory_per_byte * line.size) {
+    return controller.turn_away(student, :queue_full)
+  }
 
   command = commands.parse(line) catch problem {
     return Outboxes.post(student.id, :error(:syntax(problem)))

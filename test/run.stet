@@ -88,6 +88,7 @@ fn check_short_memory(port: net.Port) {
 fn check_rush(port: net.Port) {
   first = join(port, "first")
   _ = ask(first, "pulses 0:3600000\n", "started")
+  _ = ask(first, longest_sweep, "queued")
   students = List.filled_by(30, i => join(port, "student-{i}"))
   replies = tasks
     .map(students, student => {
@@ -98,11 +99,11 @@ fn check_rush(port: net.Port) {
 
   queued = replies.count(reply => reply.starts_with("queued "))
   turned_away = replies.count(reply => reply == "error reason=queue_full")
-  if queued == 0 or turned_away == 0 or queued + turned_away != 240 {
+  if turned_away == 0 or queued + turned_away != 240 {
     panic("of 240 programs, {queued} were queued and {turned_away} were turned away")
   }
 
-  if ask(first, "queue\n", "place={queued} ")[0] != "queue size={queued + 1}" {
+  if ask(first, "queue\n", "place={queued + 1} ")[0] != "queue size={queued + 2}" {
     panic("the queue has changed")
   }
 }
