@@ -108,6 +108,22 @@ fn check_rush(port: net.Port) {
   }
 }
 
+// Students who stop reading lose their programs, and not their connections or anyone else's, even
+// if there's no memory for 100,000 lines each.
+fn check_slow_readers(port: net.Port) {
+  readers = List.filled_by(3, i => join(port, "reader-{i}"))
+  for reader in readers {
+    _ = ask(reader, "sweep 5000{" -2000 2000".repeat(25)}\n", "queued")
+  }
+
+  next = join(port, "next")
+  _ = ask(next, "pulses 0:1\n", "finished")
+  for i, reader in readers {
+    ending = ask(reader, "", "aborted").last() else ""
+    if ending != "aborted program={i + 1} reason=not_reading" { panic("a reader got {ending}") }
+  }
+}
+
 // With 32 MB, there's room for 64 connections. The next is turned away, and nobody is pushed out.
 fn check_full_server(port: net.Port) {
   var students = List<net.Conn>()
@@ -157,4 +173,5 @@ fn main() {
   with_server("16M", check_rush)
   with_server("48M", check_rush)
   with_server("128M", check_rush)
+  with_server("16M", check_slow_readers)
 }
