@@ -8,6 +8,7 @@ import server/mailbox
 import ./cell { Cell }
 import ./grid { Grid }
 import ./lineup { Denial, Job, Lineup, Student, StudentId }
+import ./memory
 import ./messages { AbortReason, Entry, Sample }
 import ./outboxes { Outboxes }
 import ./program { Program }
@@ -15,6 +16,9 @@ import ./units { Milliseconds }
 
 // A program is aborted, and doesn't skip measurements, once its owner is this many messages behind.
 const max_backlog = 100_000
+
+// A smaller backlog than this fits in what every connection may hold.
+const large_backlog = 2000
 
 // How much lost time a program makes up. Any more would rush its steps and flood its owner.
 const max_catch_up = 100ms
@@ -102,6 +106,12 @@ fn run_job(edit queue: Lineup, job: Job) {
 
   // Whatever the cell is given is a code of the converter's, within the compliance limit.
   claim before Cell.apply(code) { job.program.grid.allows(code) }
+
+  // No step is taken unless there's memory for its measurement to wait in.
+  claim before Cell.apply(_) {
+    last Outboxes.backlog(job.owner.id) returned backlog
+      and (backlog < large_backlog or last memory.has_room_for returned true)
+  }
 
   // The cell is given the program's steps once each and in order, and measures each of them for its
   // dwell time before the next. Nobody is told that a program has finished before all that is done.
