@@ -60,7 +60,7 @@ between replies. A step's current is measured at the end of its dwell time.
 |-|-|
 | `refused` | `off_grid`, `beyond_compliance`, `beyond_converter`, `too_fast` (a dwell under 0.1 ms) or `too_long` (a program over a week) |
 | `error` | `unknown_command`, `missing_argument`, `bad_argument` (with the `word`, counting from 1), `line_too_long` (over 64 KiB), `too_many_programs` (16 for a connection), `queue_full` (256 programs, or no memory), `no_such_program` or `not_yours` |
-| `aborted` | `requested`, or `not_reading` if you fall 100,000 lines behind |
+| `aborted` | `requested`, or `not_reading` if you fall 100,000 lines behind, or 2,000 when memory is short |
 | `bye` | `expected_hello`, `timed_out`, `server_full` or `shutting_down`. The connection then closes |
 
 The cell is a dummy cell: 1 kΩ in series with 99 kΩ and 100 µF in parallel.

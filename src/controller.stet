@@ -17,8 +17,10 @@ import ./units { Milliseconds }
 // A program is aborted, and doesn't skip measurements, once its owner is this many messages behind.
 const max_backlog = 100_000
 
-// A smaller backlog than this fits in what every connection may hold.
+// A smaller backlog than this fits in what every connection may hold. A larger one only grows while
+// there's room for its outbox to double, which takes up to this many bytes for each message.
 const large_backlog = 2000
+const growth_per_message = 200
 
 // How much lost time a program makes up. Any more would rush its steps and flood its owner.
 const max_catch_up = 100ms
@@ -84,7 +86,9 @@ spec fn is_played(compiled: Program) -> Bool {
 }
 
 spec fn is_deaf(student: StudentId) -> Bool {
-  last Outboxes.backlog(student) returned backlog and backlog >= max_backlog
+  last Outboxes.backlog(student) returned backlog
+    and (backlog >= max_backlog
+      or (backlog >= large_backlog and last memory.has_room_for returned false))
 }
 
 fn run_job(edit queue: Lineup, job: Job) {
@@ -186,7 +190,7 @@ fn play(edit queue: Lineup, job: Job) -> Bool {
       invariant reported() == Cell.measure.calls.size == Cell.apply.calls.size
       invariant queue.jobs.first() == job
 
-      if Outboxes.backlog(job.owner.id) >= max_backlog {
+      if is_too_far_behind(job.owner.id) {
         abort(edit queue, job.owner.id, job.id, :not_reading)
         return false
       }
@@ -211,6 +215,12 @@ fn play(edit queue: Lineup, job: Job) -> Bool {
   }
 
   true
+}
+
+fn is_too_far_behind(student: StudentId) -> Bool {
+  backlog = Outboxes.backlog(student)
+  backlog >= max_backlog
+    or (backlog >= large_backlog and not memory.has_room_for(backlog * growth_per_message))
 }
 
 fn on_clock(time: Milliseconds) -> Duration { 1us * time.units.ceil_div(1000) }
