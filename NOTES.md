@@ -9,6 +9,19 @@
 - **Does a cyclic sweep return to its first vertex by itself?** Here it does.
 - **Who owns a program?** The connection that sent it. There is no sign-in, so a name is only a
   label, and a connection that ends takes its programs with it.
+- **May one person hold the cell for months?** Here they can: the quota is for a connection, so 16
+  connections fill the queue with programs of a week each, and the operator can only restart. The
+  alternative is a limit on queued time, with sign-in or an operator's abort.
+- **Are six decimals enough?** A script's `0.30000000000000004` is a `bad_argument`, with no segment
+  or nearest potential, and `--step 0.30517578125` (±10 V in 16 bits) is refused. The alternative is
+  to refuse the first as `off_grid`, and to keep more decimals.
+- **Must a step under 1 ms keep its time on the clock?** Dwells from 0.1 ms are accepted, and their
+  simulated currents are right, but they're applied in bursts about 1 ms apart. A real cell would
+  need a longer minimum, or a converter that keeps time itself.
+- **May others see a program's duration?** They do, and with a sweep's rate it gives away how far it
+  scans. The alternative is to show only places.
+- **Must every refusal be logged?** Each is, so clients that repeat a bad program can write over
+  20 MB of log a second. The alternative is to limit their pace.
 
 ## Rules that must always hold
 
@@ -33,16 +46,15 @@
 - The cell starts each program at rest. `time` and `current` follow the dwell times, so a server that
   was held up gives the same measurements. It makes up 100 ms at most, and the program ends later by
   the rest.
-- Everyone sees a program's owner and duration, but never its potentials or currents. A sweep's
-  duration does reflect how far it scans at its rate.
+- Everyone sees a program's owner and duration, but never its potentials or currents.
 - The server takes a connection for each 512 KiB of its memory limit, if it may open that many files.
   After that, a newcomer gets `bye reason=server_full`, unless it can take the place of one that has
-  sent nothing at all or is stalled in the middle of a line.
+  sent nothing at all, or has spent over a minute on one line. That one's programs are aborted.
 - When memory is short, a line of over 1 KiB gets `queue_full` without being checked.
 - Closing only the sending side of a connection counts as disconnecting.
 - Once unread output has filled a student's connection, their commands wait until they read again,
   and they are disconnected if they read nothing for a minute.
 - A connection that's silent for a minute before `hello`, or in the middle of a line, is closed.
-  Otherwise it may be silent for any time, and blank lines are ignored.
+  Otherwise it may be silent for any time. Blank lines are ignored after `hello`.
 - Nothing is saved. A shutdown aborts every program, and may drop measurements that haven't been sent.
   Program numbers start from 1 again after a restart.

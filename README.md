@@ -87,7 +87,8 @@ The cell:
   check at run time, described below.
 - A running program's steps are applied once each and in order, and each is measured once, with its
   own dwell time, before the next. Its owner is told `finished` only after the last. It's cut short
-  only if its owner aborts it, leaves or falls too far behind, or if the server is stopping.
+  only if its owner aborts it, leaves or falls too far behind, or if the server is stopping. Once
+  the owner is 2,000 lines behind, no step is taken unless the check for memory has passed.
 - The cell is connected for one program at a time, is given codes only while it's connected, and is
   released before it's connected again, whether the program finished or was aborted.
 
@@ -118,11 +119,14 @@ Arithmetic that isn't proved to fit is checked at run time.
 - Splitting input into lines and words, that a well-formed command is understood, reading `hello` and
   the options, and writing messages to the socket. That includes a step's `segment`, a program's
   `steps`, and the `started`, `aborted` and `error` lines.
-- That each step lasts for its dwell time on the clock, that the next program then starts, and the
-  simulated currents themselves.
+- That steps keep to their dwell times on the clock, that the next program then starts, and the
+  simulated currents themselves. The clock is only good to about 1 ms, and after the server has been
+  held up, steps are shortened by up to 100 ms in all.
+- That the checks for memory leave enough of it, so that nobody loses their connection to a large
+  program or to someone else's backlog.
 - That nothing another student is told depends on a pulse train's levels.
 - That a connection which ends gives up its programs, and the handling of slow readers, a full server,
   shutdown and the log. The values of the quotas and of the limits on timing are tested too.
 - All that three students are told is compared with a plain model. Students who submit, abort and
   leave at once are tested in simulation. test/run.stet runs the fastest sweep, a full queue of the
-  largest programs and a server with no room for another connection through the built program.
+  largest programs and servers that are short of memory or connections through the built program.
