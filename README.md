@@ -14,7 +14,10 @@ program's owner the current at every step.
 | `--step MV` | 0.5 | The converter's step size |
 | `--bits N` | 16 | The converter's width. Codes run from 0 to 2^N − 1, and the middle one is 0 mV |
 
-Compiled, refused, queued, finished and aborted programs are logged to standard error.
+`--compliance` and `--step` take up to six decimals.
+
+Compiled, refused, queued, finished and aborted programs are logged to standard error. Limit the
+log's size: every refusal is logged, and one script that kept retrying wrote nearly 3 MB a second.
 
 ## The protocol
 
