@@ -183,6 +183,61 @@ test "a refusal has the first offending segment and the nearest potential, and i
   })
 }
 
+test "a script's long decimal is refused with the nearest potential, and is logged" {
+  with_server(() => {
+    join("ann")
+    since = checkpoint()
+    expect send("ann", "pulses -185:10 -180.00000000000003:10\nqueue\n") == """
+      refused segment=2 reason=off_grid potential=-180.00000000000003 nearest=-180
+      queue size=0
+
+      """
+    expect since.was_logged(`refused student="ann" segment=2 reason="off_grid"`)
+    expect send("ann", "pulses -185:10 -180.00000000000000:10\n")
+      .starts_with("queued program=1 place=0 steps=2 duration=20\n")
+  })
+}
+
+test "a long decimal is judged by the same rules as any other potential" {
+  with_server(() => {
+    join("ann")
+    expect send("ann", "sweep 100 0 500 1014.9999999999999\n")
+      == "refused segment=2 reason=off_grid potential=1014.9999999999999 nearest=1015\n"
+    expect send("ann", "pulses 100.3:1 0.30000000000000004:1\n")
+      == "refused segment=1 reason=off_grid potential=100.3 nearest=100.5\n"
+    expect send("ann", "sweep 6000 0 100 0.30000000000000004\n")
+      == "refused segment=1 reason=too_fast potential=100 nearest=100\n"
+    expect send("ann", "pulses 2000.0000001:1\n")
+      == "refused segment=1 reason=beyond_compliance potential=2000.0000001 nearest=2000\n"
+    expect send("ann", "pulses 5.551115123125783e-14:1\n")
+      == "refused segment=1 reason=off_grid potential=5.551115123125783e-14 nearest=0\n"
+  })
+}
+
+test "a potential's last decimal breaks a tie" {
+  (step, level, nearest) = each(
+    ("0.5", "0.25", "0"),
+    ("0.5", "0.2500000001", "0.5"),
+    ("0.000001", "0.0000005", "0"),
+    ("0.000001", "0.00000051", "0.000001"),
+  )
+  with_server(["--step", step], () => {
+    join("ann")
+    expect send("ann", "pulses {level}:1\n")
+      == "refused segment=1 reason=off_grid potential={level} nearest={nearest}\n"
+  })
+}
+
+test "a long rate or width, or a number that's too large, is an error ahead of any refusal" {
+  with_server(() => {
+    join("ann")
+    expect send("ann", "pulses 0.30000000000000004:1 1:16.666666666666668\n")
+      == "error reason=bad_argument word=3\n"
+    expect send("ann", "sweep 33.333333333333336 0 1\n") == "error reason=bad_argument word=2\n"
+    expect send("ann", "pulses 1e30:1\n") == "error reason=bad_argument word=2\n"
+  })
+}
+
 test "a converter that ends before the compliance limit is the limit" {
   with_server(["--bits", "8"], () => {
     join("ann")
