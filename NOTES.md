@@ -20,7 +20,10 @@
 - If two allowed potentials are equally near, the one closer to 0 mV is suggested.
 - Within a segment, a fault in a potential is reported before one in the timing. A refusal for
   timing gives the segment's end as both `potential` and `nearest`.
-- A number with a nonzero seventh decimal, or a scan rate of 0 or less, is a `bad_argument`.
+- These are a `bad_argument`, which is reported ahead of any refusal: a word that's no number, a
+  number too large to read (over about 9.2e12), a rate or width with a nonzero digit past the sixth
+  decimal, and a scan rate of 0 or less.
+- A potential's exponent may have any number of digits. A rate's or a width's may have three.
 - A sweep's first step applies its first vertex. A vertex that repeats the one before it, or that
   closes the cycle, adds no step.
 - The cell starts each program at rest. `time` and `current` follow the dwell times, so a server that

@@ -47,6 +47,9 @@ what the student sends.
     aborted program=2 reason=requested
 
 Potentials are in mV, times in ms, scan rates in mV/s and currents in µA, with up to six decimals.
+A vertex or a level may have any number of decimals, written out or by an exponent. It's judged by its
+exact value and never rounded. If it has a nonzero digit past the sixth decimal it's always refused,
+and `potential` repeats it just as it was sent.
 
 | Command | What it does |
 |-|-|

@@ -1,6 +1,7 @@
 // Reads the lines that a student sends.
+import ./potential { Potential }
 import ./program { Pulse, ScanRate }
-import ./units { Milliseconds, Millivolts, MillivoltsPerSecond }
+import ./units { Milliseconds, MillivoltsPerSecond }
 
 const max_name_size = 32
 
@@ -18,7 +19,7 @@ pub fn parse_hello(line: [u8]) -> Name? {
 }
 
 pub type Command =
-  | sweep(rate: ScanRate, vertices: List<Millivolts>)
+  | sweep(rate: ScanRate, vertices: List<Potential>)
   | pulses(List<Pulse>)
   | abort(program: Int)
   | queue
@@ -40,7 +41,7 @@ fn parse_words(words: [Str]) -> Command fails SyntaxError {
       :sweep(rate, vertices) => words[0] == "sweep"
         and MillivoltsPerSecond.read(words[1]) == rate
         and vertices.size == words.size - 2
-        and every i, vertex in vertices { Millivolts.read(words[i + 2]) == vertex }
+        and every i, vertex in vertices { potential.read(words[i + 2]) == vertex }
       :pulses(pulses) => words[0] == "pulses"
         and pulses.size == words.size - 1
         and every i, pulse in pulses { read_pulse(words[i + 1]) == pulse }
@@ -50,10 +51,8 @@ fn parse_words(words: [Str]) -> Command fails SyntaxError {
   }
 
   match words {
-    ["sweep", rate, _, _, ..] => :sweep(
-      read_rate(rate) else fail :bad_argument(2),
-      read_each(words, 2, word => Millivolts.read(word)),
-    )
+    ["sweep", rate, _, _, ..] =>
+      :sweep(read_rate(rate) else fail :bad_argument(2), read_each(words, 2, potential.read))
     ["pulses", _, ..] => :pulses(read_each(words, 1, read_pulse))
     ["abort", id] => :abort(id.to_int() else fail :bad_argument(2))
     ["abort", _, _, ..] => fail :bad_argument(3)
@@ -79,10 +78,10 @@ fn read_rate(word: Str) -> ScanRate? { ScanRate.of(try MillivoltsPerSecond.read(
 fn read_pulse(word: Str) -> Pulse? {
   claim if result is some(pulse) {
     word.cut(':') is (level, some(width))
-      and Millivolts.read(level) == pulse.level
+      and potential.read(level) == pulse.level
       and Milliseconds.read(width) == pulse.width
   }
 
   (level, width) = word.cut(':')
-  Pulse { level: try Millivolts.read(level), width: try Milliseconds.read(try width) }
+  Pulse { level: try potential.read(level), width: try Milliseconds.read(try width) }
 }

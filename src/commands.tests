@@ -1,4 +1,4 @@
-import ./units
+import ./units { Millivolts }
 
 test "a hello has one plain name" {
   expect parse_hello("hello ann") == "ann"
@@ -11,19 +11,22 @@ test "a hello has one plain name" {
 }
 
 test "a sweep has a rate and at least two vertices" {
-  expect parse("sweep 100 0 500.5 -1e3") == :sweep(100, [0, 500.5, -1000])
+  expect parse("sweep 100 0 500.5 -1e3") == :sweep(100, [:whole(0), :whole(500.5), :whole(-1000)])
   expect parse(each("sweep", "sweep 100", "sweep 100 0")) fails :missing_argument
   expect parse("sweep {each("0", "-5", "fast")} 0 1") fails :bad_argument(2)
 }
 
 test "a number is never rounded" {
-  expect parse("sweep 1 0 0.5000000") == :sweep(1, [0, 0.5])
-  expect parse("sweep 1 0 {each("0.5000001", "1e99", "nan", "1,5", "5mV")}") fails :bad_argument(4)
+  expect parse("sweep 1 0 0.5000000") == :sweep(1, [:whole(0), :whole(0.5)])
+  expect parse("sweep 1 0 0.5000001") is :sweep(_, [_, vertex]) and vertex.text() == "0.5000001"
+  expect parse("sweep 1 0 {each("1e99", "nan", "1,5", "5mV")}") fails :bad_argument(4)
 }
 
 test "a pulse has a level and a width" {
-  expect parse("pulses 100:50 -0.5:0.25")
-    == :pulses([Pulse { level: 100, width: 50 }, Pulse { level: -0.5, width: 0.25 }])
+  expect parse("pulses 100:50 -0.5:0.25") == :pulses([
+    Pulse { level: :whole(100), width: 50 },
+    Pulse { level: :whole(-0.5), width: 0.25 },
+  ])
   expect parse("pulses") fails :missing_argument
   expect parse("pulses 1:1 {each("5", "5:", ":5", "5:5:5")}") fails :bad_argument(3)
 }
@@ -35,15 +38,18 @@ test "any sweep reads back as it was written" (
   second: Millivolts,
   rest: List<Millivolts>,
 ) {
-  vertices = [first, second] + rest
+  vertices = ([first, second] + rest).map(vertex => Potential.whole(vertex))
   line = "sweep {units.text(MillivoltsPerSecond(rate))} "
-    + vertices.map(vertex => units.text(vertex)).join(" ")
+    + vertices.map(vertex => vertex.text()).join(" ")
   expect parse(line) == :sweep(rate, vertices)
 }
 
-test "any train reads back as it was written" (first: Pulse, rest: List<Pulse>) {
-  pulses = [first] + rest
-  words = pulses.map(pulse => "{units.text(pulse.level)}:{units.text(pulse.width)}")
+test "any train reads back as it was written" (
+  first: (Millivolts, Milliseconds),
+  rest: List<(Millivolts, Milliseconds)>,
+) {
+  pulses = ([first] + rest).map(((level, width)) => Pulse { level: :whole(level), width })
+  words = pulses.map(pulse => "{pulse.level.text()}:{units.text(pulse.width)}")
   expect parse("pulses " + words.join(" ")) == :pulses(pulses)
 }
 

@@ -2,6 +2,7 @@
 import sim
 import ./grid { Code, Grid }
 import ./messages { Message }
+import ./potential { Potential }
 import ./program { Pulse }
 import ./units { Microamps, Millivolts }
 
@@ -42,8 +43,11 @@ fn student_of(code: Code) -> StudentId { StudentId((code - zero_code) / 100) }
 
 fn submit_pulses() -> StudentId {
   id = Outboxes.open()
-  pulses =
-    List.filled_by(pulse_count, i => Pulse { level: Millivolts(100 * Int(id) + i), width: 10 })
+  pulses = List.filled_by(pulse_count, i => Pulse {
+    level: :whole(Millivolts(100 * Int(id) + i)),
+    width: 10,
+  })
+
   mailbox.call(
     Requests,
     :submit(Student { id, name: "ann" }, Frozen.of(program.compile_pulses(usual, pulses))),
@@ -173,7 +177,7 @@ test "a student who reads twice as fast as the sweep runs isn't blamed for a ser
     with Cell = StallingCell { hold_ups: [20s] } {
   set_time_limit(120s)
   tasks.cancel_when(() => {
-    cycle: List<Millivolts> = [-2000, 2000]
+    cycle: List<Potential> = [:whole(-2000), :whole(2000)]
     ann = submit_as_newcomer(program.compile_sweep(usual, 10_000, cycle.repeat(15)))
     var told = 0, last: Message? = none
     while last is not some(:finished(_) | :aborted(_, _)) {
@@ -193,12 +197,12 @@ data Beat { width_ms: Millis, hold_up_ms: Millis }
 type Beats = List<Beat> where it.size <= 12
 
 test "no run of steps is rushed, and only a hold-up makes one late" (beats: Beats) {
-  pulses = beats.map(beat => Pulse { level: 0, width: Milliseconds(beat.width_ms + 1) })
+  pulses = beats.map(beat => Pulse { level: :whole(0), width: Milliseconds(beat.width_ms + 1) })
   with Cell = StallingCell { hold_ups: beats.map(beat => 1ms * beat.hold_up_ms) } {
     tasks.cancel_when(
       () => {
         _ = submit_as_newcomer(
-          program.compile_pulses(usual, pulses + [Pulse { level: 0, width: 1 }])
+          program.compile_pulses(usual, pulses + [Pulse { level: :whole(0), width: 1 }])
         )
         _ = tasks.sleep(1h)
       },

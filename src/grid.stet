@@ -1,4 +1,5 @@
 // The potentials that the converter can produce, and which of them the cell may be given.
+import ./potential { Potential }
 import ./units { Millivolts }
 
 // These ranges are far wider than any instrument's, and keep the arithmetic within an Int.
@@ -23,18 +24,21 @@ pub spec fn Grid.allows(self, code: Int) -> Bool {
 }
 
 // Whether this potential is a whole number of steps from 0 mV, and the code there is allowed.
-pub spec fn Grid.has(self, potential: Millivolts) -> Bool {
-  potential.units % @step.units == 0 and @allows((1 << (@bits - 1)) + potential.units / @step.units)
+pub spec fn Grid.has(self, potential: Potential) -> Bool {
+  potential is :whole(value)
+    and value.units % @step.units == 0
+    and @allows((1 << (@bits - 1)) + value.units / @step.units)
 }
 
 // Whether this is a true reason for refusing the potential. The compliance limit comes first.
-pub spec fn Grid.has_fault(self, potential: Millivolts, fault: Fault) -> Bool {
-  is_compliant = potential.units.abs() <= @compliance.units
-  is_in_range = @nanovolts(0) <= potential.units <= @nanovolts((1 << @bits) - 1)
+pub spec fn Grid.has_fault(self, potential: Potential, fault: Fault) -> Bool {
+  quarters = potential.quarters()
+  is_compliant = quarters.abs() <= 4 * @compliance.units
+  is_in_range = 4 * @nanovolts(0) <= quarters <= 4 * @nanovolts((1 << @bits) - 1)
   match fault {
     :beyond_compliance => not is_compliant
     :beyond_converter => is_compliant and not is_in_range
-    :off_grid => is_compliant and is_in_range and potential.units % @step.units != 0
+    :off_grid => is_compliant and is_in_range and quarters % (4 * @step.units) != 0
   }
 }
 
@@ -52,43 +56,48 @@ pub fn Grid.potential(self, code: Code) -> Millivolts {
 }
 
 // Returns the code that produces exactly this potential.
-pub fn Grid.code_for(self, potential: Millivolts) -> Code fails Fault {
+pub fn Grid.code_for(self, potential: Potential) -> Code fails Fault {
   claim succeeds == @has(potential)
-  claim if succeeds { @allows(result) and @nanovolts(result) == potential.units }
-  claim if succeeds { -@compliance <= potential <= @compliance }
+  claim if succeeds { @allows(result) and potential.is_exactly(@nanovolts(result)) }
+  claim if succeeds { potential.is_within(@compliance) }
   claim if fails fault { @has_fault(potential, fault) }
 
-  if potential < -@compliance or potential > @compliance { fail :beyond_compliance }
-  if potential < @step * -@zero_code() or potential > @step * (@zero_code() - 1) {
+  quarters = potential.quarters()
+  step = 4 * @step.units
+  if quarters.abs() > 4 * @compliance.units { fail :beyond_compliance }
+  if quarters < step * -@zero_code() or quarters > step * (@zero_code() - 1) {
     fail :beyond_converter
   }
 
-  if potential.units % @step.units != 0 { fail :off_grid }
-  @zero_code() + potential.units / @step.units
+  :whole(value) = potential else fail :off_grid
+  if value.units % @step.units != 0 { fail :off_grid }
+  @zero_code() + value.units / @step.units
 }
 
 // Returns the allowed potential that's closest to this one. A tie goes toward 0 mV, which is the
 // gentler one for the cell.
-pub fn Grid.nearest(self, potential: Millivolts) -> Millivolts {
-  claim @has(result)
+pub fn Grid.nearest(self, potential: Potential) -> Millivolts {
+  claim @has(:whole(result))
   claim every code: Int {
     if @allows(code) {
-      (result.units - potential.units).abs() <= (@nanovolts(code) - potential.units).abs()
+      potential.distance(result.units) <= potential.distance(@nanovolts(code))
     }
   }
 
   claim every code: Int {
-    is_tie = (result.units - potential.units).abs() == (@nanovolts(code) - potential.units).abs()
+    is_tie = potential.distance(result.units) == potential.distance(@nanovolts(code))
     if @allows(code) and is_tie { result.units.abs() <= @nanovolts(code).abs() }
   }
 
   compliant_steps = @compliance.units / @step.units
   lowest = @step * -min(compliant_steps, @zero_code())
   highest = @step * min(compliant_steps, @zero_code() - 1)
-  if potential <= lowest { return lowest }
-  if potential >= highest { return highest }
+  if potential.quarters() <= 4 * lowest.units { return lowest }
+  if potential.quarters() >= 4 * highest.units { return highest }
 
-  excess = potential.units % @step.units
-  rounding = if 2 * excess.abs() > @step.units { excess.sign() } else { 0 }
-  @step * (potential.units / @step.units + rounding)
+  quarters = Int(potential.quarters())
+  step = 4 * @step.units
+  excess = quarters % step
+  rounding = if 2 * excess.abs() > step { excess.sign() } else { 0 }
+  @step * (quarters / step + rounding)
 }

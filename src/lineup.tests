@@ -3,7 +3,7 @@ import ./program { Pulse }
 
 fn Lineup.add_for(edit self, student: Int) -> Int {
   grid = Grid { compliance: 2000, step: 0.5, bits: 16 }
-  pulse = program.compile_pulses(grid, [Pulse { level: 0, width: 1 }]) catch _ {
+  pulse = program.compile_pulses(grid, [Pulse { level: :whole(0), width: 1 }]) catch _ {
     panic("it's on the grid")
   }
 

@@ -47,7 +47,7 @@ pub fn text(message: Message) -> Text {
     :aborted(id, reason) => "aborted program={id} reason={reason.name}\n"
     :queue(entries) => listing(entries)
     :refused(refusal) => "refused segment={refusal.segment} reason={refusal.reason.name()}"
-      + " potential={units.text(refusal.potential)} nearest={units.text(refusal.nearest)}\n"
+      + " potential={refusal.potential.text()} nearest={units.text(refusal.nearest)}\n"
     :error(problem) => "error reason={describe(problem)}\n"
   }
 }

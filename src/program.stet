@@ -3,6 +3,7 @@
 part proofs/program
 
 import ./grid { Code, Fault, Grid }
+import ./potential { Potential }
 import ./units { Milliseconds, Millivolts, MillivoltsPerSecond }
 
 // Every step is reported, so this keeps a program to 10,000 lines a second.
@@ -74,7 +75,7 @@ pub fn Reason.name(self) -> Text {
 
 // `segment` counts from 1. If it's the timing that's at fault, `potential` is where the segment
 // ends, and is its own nearest.
-pub data Refusal { segment: Int, reason: Reason, potential: Millivolts, nearest: Millivolts }
+pub data Refusal { segment: Int, reason: Reason, potential: Potential, nearest: Millivolts }
 
 // Whether the refusal's reason is true of a segment that has this dwell time, and that would end
 // this many nanoseconds into its program. A fault in a potential comes before one in the timing.
@@ -86,7 +87,7 @@ spec fn is_true_reason(grid: Grid, refusal: Refusal, dwell: Milliseconds, ends_a
   }
 }
 
-pub data Pulse { level: Millivolts, width: Milliseconds }
+pub data Pulse { level: Potential, width: Milliseconds }
 
 // When pulse i ends, in nanoseconds from the start.
 spec fn pulse_ends_at(pulses: [Pulse], i: Int) -> Int {
@@ -107,7 +108,7 @@ pub fn compile_pulses(grid: Grid, pulses: [Pulse]) -> Program fails Refusal {
   claim if succeeds {
     result.grid == grid and result.segments.size == pulses.size and every i, pulse in pulses {
       segment = result.segments[i]
-      grid.nanovolts(segment.end) == pulse.level.units
+      pulse.level.is_exactly(grid.nanovolts(segment.end))
         and segment.step_count == 1
         and segment.dwell == pulse.width
     }
@@ -119,7 +120,7 @@ pub fn compile_pulses(grid: Grid, pulses: [Pulse]) -> Program fails Refusal {
 
   // Nothing that's accepted asks for a potential beyond the compliance limit.
   claim if succeeds {
-    every pulse in pulses { -grid.compliance <= pulse.level <= grid.compliance }
+    every pulse in pulses { pulse.level.is_within(grid.compliance) }
   }
 
   // A refusal is about the pulse that it names, and no level before that one is at fault.
@@ -158,7 +159,7 @@ pub type ScanRate = MillivoltsPerSecond where it > 0
 
 // When a sweep's segment i ends, in nanoseconds from the start. It has taken one step to apply the
 // first vertex, and one for each DAC step that it has covered since.
-spec fn sweep_ends_at(grid: Grid, dwell: Milliseconds, vertices: [Millivolts], i: Int) -> Int {
+spec fn sweep_ends_at(grid: Grid, dwell: Milliseconds, vertices: [Potential], i: Int) -> Int {
   require 0 <= i < vertices.size
 
   moves = range_list(0, i + 1).sum(j => moves_from(grid, vertices, j))
@@ -166,20 +167,20 @@ spec fn sweep_ends_at(grid: Grid, dwell: Milliseconds, vertices: [Millivolts], i
 }
 
 // How many DAC steps there are from vertex i to the next.
-spec fn moves_from(grid: Grid, vertices: [Millivolts], i: Int) -> Int {
+spec fn moves_from(grid: Grid, vertices: [Potential], i: Int) -> Int {
   if not 0 <= i < vertices.size { return 0 }
-  (vertices[(i + 1) % vertices.size].units - vertices[i].units).abs() / grid.step.units
+  (vertices[(i + 1) % vertices.size].nanovolts() - vertices[i].nanovolts()).abs() / grid.step.units
 }
 
 // The potentials on the way from vertex i to the next, in nanovolts, leaving out the one it's at.
-spec fn ramp_from(grid: Grid, vertices: [Millivolts], i: Int) -> List<Int> {
+spec fn ramp_from(grid: Grid, vertices: [Potential], i: Int) -> List<Int> {
   if not 0 <= i < vertices.size { return [] }
-  from = vertices[i].units
-  direction = (vertices[(i + 1) % vertices.size].units - from).sign()
+  from = vertices[i].nanovolts()
+  direction = (vertices[(i + 1) % vertices.size].nanovolts() - from).sign()
   range_list(1, moves_from(grid, vertices, i) + 1).map(n => from + n * direction * grid.step.units)
 }
 
-spec fn is_valid_scan(grid: Grid, dwell: Milliseconds, vertices: [Millivolts], i: Int) -> Bool {
+spec fn is_valid_scan(grid: Grid, dwell: Milliseconds, vertices: [Potential], i: Int) -> Bool {
   0 <= i < vertices.size
     and grid.has(vertices[i])
     and grid.has(vertices[(i + 1) % vertices.size])
@@ -189,7 +190,7 @@ spec fn is_valid_scan(grid: Grid, dwell: Milliseconds, vertices: [Millivolts], i
 
 // Segment n runs from the nth vertex to the next, and the last returns to the first vertex. One
 // that's already at its vertex has no steps.
-pub fn compile_sweep(grid: Grid, rate: ScanRate, vertices: [Millivolts]) -> Program fails Refusal {
+pub fn compile_sweep(grid: Grid, rate: ScanRate, vertices: [Potential]) -> Program fails Refusal {
   // Each segment covers exactly the distance between its vertices, in a whole number of steps. The
   // first has one more, which applies the starting potential.
   claim if succeeds {
@@ -197,9 +198,9 @@ pub fn compile_sweep(grid: Grid, rate: ScanRate, vertices: [Millivolts]) -> Prog
       segment = result.segments[i]
       next = vertices[(i + 1) % vertices.size]
       moves = segment.step_count - (if i == 0 { 1 } else { 0 })
-      grid.nanovolts(segment.start) == vertex.units
-        and grid.nanovolts(segment.end) == next.units
-        and moves * grid.step.units == (next.units - vertex.units).abs()
+      vertex.is_exactly(grid.nanovolts(segment.start))
+        and next.is_exactly(grid.nanovolts(segment.end))
+        and moves * grid.step.units == (next.nanovolts() - vertex.nanovolts()).abs()
         and segment.dwell == dwell_at(grid, rate)
     }
   }
@@ -207,7 +208,7 @@ pub fn compile_sweep(grid: Grid, rate: ScanRate, vertices: [Millivolts]) -> Prog
   // Step by step, that's the first vertex, and then every potential on the way round the cycle.
   claim if succeeds and vertices.size > 0 {
     ramps = range_list(0, vertices.size).flat_map(i => ramp_from(grid, vertices, i))
-    result.potentials() == [vertices[0].units] + ramps
+    result.potentials() == [vertices[0].nanovolts()] + ramps
   } by {
     sweep_follows_ramps(grid, vertices, result.segments, vertices.size)
   }
@@ -219,7 +220,7 @@ pub fn compile_sweep(grid: Grid, rate: ScanRate, vertices: [Millivolts]) -> Prog
 
   // Nothing that's accepted asks for a potential beyond the compliance limit.
   claim if succeeds {
-    every vertex in vertices { -grid.compliance <= vertex <= grid.compliance }
+    every vertex in vertices { vertex.is_within(grid.compliance) }
   }
 
   // A refusal is about a vertex of the segment that it names, and none before it is at fault.
@@ -266,10 +267,10 @@ fn dwell_at(grid: Grid, rate: ScanRate) -> Milliseconds {
 }
 
 // A segment as it was asked for, before anything has been checked.
-data Leg { start: Millivolts, end: Millivolts, includes_start: Bool, dwell: Milliseconds }
+data Leg { start: Potential, end: Potential, includes_start: Bool, dwell: Milliseconds }
 
 spec fn steps_in(grid: Grid, leg: Leg) -> Int {
-  (leg.end.units - leg.start.units).abs() / grid.step.units
+  (leg.end.nanovolts() - leg.start.nanovolts()).abs() / grid.step.units
     + (if leg.includes_start { 1 } else { 0 })
 }
 
@@ -289,8 +290,8 @@ spec fn is_acceptable(grid: Grid, legs: [Leg], i: Int) -> Bool {
 }
 
 spec fn is_compiled_from(grid: Grid, segment: Segment, leg: Leg) -> Bool {
-  grid.nanovolts(segment.start) == leg.start.units
-    and grid.nanovolts(segment.end) == leg.end.units
+  leg.start.is_exactly(grid.nanovolts(segment.start))
+    and leg.end.is_exactly(grid.nanovolts(segment.end))
     and segment.step_count
       == (segment.end - segment.start).abs() + (if leg.includes_start { 1 } else { 0 })
     and segment.dwell == leg.dwell
@@ -368,6 +369,6 @@ fn compile_leg(grid: Grid, leg: Leg, number: Int, time_left: Milliseconds) -> Se
   Segment { start, end, step_count, dwell: leg.dwell }
 }
 
-fn refusal_of(grid: Grid, segment: Int, reason: Reason, potential: Millivolts) -> Refusal {
+fn refusal_of(grid: Grid, segment: Int, reason: Reason, potential: Potential) -> Refusal {
   Refusal { segment, reason, potential, nearest: grid.nearest(potential) }
 }

@@ -11,7 +11,11 @@ fn steps(program: Program) -> List<(Millivolts, Milliseconds)> {
 }
 
 fn train(pulses: [(Millivolts, Milliseconds)]) -> Program {
-  compile_pulses(usual, pulses.map(((level, width)) => Pulse { level, width }))
+  compile_pulses(usual, pulses.map(((level, width)) => Pulse { level: :whole(level), width }))
+}
+
+fn sweep(grid: Grid, rate: ScanRate, vertices: [Millivolts]) -> Program {
+  compile_sweep(grid, rate, vertices.map(vertex => Potential.whole(vertex)))
 }
 
 test "each pulse is one step, even if it repeats a level" {
@@ -25,7 +29,7 @@ test "a refusal names the first pulse at fault, whatever is wrong with the later
   expect train([(0, 1), (100.3, 1), (5000, 1)]) fails Refusal {
     segment: 2,
     reason: :potential(:off_grid),
-    potential: 100.3,
+    potential: :whole(100.3),
     nearest: 100.5,
   }
 
@@ -39,7 +43,7 @@ test "a refusal names the first pulse at fault, whatever is wrong with the later
   expect train([(5, each(0.099999, 0, -1)), (5000, 1)]) fails Refusal {
     segment: 1,
     reason: :too_fast,
-    potential: 5,
+    potential: :whole(5),
     nearest: 5,
   }
 }
@@ -57,46 +61,41 @@ test "a program may take a week and no longer" {
 
 test "a sweep visits every code on the way, and returns to its start" {
   potentials: List<Millivolts> = [0, 0.5, 1, 0.5, 0, -0.5, 0]
-  expect steps(compile_sweep(usual, 100, [0, 1, -0.5]))
-    == potentials.map(it => (it, Milliseconds(5)))
+  expect steps(sweep(usual, 100, [0, 1, -0.5])) == potentials.map(it => (it, Milliseconds(5)))
 }
 
 test "a vertex that's repeated, or that closes the cycle, adds no step" {
-  plain = steps(compile_sweep(usual, 100, [0, 1]))
-  expect steps(compile_sweep(usual, 100, [0, 1, 0])) == plain
-  expect steps(compile_sweep(usual, 100, [0, 0, 1, 1])) == plain
+  plain = steps(sweep(usual, 100, [0, 1]))
+  expect steps(sweep(usual, 100, [0, 1, 0])) == plain
+  expect steps(sweep(usual, 100, [0, 0, 1, 1])) == plain
 }
 
 test "a dwell time is rounded to the nanosecond" {
-  expect compile_sweep(usual, 30, [0, 1]).segments[0].dwell == 16.666667
+  expect sweep(usual, 30, [0, 1]).segments[0].dwell == 16.666667
 }
 
 test "a refusal names the segment that first meets a bad vertex" {
-  expect compile_sweep(usual, 100, [0.2, 3000]) fails Refusal {
+  expect sweep(usual, 100, [0.2, 3000]) fails Refusal {
     segment: 1,
-    potential: 0.2,
+    potential: :whole(0.2),
     nearest: 0,
     ..,
   }
 
-  expect compile_sweep(usual, 100, [0, 3000, 0.2]) fails Refusal { segment: 1, nearest: 2000, .. }
-  expect compile_sweep(usual, 100, [0, 500, -0.7]) fails Refusal { segment: 2, nearest: -0.5, .. }
+  expect sweep(usual, 100, [0, 3000, 0.2]) fails Refusal { segment: 1, nearest: 2000, .. }
+  expect sweep(usual, 100, [0, 500, -0.7]) fails Refusal { segment: 2, nearest: -0.5, .. }
 }
 
 test "a sweep can be too fast or too slow" {
-  expect compile_sweep(usual, 5000, [0, 1]).duration == 0.5
-  expect compile_sweep(usual, each(5001, 9_000_000_000_000), [0, 1]) fails Refusal {
+  expect sweep(usual, 5000, [0, 1]).duration == 0.5
+  expect sweep(usual, each(5001, 9_000_000_000_000), [0, 1]) fails Refusal {
     segment: 1,
     reason: :too_fast,
     ..,
   }
 
-  expect compile_sweep(usual, 0.005, [0, 2000]) fails Refusal { segment: 2, reason: :too_long, .. }
-  expect compile_sweep(usual, 0.000001, [-2000, 2000]) fails Refusal {
-    segment: 1,
-    reason: :too_long,
-    ..,
-  }
+  expect sweep(usual, 0.005, [0, 2000]) fails Refusal { segment: 2, reason: :too_long, .. }
+  expect sweep(usual, 0.000001, [-2000, 2000]) fails Refusal { segment: 1, reason: :too_long, .. }
 }
 
 type SmallNumber = Int where 1 <= it <= 5
@@ -119,7 +118,7 @@ test "a sweep agrees with a plain model" (
   grid = Grid { compliance: 12, step: Millivolts(step), bits }
   if vertices.find_where(vertex => not allowed.has(vertex)) is some(at) {
     nearest = allowed.min_by(it => ((it - vertices[at]).abs(), it.abs())) else panic("0 is allowed")
-    expect compile_sweep(grid, 1000, vertices.map(it => Millivolts(it))) fails refusal
+    expect sweep(grid, 1000, vertices.map(it => Millivolts(it))) fails refusal
       and refusal.segment == max(at, 1)
       and refusal.nearest == Millivolts(nearest)
     return
@@ -133,7 +132,7 @@ test "a sweep agrees with a plain model" (
     }
   }
 
-  program = compile_sweep(grid, 1000, vertices.map(it => Millivolts(it)))
+  program = sweep(grid, 1000, vertices.map(it => Millivolts(it)))
   expect steps(program) == expected.map(it => (Millivolts(it), Milliseconds(step)))
   expect program.step_count() == expected.size
   expect program.duration == Milliseconds(step * expected.size)

@@ -1,17 +1,17 @@
 // Lemmas for the claims about a sweep.
 part of program
 
-spec fn is_scan_of(grid: Grid, vertices: [Millivolts], i: Int, segment: Segment) -> Bool {
+spec fn is_scan_of(grid: Grid, vertices: [Potential], i: Int, segment: Segment) -> Bool {
   0 <= i < vertices.size
-    and grid.nanovolts(segment.start) == vertices[i].units
-    and grid.nanovolts(segment.end) == vertices[(i + 1) % vertices.size].units
+    and grid.nanovolts(segment.start) == vertices[i].nanovolts()
+    and grid.nanovolts(segment.end) == vertices[(i + 1) % vertices.size].nanovolts()
     and segment.step_count == (segment.end - segment.start).abs() + (if i == 0 { 1 } else { 0 })
 }
 
-proof fn segment_follows_ramp(grid: Grid, vertices: [Millivolts], i: Int, segment: Segment) {
+proof fn segment_follows_ramp(grid: Grid, vertices: [Potential], i: Int, segment: Segment) {
   require is_scan_of(grid, vertices, i, segment)
   claim segment.codes().map(code => grid.nanovolts(code))
-    == (if i == 0 { [vertices[0].units] } else { [] }) + ramp_from(grid, vertices, i)
+    == (if i == 0 { [vertices[0].nanovolts()] } else { [] }) + ramp_from(grid, vertices, i)
 
   prove moves_from(grid, vertices, i) == (segment.end - segment.start).abs()
   prove (grid.nanovolts(segment.end) - grid.nanovolts(segment.start)).sign()
@@ -19,11 +19,11 @@ proof fn segment_follows_ramp(grid: Grid, vertices: [Millivolts], i: Int, segmen
 }
 
 // The first `count` segments give the first vertex, and then the first `count` ramps.
-proof fn sweep_follows_ramps(grid: Grid, vertices: [Millivolts], segments: [Segment], count: Int) {
+proof fn sweep_follows_ramps(grid: Grid, vertices: [Potential], segments: [Segment], count: Int) {
   require 1 <= count <= vertices.size == segments.size
   require every i, segment in segments { is_scan_of(grid, vertices, i, segment) }
   claim codes_in(segments[..count]).map(code => grid.nanovolts(code))
-    == [vertices[0].units] + range_list(0, count).flat_map(i => ramp_from(grid, vertices, i))
+    == [vertices[0].nanovolts()] + range_list(0, count).flat_map(i => ramp_from(grid, vertices, i))
 
   if count > 1 { sweep_follows_ramps(grid, vertices, segments, count - 1) }
   segment_follows_ramp(grid, vertices, count - 1, segments[count - 1])
