@@ -75,14 +75,15 @@ The cell is a dummy cell: 1 kΩ in series with 99 kΩ and 100 µF in parallel.
 
 Compiling a program:
 
-- A command that's understood has exactly the numbers in its words, in order, and those are what's
-  compiled.
+- A command that's understood has the numbers in its words, in order, and those are what's compiled.
+  A program only compiles if every one of them was read exactly.
 - A pulse train's steps are exactly its levels, each for its width. A sweep's are its first vertex
   and then every potential on the grid on the way round, so it reaches each vertex in a whole number
   of steps. Its dwell time is the step size over the rate, to the nearest nanosecond.
 - A program compiles if all of its potentials are allowed, no dwell is too short and it doesn't run
   too long, and otherwise it's refused. A refusal names the first segment at fault, and gives a true
-  reason. The potential that it suggests is allowed, and no allowed one is closer.
+  reason. The potential that it suggests is allowed, and no allowed one is closer. That holds for
+  any number of decimals, provided that a long decimal was read correctly, which is only tested.
 - A program's `duration`, in its `queued` reply and in the queue's listing, is the sum of its steps'
   dwell times.
 
@@ -125,6 +126,9 @@ Arithmetic that isn't proved to fit is checked at run time.
 - Splitting input into lines and words, that a well-formed command is understood, reading `hello` and
   the options, and writing messages to the socket. That includes a step's `segment`, a program's
   `steps`, and the `started`, `aborted` and `error` lines.
+- Reading a potential with a nonzero digit past the sixth decimal: its first six, and whether the rest
+  come to under, just or over half of the sixth. Whole replies are compared with exact arithmetic,
+  for up to 1,100 decimals.
 - That steps keep to their dwell times on the clock, that the next program then starts, and the
   simulated currents themselves. The clock is only good to about 1 ms, and after the server has been
   held up, steps are shortened by up to 100 ms in all.

@@ -1,4 +1,6 @@
 // The potentials that the converter can produce, and which of them the cell may be given.
+part proofs/grid
+
 import ./potential { Potential }
 import ./units { Millivolts }
 

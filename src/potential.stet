@@ -39,6 +39,15 @@ pub spec fn Potential.distance(self, nanovolts: Int) -> Int {
   (4 * nanovolts - Int(@quarters())).abs()
 }
 
+// Whether it could have been read from a number that's exactly n / d nanovolts.
+pub spec fn Potential.stands_for(self, n: Int, d: Int) -> Bool {
+  d > 0 and match self {
+    :whole(value) => n == value.units * d
+    :fine(fine) if fine.quarters % 2 == 0 => 4 * n == Int(fine.quarters) * d
+    :fine(fine) => (Int(fine.quarters) - 1) * d < 4 * n < (Int(fine.quarters) + 1) * d
+  }
+}
+
 pub fn Potential.text(self) -> Text {
   match self {
     :whole(value) => units.text(value)
