@@ -106,6 +106,8 @@ The queue, and who is told what:
 - An abort takes out just the program that it names, and only for its owner. When the controller
   is told that a student has left, it takes out all of their programs and nobody else's. A connection
   sends commands to the controller only as itself.
+- An `abort` or a `queue` that's understood, on a line of up to 1 KiB, is never turned away for lack
+  of memory. That there's enough left to answer it is only tested.
 - Each measurement goes once, in order and as it was measured, into its owner's outbox and no other.
   An outbox keeps its messages in order, a connection reads only its own, and a newcomer never gets
   an old one.

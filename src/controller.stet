@@ -284,6 +284,11 @@ fn answer(edit queue: Lineup, request: Request) {
       or config.has_memory_for_growth returned false
   }
 
+  // Whoever asks for the listing gets it, however short memory is.
+  claim before Outboxes.post(_, message) {
+    if request is :show_queue(_) { message is :queue(_) }
+  }
+
   // The sender is answered and nobody else is told anything. No request gets anyone a result.
   claim request is :leave(_) or Outboxes.post.calls.size == 1
   claim before Outboxes.post(student, message) {

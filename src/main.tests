@@ -1,4 +1,5 @@
 // These tests run the real main on a simulated network and clock.
+import runtime
 import tasks
 import server/scenarios {
   checkpoint, close, run_command, send_sigterm, wait, write_bytes, write_bytes_until,
@@ -284,6 +285,19 @@ test "an abort frees the cell at once, even in the middle of a long step" {
     expect send("bo", "") == "started program=2\n"
     expect since.was_logged(`aborted student="ann" program=1 reason="requested"`)
     expect send("ann", "abort 1\n") == "error reason=no_such_program\n"
+  })
+}
+
+test "a student can see the queue and abort, however short memory is" {
+  size = each(0, 1024)
+  with_server(() => {
+    join("ann")
+    _ = send("ann", "pulses 0:3600000\n")
+    runtime.simulate_memory_shortage(true)
+    expect send("ann", "pulses 0:1\n") == "error reason=queue_full\n"
+    expect send("ann", "queue".pad_end(size) + "\n")
+      == "queue size=1\nentry place=0 program=1 owner=ann yours=true duration=3600000\n"
+    expect send("ann", "abort 1".pad_end(size) + "\n") == "aborted program=1 reason=requested\n"
   })
 }
 

@@ -101,11 +101,12 @@ fn obey(line: [u8], student: Student, grid: Grid) fails listener.EndReason {
   }
 
   // Each line gets one error or is passed on once. It's passed on if it parses and compiles, unless
-  // it's long and memory is short.
+  // it's over 1 KiB and memory is short. The size is written out, so that lowering the limit can't
+  // shut out `abort` and `queue` unnoticed.
   claim commands.parse failed _
     or request_for failed _
     or mailbox.call called
-    or (line.size > max_short_line_size and memory.has_room_for returned false)
+    or (line.size > 1024 and memory.has_room_for returned false)
   claim if succeeds { Outboxes.post.calls.size + mailbox.call.calls.size == 1 }
 
   if line.size > max_short_line_size and not memory.has_room_for(memory_per_byte * line.size) {

@@ -83,6 +83,33 @@ fn check_short_memory(port: net.Port) {
   if last_reply != "error reason=queue_full" { panic("the last reply was {last_reply}") }
 }
 
+// Ann can see the queue and stop her program, though programs and connections have used up the
+// memory.
+fn check_abort_without_memory(port: net.Port) {
+  ann = join(port, "ann")
+  _ = ask(ann, "pulses 0:3600000\n", "started")
+
+  var others = List<net.Conn>(), queued = 0
+  loop {
+    if queued % 16 == 0 { others.push(join(port, "sender-{others.size}")) }
+    reply = ask(others[others.size - 1], longest_sweep, "=")[0]
+    if reply == "error reason=queue_full" { break }
+    if not reply.starts_with("queued ") { panic("a large program got {reply}") }
+    queued += 1
+  }
+
+  for i in 0..50 { others.push(join(port, "student-{i}")) }
+
+  // The reply to the abort comes last, and is the only one with a reason.
+  told = ask(ann, "queue\nabort 1\n", "reason=")
+  if told.size != queued + 3
+      or told[0] != "queue size={queued + 1}"
+      or told[1] != "entry place=0 program=1 owner=ann yours=true duration=3600000"
+      or told.last() != "aborted program=1 reason=requested" {
+    panic("with no memory to spare, Ann was told {told}")
+  }
+}
+
 // However little memory is left, each of the largest lines gets its reply, even if many come at
 // once. Nobody loses their connection, or a program that they had queued.
 fn check_rush(port: net.Port) {
@@ -169,6 +196,7 @@ fn main() {
   with_server("128M", check_short_memory)
 
   with_server("32M", check_short_memory)
+  with_server("32M", check_abort_without_memory)
   with_server("32M", check_full_server)
   with_server("16M", check_rush)
   with_server("48M", check_rush)
