@@ -137,8 +137,8 @@ Arithmetic that isn't proved to fit is checked at run time.
 - That the checks for memory leave enough of it, so that nobody loses their connection to a large
   program or to someone else's backlog.
 - That nothing another student is told depends on a pulse train's levels.
-- That a connection which ends gives up its programs, and the handling of slow readers, a full server,
-  shutdown and the log. The values of the quotas and of the limits on timing are tested too.
+- That a connection which ends gives up its programs, and the handling of slow readers, a full server
+  (where a silent connection gives way to a newcomer), shutdown and the log. The values of the quotas and of the limits on timing are tested too.
 - All that three students are told is compared with a plain model. Students who submit, abort and
   leave at once are tested in simulation. test/run.stet runs the fastest sweep, a full queue of the
   largest programs and servers that are short of memory or connections through the built program.

@@ -173,6 +173,29 @@ fn check_full_server(port: net.Port) {
   _ = ask(join(port, "late"), "pulses 0:1\n", "finished")
 }
 
+// A connection that has sent nothing for 5 s gives way to a newcomer. Students who have said hello
+// don't, though they've been silent for as long.
+fn check_silent_connection(port: net.Port) {
+  students = List.filled_by(63, i => join(port, "student-{i}"))
+  silent = net.connect("127.0.0.1", port)
+  _ = tasks.sleep(6s)
+
+  newcomer = net.connect("127.0.0.1", port)
+  greeting = ask(newcomer, "hello newcomer\n", "=")
+  if not greeting[0].starts_with("welcome ") { panic("the newcomer got {greeting}") }
+
+  goodbye = ask(silent, "", "=")
+  if goodbye != ["bye reason=server_full"] { panic("the silent connection got {goodbye}") }
+
+  reply = ask(net.connect("127.0.0.1", port), "hello late\n", "=")
+  if reply != ["bye reason=server_full"] { panic("a server full of students said {reply}") }
+
+  for student in students {
+    listing = ask(student, "queue\n", "=")
+    if listing != ["queue size=0"] { panic("a student got {listing}") }
+  }
+}
+
 fn with_server<E>(memory: Setting, check: fn(net.Port) fails E) {
   program = Env.get("PROGRAM") else panic("PROGRAM isn't set")
   port = settings.port("PORT") else panic("PORT isn't set")
@@ -198,6 +221,7 @@ fn main() {
   with_server("32M", check_short_memory)
   with_server("32M", check_abort_without_memory)
   with_server("32M", check_full_server)
+  with_server("32M", check_silent_connection)
   with_server("16M", check_rush)
   with_server("48M", check_rush)
   with_server("128M", check_rush)
