@@ -331,7 +331,11 @@ fn compile(grid: Grid, legs: [Leg]) -> Program fails Refusal {
   var segments = List<Segment>(), duration: Milliseconds = 0
   for i, leg in legs {
     invariant 0 <= duration <= max_duration and duration.units == nanoseconds(grid, legs[..i])
+
+    // There's a segment for each leg so far.
     invariant segments.size == i
+
+    // None of those legs was at fault, so a refusal names the first that is.
     invariant every j in 0..i { is_acceptable(grid, legs, j) }
 
     // Each segment so far comes from the leg at the same position.

@@ -55,5 +55,4 @@ proof fn same_order(potential: Potential, n: Int, d: Int, a: Int, b: Int) {
     == ((a * d - n).abs() - (b * d - n).abs()).sign()
 
   same_side(potential, n, d, a + b)
-  prove (a * d - b * d).sign() == (a - b).sign()
 }
