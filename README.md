@@ -47,9 +47,9 @@ what the student sends.
     aborted program=2 reason=requested
 
 Potentials are in mV, times in ms, scan rates in mV/s and currents in µA, with up to six decimals.
-A vertex or a level may have any number of decimals, written out or by an exponent. It's judged by its
-exact value and never rounded. If it has a nonzero digit past the sixth decimal it's always refused,
-and `potential` repeats it just as it was sent.
+A vertex or a level may have any number of decimals, written out or by an exponent. It's judged by
+its exact value and never rounded. If it has a nonzero digit past the sixth decimal it's always
+refused, and `potential` repeats it just as it was sent.
 
 | Command | What it does |
 |-|-|
@@ -138,7 +138,8 @@ Arithmetic that isn't proved to fit is checked at run time.
   program or to someone else's backlog.
 - That nothing another student is told depends on a pulse train's levels.
 - That a connection which ends gives up its programs, and the handling of slow readers, a full server
-  (where a silent connection gives way to a newcomer), shutdown and the log. The values of the quotas and of the limits on timing are tested too.
+  (where a silent connection gives way to a newcomer), shutdown and the log. The values of the
+  quotas and of the limits on timing are tested too.
 - All that three students are told is compared with a plain model. Students who submit, abort and
   leave at once are tested in simulation. test/run.stet runs the fastest sweep, a full queue of the
   largest programs and servers that are short of memory or connections through the built program.
