@@ -13,6 +13,10 @@
 6. Programs run in the order they were accepted, and nobody else can abort mine.
 7. I get the current at every step of my program, in order, and nobody else does.
 8. I can abort my program and see the queue, however short of memory the server is.
+9. Once my kept program is accepted, I can get every step that it measures, once each and in order,
+   however often my connection drops or short memory gets, until it's forgotten, its week is up or
+   the server stops.
+10. Only someone with my name and key can get a kept program's measurements, abort it or forget it.
 
 ## Other rules
 
@@ -30,18 +34,25 @@
   was held up gives the same measurements. It makes up 100 ms at most, and the program ends later by
   the rest.
 - Steps of under 1 ms may be applied in bursts, about 1 ms apart.
-- A program belongs to the connection that sent it, and is aborted when that ends. A name is only a
-  label.
+- A program that's sent without a key belongs to its connection, and is aborted when that ends. A name
+  without a key is only a label.
+- A connection that's replaced may miss lines that it hadn't been sent yet, including replies.
+- An `N` in `fetch` that's negative or no integer is a `bad_argument`, whoever's program it is.
+- A second `fetch` of a program doesn't cut the first short. Its reply follows the steps that had
+  been measured by then. Nor does the end of a program's week cut a fetch short.
+- An aborted program's week starts when it's aborted, even if it never ran.
 - There's no limit on one person's queued time.
 - Everyone sees a program's owner and duration, but never its potentials or currents.
 - The server takes a connection for each 512 KiB of its memory limit, if it may open that many files.
   After that, a newcomer gets `bye reason=server_full`, unless it can take the place of one that has
-  sent nothing at all, or has spent over a minute on one line. That one's programs are aborted.
+  sent nothing at all, or has spent over a minute on one line. That one's programs are aborted,
+  unless they're kept. A student's second connection needs a place before it can replace the first.
 - When memory is short, a line of over 1 KiB gets `queue_full` without being checked.
 - Closing only the sending side of a connection counts as disconnecting.
-- Once unread output has filled a student's connection, their commands wait until they read again,
-  and they are disconnected if they read nothing for a minute.
+- Once unread output has filled a student's connection, they are disconnected if they read nothing
+  for a minute. Without a key, their commands wait until they read again. With one, they only wait
+  once 100,000 lines of replies are unsent, or 2,000 when memory is short.
 - A connection that's silent for a minute before `hello`, or in the middle of a line, is closed.
   Otherwise it may be silent for any time. Blank lines are ignored after `hello`.
-- Nothing is saved. A shutdown aborts every program, and may drop measurements that haven't been sent.
-  Program numbers start from 1 again after a restart.
+- Nothing is saved. A shutdown aborts every program, kept or not, drops all results, and may drop
+  measurements that haven't been sent. Program numbers start from 1 again after a restart.
