@@ -1,21 +1,16 @@
 // Reads the lines that a student sends.
 import ./potential { Potential }
 import ./program { Pulse, ScanRate }
+import ./students { Name, StudentKey }
 import ./units { Milliseconds, MillivoltsPerSecond }
 
-const max_name_size = 32
-
-// Other students see a name, so it has nothing that could pass for another field or line.
-pub type Name = Text where 1 <= it.size <= max_name_size and it.bytes.all(is_name_byte)
-
-fn is_name_byte(byte: u8) -> Bool {
-  byte.is_letter() or byte.is_digit() or byte is '-' | '_' | '.'
-}
-
-// Reads `hello NAME`, which has to be a connection's first line.
-pub fn parse_hello(line: [u8]) -> Name? {
-  ["hello", name] = (try line.utf8()).words().list() else return none
-  Name.of(name)
+// Reads `hello NAME` or `hello NAME KEY`, which has to be a connection's first line.
+pub fn parse_hello(line: [u8]) -> (Name, StudentKey?)? {
+  match (try line.utf8()).words().list() {
+    ["hello", name] => (try Name.of(name), none)
+    ["hello", name, key] => (try Name.of(name), try StudentKey.read(key))
+    else => none
+  }
 }
 
 pub type Command =

@@ -1,13 +1,24 @@
 import ./units { Millivolts }
 
 test "a hello has one plain name" {
-  expect parse_hello("hello ann") == "ann"
-  expect parse_hello(" hello  Bo_2.b-c ") == "Bo_2.b-c"
-  expect parse_hello("hello {"a".repeat(32)}") == "a".repeat(32)
+  expect parse_hello("hello ann") == ("ann", none)
+  expect parse_hello(" hello  Bo_2.b-c ") == ("Bo_2.b-c", none)
+  expect parse_hello("hello {"a".repeat(32)}") == ("a".repeat(32), none)
 
   expect parse_hello("hello {"a".repeat(33)}") is none
   expect parse_hello(each("", "hello", "hello ann lee", "hello a=b", "hello \x1b", "hi ann"))
     is none
+}
+
+test "a key is 8 to 64 of the characters that a name allows" {
+  key = each("tulip-42", "A_.-".repeat(16))
+  expect parse_hello("hello ann {key}") is some((name, some(given)))
+    and name == "ann"
+    and given == StudentKey.read(key)
+
+  wrong = each("tulip-4", "k".repeat(65), "tulip=42x", "tulipé-42", "tulip-42x more")
+  expect parse_hello("hello ann {wrong}") is none
+  expect parse_hello("hello a=b {key}") is none
 }
 
 test "a sweep has a rate and at least two vertices" {

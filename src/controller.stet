@@ -7,11 +7,12 @@ import server/listener
 import server/mailbox
 import ./cell { Cell }
 import ./grid { Grid }
-import ./lineup { Denial, Job, Lineup, Student, StudentId }
+import ./lineup { Denial, Job, Lineup }
 import ./memory
 import ./messages { AbortReason, Entry, Sample }
 import ./outboxes { Outboxes }
 import ./program { Program }
+import ./students { Student, StudentId }
 import ./units { Milliseconds }
 
 // A program is aborted, and doesn't skip measurements, once its owner is this many messages behind.
@@ -28,15 +29,14 @@ const max_catch_up = 100ms
 // A request's answer goes to the student's outbox, so that it's in order with their measurements.
 pub type Request =
   | submit(Student, Frozen<Program>)
-  | abort(StudentId, program: Int)
-  | show_queue(StudentId)
-  | leave(StudentId)
+  | abort(Student, program: Int)
+  | show_queue(Student)
+  | leave(Student)
 
 // The student on whose behalf a request is made.
-pub spec fn Request.sender(self) -> StudentId {
+pub spec fn Request.sender(self) -> Student {
   match self {
-    :submit(student, _) => student.id
-    :abort(student, _) | :show_queue(student) | :leave(student) => student
+    :submit(student, _) | :abort(student, _) | :show_queue(student) | :leave(student) => student
   }
 }
 
@@ -85,7 +85,7 @@ spec fn is_played(compiled: Program) -> Bool {
     and reported() == Cell.measure.calls.size
 }
 
-spec fn is_deaf(student: StudentId) -> Bool {
+spec fn is_deaf(student: Student) -> Bool {
   last Outboxes.backlog(student) returned backlog
     and (backlog >= max_backlog
       or (backlog >= large_backlog and last memory.has_room_for returned false))
@@ -100,7 +100,7 @@ fn run_job(edit queue: Lineup, job: Job) {
   // It's taken out when it has finished or its owner has stopped reading. Any other removal is one
   // that the student has just asked for.
   claim before Lineup.remove(_, student, id) {
-    (id == job.id and (is_played(job.program) or is_deaf(job.owner.id)))
+    (id == job.id and (is_played(job.program) or is_deaf(job.owner)))
       or (last next_request returned some((_, request)) and withdraws(request, student, id))
   }
 
@@ -113,7 +113,7 @@ fn run_job(edit queue: Lineup, job: Job) {
 
   // No step is taken unless there's memory for its measurement to wait in.
   claim before Cell.apply(_) {
-    last Outboxes.backlog(job.owner.id) returned backlog
+    last Outboxes.backlog(job.owner) returned backlog
       and (backlog < large_backlog or last memory.has_room_for returned true)
   }
 
@@ -134,12 +134,12 @@ fn run_job(edit queue: Lineup, job: Job) {
   }
 
   // A program that runs to its end is reported as finished.
-  claim not play returned true or Outboxes.post(job.owner.id, :finished(job.id)) called
+  claim not play returned true or Outboxes.post(job.owner, :finished(job.id)) called
 
   // Each measurement is posted once, in order, as it was made, and only to the program's owner.
   claim before Outboxes.post(student, message) {
     if message is :step(sample) {
-      student == job.owner.id
+      student == job.owner
         and sample.program == job.id
         and reported() + 1 == Cell.measure.calls.size
         and applied().last() == sample.code
@@ -153,7 +153,7 @@ fn run_job(edit queue: Lineup, job: Job) {
   claim before Cell.apply(_) { reported() == Cell.measure.calls.size }
 
   Cell.connect()
-  Outboxes.post(job.owner.id, :started(job.id))
+  Outboxes.post(job.owner, :started(job.id))
   is_complete = play(edit queue, job)
   Cell.release()
 
@@ -163,7 +163,7 @@ fn run_job(edit queue: Lineup, job: Job) {
     }
 
     log("finished", job)
-    Outboxes.post(job.owner.id, :finished(job.id))
+    Outboxes.post(job.owner, :finished(job.id))
   }
 }
 
@@ -190,8 +190,8 @@ fn play(edit queue: Lineup, job: Job) -> Bool {
       invariant reported() == Cell.measure.calls.size == Cell.apply.calls.size
       invariant queue.jobs.first() == job
 
-      if is_too_far_behind(job.owner.id) {
-        abort(edit queue, job.owner.id, job.id, :not_reading)
+      if is_too_far_behind(job.owner) {
+        abort(edit queue, job.owner, job.id, :not_reading)
         return false
       }
 
@@ -203,7 +203,7 @@ fn play(edit queue: Lineup, job: Job) -> Bool {
 
       potential = job.program.grid.potential(code)
       current = Cell.measure(segment.dwell)
-      Outboxes.post(job.owner.id, :step(Sample {
+      Outboxes.post(job.owner, :step(Sample {
         program: job.id,
         segment: i + 1,
         time,
@@ -217,7 +217,7 @@ fn play(edit queue: Lineup, job: Job) -> Bool {
   true
 }
 
-fn is_too_far_behind(student: StudentId) -> Bool {
+fn is_too_far_behind(student: Student) -> Bool {
   backlog = Outboxes.backlog(student)
   backlog >= max_backlog
     or (backlog >= large_backlog and not memory.has_room_for(backlog * growth_per_message))
@@ -261,9 +261,11 @@ fn next_request(patience: Duration) -> (mailbox.Ticket, Request)? {
   }
 }
 
-// Whether the request is this student asking to take this program out of the queue.
+// Whether the request is this student asking to take this program out of the queue. Leaving only
+// counts for a student without a key.
 spec fn withdraws(request: Request, student: StudentId, id: Int) -> Bool {
-  request == :abort(student, id) or request == :leave(student)
+  request.sender().id == student
+    and (request == :abort(request.sender(), id) or (request is :leave(_) and student is :guest(_)))
 }
 
 fn answer(edit queue: Lineup, request: Request) {
@@ -301,7 +303,8 @@ fn answer(edit queue: Lineup, request: Request) {
     :submit(student, program) => submit(edit queue, student, program)
     :abort(student, id) => abort(edit queue, student, id, :requested)
     :show_queue(student) => show_queue(queue, student)
-    :leave(student) => for job in queue.jobs.filter(job => job.owner.id == student) {
+    :leave(student) if student.has_key() => {}
+    :leave(student) => for job in queue.jobs.filter(job => job.owner.id == student.id) {
       abort(edit queue, student, job.id, :disconnected)
     }
   }
@@ -320,28 +323,28 @@ fn submit(edit queue: Lineup, student: Student, program: Frozen<Program>) {
   place = queue.jobs.size
   id = queue.add(student, program) catch denial { return turn_away(student, denial) }
   log("queued", queue.jobs[place])
-  Outboxes.post(student.id, :queued(id, place, program.step_count(), program.duration))
+  Outboxes.post(student, :queued(id, place, program.step_count(), program.duration))
 }
 
 pub fn turn_away(student: Student, denial: Denial) {
   logging.info("refused", [("student", "{student.name}"), ("reason", "{denial.name}")])
-  Outboxes.post(student.id, :error(:denied(denial)))
+  Outboxes.post(student, :error(:denied(denial)))
 }
 
 // If the job is running, `hold` sees that it has gone, and the cell is released before the next
 // wait.
-fn abort(edit queue: Lineup, student: StudentId, id: Int, reason: AbortReason) {
+fn abort(edit queue: Lineup, student: Student, id: Int, reason: AbortReason) {
   claim every job in (old queue).jobs {
-    queue.jobs.has(job) == (job.id != id or job.owner.id != student)
+    queue.jobs.has(job) == (job.id != id or job.owner.id != student.id)
   }
 
   claim if (old queue).jobs.first() is some(running)
       and running.id == id
-      and running.owner.id == student {
+      and running.owner.id == student.id {
     not queue.is_first(id)
   }
 
-  job = queue.remove(student, id) catch denial {
+  job = queue.remove(student.id, id) catch denial {
     return Outboxes.post(student, :error(:denied(denial)))
   }
 
@@ -349,7 +352,7 @@ fn abort(edit queue: Lineup, student: StudentId, id: Int, reason: AbortReason) {
   Outboxes.post(student, :aborted(id, reason))
 }
 
-fn show_queue(queue: Lineup, student: StudentId) {
+fn show_queue(queue: Lineup, student: Student) {
   // The listing is the whole queue in order, with each program's own duration.
   claim before Outboxes.post(_, message) {
     message is :queue(listed)
@@ -357,7 +360,7 @@ fn show_queue(queue: Lineup, student: StudentId) {
       and every place, job in queue.jobs {
         listed[place].program == job.id
           and listed[place].owner == job.owner.name
-          and listed[place].is_yours == (job.owner.id == student)
+          and listed[place].is_yours == (job.owner.id == student.id)
           and listed[place].duration == job.program.duration
       }
   }
@@ -365,7 +368,7 @@ fn show_queue(queue: Lineup, student: StudentId) {
   entries = queue.jobs.map(job => Entry {
     program: job.id,
     owner: job.owner.name,
-    is_yours: job.owner.id == student,
+    is_yours: job.owner.id == student.id,
     duration: job.program.duration,
   })
 

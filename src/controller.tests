@@ -4,6 +4,7 @@ import ./grid { Code, Grid }
 import ./messages { Message }
 import ./potential { Potential }
 import ./program { Pulse }
+import ./students { ConnectionId }
 import ./units { Microamps, Millivolts }
 
 const usual = Grid { compliance: 2000, step: 1, bits: 16 }
@@ -35,24 +36,21 @@ WatchedCell is Cell {
 with Cell = WatchedCell {}, Outboxes = outboxes.new(), Requests = mailbox.new()
 
 // Student 1's levels are 100, 101 and 102 mV, and so on, so a code shows whose program it's from.
-fn codes_of(student: StudentId) -> List<Code> {
-  List.filled_by(pulse_count, i => Code(zero_code + 100 * Int(student) + i))
+fn codes_of(student: Student) -> List<Code> {
+  List.filled_by(pulse_count, i => Code(zero_code + 100 * Int(student.connection) + i))
 }
 
-fn student_of(code: Code) -> StudentId { StudentId((code - zero_code) / 100) }
+fn student_of(code: Code) -> ConnectionId { ConnectionId((code - zero_code) / 100) }
 
-fn submit_pulses() -> StudentId {
-  id = Outboxes.open()
+fn submit_pulses() -> Student {
+  student = Outboxes.open("ann", none)
   pulses = List.filled_by(pulse_count, i => Pulse {
-    level: :whole(Millivolts(100 * Int(id) + i)),
+    level: :whole(Millivolts(100 * Int(student.connection) + i)),
     width: 10,
   })
 
-  mailbox.call(
-    Requests,
-    :submit(Student { id, name: "ann" }, Frozen.of(program.compile_pulses(usual, pulses))),
-  )
-  id
+  mailbox.call(Requests, :submit(student, Frozen.of(program.compile_pulses(usual, pulses))))
+  student
 }
 
 fn run_usual() { run(usual) }
@@ -67,7 +65,7 @@ type Delay = Int where 0 <= it <= 100
 data Plan { act: Act, delay_ms: Delay }
 
 // Submits a program, acts on the plan, and returns all that the student was told.
-fn follow(plan: Plan) -> (StudentId, List<Message>) {
+fn follow(plan: Plan) -> (Student, List<Message>) {
   student = submit_pulses()
   _ = tasks.sleep(1ms * plan.delay_ms)
   match plan.act {
@@ -87,7 +85,7 @@ test "one program drives the cell at a time, whoever aborts or leaves" (plans: [
   )
   expect Cell.drivers == 0
 
-  var started = List<(Int, StudentId)>()
+  var started = List<(Int, ConnectionId)>()
   for i, (student, told) in outcomes {
     [:queued(id, _, _, _), ..] = told else panic("the first message isn't `queued`")
     codes = told.filter_map(message => if message is :step(sample) { sample.code } else { none })
@@ -101,7 +99,7 @@ test "one program drives the cell at a time, whoever aborts or leaves" (plans: [
       expect told.last() is some(:aborted(_, _)) and plans[i].act is not :stay
     }
 
-    if told.has(:started(id)) { started.push((id, student)) }
+    if told.has(:started(id)) { started.push((id, student.connection)) }
   }
 
   // The cell saw them in the order that they were accepted.
@@ -167,10 +165,10 @@ StallingCell is Cell {
   fn release(edit self) {}
 }
 
-fn submit_as_newcomer(take compiled: Program) -> StudentId {
-  id = Outboxes.open()
-  mailbox.call(Requests, :submit(Student { id, name: "ann" }, Frozen.of(compiled)))
-  id
+fn submit_as_newcomer(take compiled: Program) -> Student {
+  student = Outboxes.open("ann", none)
+  mailbox.call(Requests, :submit(student, Frozen.of(compiled)))
+  student
 }
 
 test "a student who reads twice as fast as the sweep runs isn't blamed for a server's hold-up"

@@ -1,14 +1,11 @@
 // The cell's queue. A job stays in it until it ends, so the first one is the one on the cell.
-import ./commands { Name }
 import ./program { Program }
+import ./students { Student, StudentId }
 
 const max_jobs = 256
 const max_jobs_per_student = 16
 
-// A student is one connection. Two of them may give the same name.
-pub type StudentId = distinct Int
-pub data Student { id: StudentId, name: Name }
-
+// `owner` has the connection that sent the program, which may have ended since.
 pub data Job { id: Int, owner: Student, program: Frozen<Program> }
 
 pub type Denial = queue_full | too_many_programs | no_such_program | not_yours

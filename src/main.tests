@@ -464,6 +464,45 @@ test "a shutdown aborts every program at once, and tells the students" {
   })
 }
 
+// Connects as the Ann whose key is tulip-42x.
+fn join_as_ann(connection: Str = "ann") {
+  expect send(connection, "hello ann tulip-42x\n")
+    == "welcome name=ann compliance=2000 step=0.5 bits=16\n"
+}
+
+fn reconnect_as_ann() {
+  close("ann")
+  join_as_ann()
+}
+
+test "a student's second connection replaces the first, and gets none of its lines" {
+  with_server(() => {
+    join_as_ann("first")
+    _ = send("first", "pulses 0:5000\n")
+    join_as_ann("second")
+    goodbye = write_bytes("first", "", 1s)
+    expect goodbye.bytes() == "bye reason=replaced\n" and goodbye.is_closed()
+    expect send("second", "queue\n").starts_with("queue size=1\n")
+    wait(1m)
+    expect send("second", "queue\n") == "queue size=0\n"
+  })
+}
+
+test "a program that's sent with a key holds its place, and stays its owner's" {
+  with_server(() => {
+    join_as_ann()
+    _ = send("ann", "pulses 0:3600000\n".repeat(16))
+    reconnect_as_ann()
+    expect send("ann", "pulses 0:3600000\n") == "error reason=too_many_programs\n"
+    expect send("ann", "queue\n").count(" yours=true ") == 16
+
+    _ = send("other", each("hello ann tulip-42y\n", "hello bob tulip-42x\n", "hello ann\n"))
+    expect send("other", "queue\n").count(" yours=false ") == 16
+    expect send("other", "abort 1\n") == "error reason=not_yours\n"
+    expect send("ann", "abort 1\n") == "aborted program=1 reason=requested\n"
+  })
+}
+
 type Member = ann | bo | cy
 type Place = Int where 0 <= it <= 3
 

@@ -1,8 +1,9 @@
 // Everything that a student can be told after `hello`, and how it's written.
-import ./commands { Name, SyntaxError }
+import ./commands { SyntaxError }
 import ./grid { Code, Grid }
 import ./lineup { Denial }
 import ./program { Refusal }
+import ./students { Name }
 import ./units { Microamps, Milliseconds, Millivolts }
 
 pub type Message =

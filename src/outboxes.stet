@@ -1,83 +1,105 @@
 // The messages that each student has yet to be sent. Replies and measurements all come through
 // here, which keeps them in order, and means that the cell never waits for a student's socket.
 import tasks
-import ./lineup { StudentId }
+import ./locker { Locker }
 import ./messages { Message }
+import ./students { ConnectionId, Name, Student, StudentId, StudentKey }
 
-// A session reads its student's commands between batches.
-const max_batch_size = 1000
+const outbox_changed = tasks.Notify.new()
 
-const message_added = tasks.Notify.new()
+pub shared port Outboxes = Store { open, close, count, is_current, post, backlog, take_batch }
 
-pub shared port Outboxes = Store { open, close, count, post, backlog, take_batch }
-
-pub type Store { boxes: Map<StudentId, Deque<Message>> = Map(), next_id: StudentId = 1 }
-  claim every student, _ in @boxes { student < @next_id }
+pub type Store {
+  lockers: Map<StudentId, Locker> = Map(),
+  next_id: ConnectionId = 1,
+  connection_count: Int = 0,
+}
+  claim every student, _ in @lockers {
+    if student is :guest(id) { id < @next_id }
+  }
   // An id is never given out again, so a newcomer can't inherit a program or its measurements.
   claim every method { @next_id >= old @next_id }
 
-// The messages that are waiting for a student, oldest first.
-spec fn Store.waiting(self, student: StudentId) -> List<Message> {
-  @boxes.get(student)?.map(message => message) else []
+// The messages that are waiting for this connection of a student's, oldest first.
+spec fn Store.waiting(self, student: Student) -> List<Message> {
+  if @is_current(student) { @lockers[student.id].waiting() } else { [] }
 }
 
-// Whether everyone else's outbox is just as it was.
+// Whether everyone else's locker is just as it was.
 spec fn Store.differs_only_for(self, before: Store, student: StudentId) -> Bool {
   every other: StudentId {
-    other == student or @boxes.get(other) == before.boxes.get(other)
+    other == student or identical(@lockers.get(other), before.lockers.get(other))
   }
 }
 
 pub fn new() -> Store { Store {} }
 
-// This is woken when the student's outbox gets a message.
-pub fn notifier(student: StudentId) -> tasks.Notify { message_added.derive(Int(student)) }
+// This is woken when the connection's outbox gets a message, or another connection takes it over.
+pub fn notifier(connection: ConnectionId) -> tasks.Notify { outbox_changed.derive(Int(connection)) }
 
-fn Store.open(edit self) -> StudentId {
-  claim old @next_id <= result < @next_id
-  claim @boxes.has(result) and @waiting(result).is_empty() and @differs_only_for(old self, result)
+// Gives a new connection an empty outbox. It replaces any that has the same name and key.
+fn Store.open(edit self, name: Name, key: StudentKey?) -> Student {
+  claim old @next_id <= result.connection < @next_id and result.name == name
+  claim result.id
+    == if key is some(given) { :keyed(name, given) } else { :guest(result.connection) }
+  claim @is_current(result) and @waiting(result).is_empty()
+  claim @differs_only_for(old self, result.id)
 
-  student = @next_id
+  connection = @next_id
   @next_id += 1
-  @boxes[student] = Deque()
-  student
+  @connection_count += 1
+  id: StudentId = if key is some(given) { :keyed(name, given) } else { :guest(connection) }
+  edit locker = @lockers.get_or_insert(id, Locker.new())
+  if locker.connection is some(replaced) { notifier(replaced).wake_all() }
+  locker.hand_to(connection)
+  Student { id, name, connection }
 }
 
-fn Store.close(edit self, student: StudentId) {
-  claim not @boxes.has(student) and @differs_only_for(old self, student)
+fn Store.close(edit self, student: Student) {
+  claim not @is_current(student) and @differs_only_for(old self, student.id)
 
-  @boxes.swap_remove(student)
+  // The end of a connection that was replaced doesn't disturb the new one.
+  claim (old self).is_current(student) or identical(@lockers, old @lockers)
+
+  @connection_count -= 1
+  if @is_current(student) { @lockers.swap_remove(student.id) }
 }
 
-fn Store.count(self) -> Size { @boxes.size }
+// How many connections have said hello and are still open, including any that have been replaced.
+fn Store.count(self) -> Int { @connection_count }
 
-// A message for a student who has left is dropped.
-fn Store.post(edit self, student: StudentId, take message: Message) {
-  claim @boxes.has(student) == (old @boxes).has(student) and @differs_only_for(old self, student)
-  claim if @boxes.has(student) { @waiting(student) == (old self).waiting(student) + [message] }
+// Whether this connection is still open, and hasn't been replaced.
+fn Store.is_current(self, student: Student) -> Bool {
+  @lockers.get(student.id) is some(locker) and locker.connection == student.connection
+}
 
-  edit box = @boxes.get(student) else return
-  box.push_back(message)
-  notifier(student).wake_all()
+// A message for a connection that has ended or been replaced is dropped.
+fn Store.post(edit self, student: Student, take message: Message) {
+  claim @is_current(student) == (old self).is_current(student)
+  claim @differs_only_for(old self, student.id)
+  claim if @is_current(student) {
+    @waiting(student) == (old self).waiting(student) + [message]
+  } else {
+    identical(self, old self)
+  }
+
+  if not @is_current(student) { return }
+  @lockers[student.id].post(message)
+  notifier(student.connection).wake_all()
 }
 
 // How many messages are waiting to be sent.
-fn Store.backlog(self, student: StudentId) -> Size {
+fn Store.backlog(self, student: Student) -> Size {
   claim result == @waiting(student).size
 
-  @boxes.get(student)?.size else 0
+  if @is_current(student) { @lockers[student.id].backlog() } else { 0 }
 }
 
-fn Store.take_batch(edit self, student: StudentId) -> List<Message> {
-  claim @boxes.has(student) == (old @boxes).has(student) and @differs_only_for(old self, student)
+fn Store.take_batch(edit self, student: Student) -> List<Message> {
+  claim @is_current(student) == (old self).is_current(student)
+  claim @differs_only_for(old self, student.id)
   claim result + @waiting(student) == (old self).waiting(student)
-  claim result.size == min((old self).waiting(student).size, max_batch_size)
+  claim @is_current(student) or identical(self, old self)
 
-  edit box = @boxes.get(student) else return []
-  var batch = List<Message>()
-  while batch.size < max_batch_size and box.pop_front() is some(message) { batch.push(message) }
-
-  // The room that a backlog took would otherwise be held for as long as the student stays.
-  if box.is_empty() { box.shrink_to_fit() }
-  batch
+  if @is_current(student) { @lockers[student.id].take_batch() } else { [] }
 }

@@ -3,8 +3,8 @@ with Outboxes = new()
 fn numbered(n: Int) -> Message { :error(:syntax(:bad_argument(n))) }
 
 test "a student's messages come out in order, a batch at a time" {
-  ann = Outboxes.open()
-  bo = Outboxes.open()
+  ann = Outboxes.open("ann", none)
+  bo = Outboxes.open("bo", none)
   for n in 0..1001 { Outboxes.post(ann, numbered(n)) }
 
   expect Outboxes.backlog(ann) == 1001 and Outboxes.backlog(bo) == 0
@@ -14,12 +14,24 @@ test "a student's messages come out in order, a batch at a time" {
 }
 
 test "a newcomer doesn't get the messages of a student who has left" {
-  ann = Outboxes.open()
+  ann = Outboxes.open("ann", none)
   Outboxes.close(ann)
-  bo = Outboxes.open()
+  bo = Outboxes.open("bo", none)
   Outboxes.post(ann, numbered(1))
   expect Outboxes.backlog(ann) == 0 and Outboxes.backlog(bo) == 0
   expect Outboxes.take_batch(ann).is_empty() and Outboxes.take_batch(bo).is_empty()
+}
+
+test "a connection that's replaced gets no more, and its end doesn't disturb the new one" {
+  older = Outboxes.open("ann", StudentKey.read("tulip-42x"))
+  Outboxes.post(older, numbered(1))
+  newer = Outboxes.open("ann", StudentKey.read("tulip-42x"))
+  Outboxes.post(older, numbered(2))
+  Outboxes.post(newer, numbered(3))
+  expect Outboxes.take_batch(older).is_empty() and Outboxes.count() == 2
+
+  Outboxes.close(older)
+  expect Outboxes.take_batch(newer) == [numbered(3)] and Outboxes.count() == 1
 }
 
 // Each backlog takes about 2 MB, so the limit has room for one of them and not for all.
@@ -27,7 +39,7 @@ test "students who have caught up hold no memory for what they were behind by" {
   tasks.isolated(limits: tasks.Limits { memory: 8 << 20 }, () => {
     var store = new()
     for _ in 0..10 {
-      student = store.open()
+      student = store.open("ann", none)
       for n in 0..20_000 { store.post(student, numbered(n)) }
       for _ in 0..20 { expect store.take_batch(student).size == 1000 }
     }

@@ -7,11 +7,11 @@ import server/mailbox
 import ./commands { Command }
 import ./controller { Request, Requests }
 import ./grid { Grid }
-import ./lineup { Student, StudentId }
 import ./memory
 import ./messages
 import ./outboxes { Outboxes }
 import ./program { Program, Refusal }
+import ./students { Student }
 
 const max_hello_size = 256
 const max_line_size = 64 << 10
@@ -29,9 +29,9 @@ pub const options: listener.Options = listener.Options {
 }
 
 // However a connection ends, even in a panic, this is dropped, and that runs the cleanup.
-unique type Presence { student: StudentId } cleanup leave(student)
+unique type Presence { student: Student } cleanup leave(student)
 
-fn leave(student: StudentId) {
+fn leave(student: Student) {
   claim before mailbox.call<Request, ()>(_, sent, _) { sent == :leave(student) }
 
   Outboxes.close(student)
@@ -48,30 +48,33 @@ pub fn serve(edit connection: listener.Connection, grid: Grid) fails listener.En
     Outboxes.open returned student and message is not :step(_) | :finished(_)
   }
 
+  // It's the student whose name and key it gave.
+  claim before Outboxes.open(name, key) { commands.parse_hello returned some((name, key)) }
+
   // Its commands are obeyed on nobody's behalf but its own.
-  claim before obey(_, student, _) { Outboxes.open returned student.id }
+  claim before obey(_, student, _) { Outboxes.open returned student }
   claim never uses Requests except [obey, leave]
 
   connection.mark_idle()
 
   // Any other first line closes the connection, since the client may speak some other protocol.
-  name = commands.parse_hello(connection.read_line(max_hello_size))
+  (name, key) = commands.parse_hello(connection.read_line(max_hello_size))
     else return connection.send("bye reason=expected_hello\n")
-  presence = Presence { student: Outboxes.open() }
-  student = Student { id: presence.student, name }
-  Outboxes.post(student.id, :welcome(name, grid))
+  presence = Presence { student: Outboxes.open(name, key) }
+  student = presence.student
+  Outboxes.post(student, :welcome(name, grid))
 
   // A student may only listen, for as long as the queue takes. TCP keepalive drops a dead one.
   connection.read_timeout = connection.idle_timeout
   connection.idle_timeout = forever
   var is_too_long = false
   loop {
-    connection.send(Outboxes.take_batch(student.id).map(messages.text).join(""))
+    connection.send(Outboxes.take_batch(student).map(messages.text).join(""))
     connection.mark_idle()
     line = connection.read_line_or(
       max_line_size,
-      outboxes.notifier(student.id),
-      () => Outboxes.backlog(student.id) > 0,
+      outboxes.notifier(student.connection),
+      () => Outboxes.backlog(student) > 0 or not Outboxes.is_current(student),
     ) catch :too_long {
       // The line is dropped a piece at a time, since `skip_line` would send nothing until its end.
       connection.skip(max_line_size)
@@ -79,9 +82,10 @@ pub fn serve(edit connection: listener.Connection, grid: Grid) fails listener.En
       continue
     }
 
+    if not Outboxes.is_current(student) { return connection.send("bye reason=replaced\n") }
     text = line else continue
     if is_too_long {
-      Outboxes.post(student.id, :error(:line_too_long))
+      Outboxes.post(student, :error(:line_too_long))
       is_too_long = false
     } else if not text.trim().is_empty() {
       obey(text, student, grid)
@@ -93,7 +97,7 @@ fn obey(line: [u8], student: Student, grid: Grid) fails listener.EndReason {
   // What the controller is sent, or the student is refused, is what came of this line.
   claim before request_for(asked, _, _) { commands.parse(line) returned asked }
   claim before mailbox.call<Request, ()>(_, sent, _) {
-    request_for returned sent and sent.sender() == student.id
+    request_for returned sent and sent.sender() == student
   }
 
   claim before Outboxes.post(_, message) {
@@ -114,7 +118,7 @@ fn obey(line: [u8], student: Student, grid: Grid) fails listener.EndReason {
   }
 
   command = commands.parse(line) catch problem {
-    return Outboxes.post(student.id, :error(:syntax(problem)))
+    return Outboxes.post(student, :error(:syntax(problem)))
   }
 
   request = request_for(command, student, grid) catch refusal {
@@ -123,7 +127,7 @@ fn obey(line: [u8], student: Student, grid: Grid) fails listener.EndReason {
       ("segment", "{refusal.segment}"),
       ("reason", "{refusal.reason.name()}"),
     ])
-    return Outboxes.post(student.id, :refused(refusal))
+    return Outboxes.post(student, :refused(refusal))
   }
 
   // This only fails if the server is stopping, which cancels the session or the controller.
@@ -154,16 +158,16 @@ fn request_for(command: Command, student: Student, grid: Grid) -> Request fails 
         and owner == student
         and last program.compile_pulses returned compiled
         and sent == compiled
-      :abort(id) => result == :abort(student.id, id)
-      :queue => result == :show_queue(student.id)
+      :abort(id) => result == :abort(student, id)
+      :queue => result == :show_queue(student)
     }
   }
 
   match command {
     :sweep(rate, vertices) => submission(student, program.compile_sweep(grid, rate, vertices))
     :pulses(pulses) => submission(student, program.compile_pulses(grid, pulses))
-    :abort(id) => :abort(student.id, id)
-    :queue => :show_queue(student.id)
+    :abort(id) => :abort(student, id)
+    :queue => :show_queue(student)
   }
 }
 

@@ -5,7 +5,11 @@ import ./units { Millivolts }
 // The refusal or error that a line gets, or "compiled".
 fn verdict(line: Str, grid: Grid) -> Text {
   command = commands.parse(line) catch problem { return messages.text(:error(:syntax(problem))) }
-  _ = request_for(command, Student { id: 1, name: "ann" }, grid) catch refusal {
+  _ = request_for(
+    command,
+    Student { id: :guest(1), name: "ann", connection: 1 },
+    grid,
+  ) catch refusal {
     return messages.text(:refused(refusal))
   }
 
