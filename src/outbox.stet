@@ -1,0 +1,77 @@
+// The lines that one connection has yet to be sent, in order. A kept program's steps are only
+// referred to, and a run of them takes the room of one, however long it is.
+import ./messages { Message }
+
+// `index` counts from 0.
+pub type Line = message(Message) | kept_step(program: Int, index: Int)
+
+// The steps of a kept program from `first` to `last`, including both.
+pub data Run { program: Int, first: Size, last: Size } where first <= last
+
+pub spec fn Run.lines(self) -> List<Line> {
+  range_list(@first, @last + 1).map(index => Line.kept_step(@program, index))
+}
+
+type Item = message(Message) | run(Run)
+
+spec fn Item.lines(self) -> List<Line> {
+  match self {
+    :message(message) => [:message(message)]
+    :run(run) => run.lines()
+  }
+}
+
+pub type Outbox { items: Deque<Item> = Deque(), pub readonly size: Int = 0 }
+  claim @size == @lines().size
+
+pub spec fn Outbox.lines(self) -> List<Line> {
+  @items.map(item => item).flat_map(item => item.lines())
+}
+
+pub fn Outbox.new() -> Outbox {
+  claim result.lines().is_empty()
+
+  Outbox {}
+}
+
+pub fn Outbox.add(edit self, take message: Message) {
+  claim @lines() == (old self).lines() + [:message(message)]
+
+  @items.push_back(:message(message))
+  @size += 1
+}
+
+pub fn Outbox.add_run(edit self, run: Run) {
+  claim @lines() == (old self).lines() + run.lines()
+
+  @size += run.last - run.first + 1
+  if @items.last() is some(:run(before))
+      and before.program == run.program
+      and before.last + 1 == run.first {
+    @items.set(@items.size - 1, :run(Run { ..run, first: before.first }))
+  } else {
+    @items.push_back(:run(run))
+  }
+}
+
+pub fn Outbox.take_line(edit self) -> Line? {
+  claim if result is some(line) {
+    [line] + @lines() == (old self).lines()
+  } else {
+    @lines().is_empty() and (old self).lines().is_empty()
+  }
+
+  item = try @items.pop_front()
+  @size -= 1
+  line: Line = match take item {
+    :message(message) => :message(message)
+    :run(run) => {
+      if run.first < run.last { @items.push_front(:run(Run { ..run, first: run.first + 1 })) }
+      :kept_step(run.program, run.first)
+    }
+  }
+
+  // The room that a backlog took would otherwise be held for as long as the student stays.
+  if @items.is_empty() { @items.shrink_to_fit() }
+  line
+}

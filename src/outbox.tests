@@ -1,0 +1,30 @@
+type Small = Int where 0 <= it <= 2
+type Change = add | add_run(program: Small, first: Small, more: Small) | take_line
+
+test "lines come out in order, as from a plain list" (changes: List<Change>) {
+  var outbox = Outbox.new(), model = Deque<Line>()
+  for i, change in changes + List.filled(3 * changes.size, Change.take_line) {
+    match change {
+      :add => {
+        outbox.add(:started(i))
+        model.push_back(:message(:started(i)))
+      }
+      :add_run(program, first, more) => {
+        outbox.add_run(Run { program, first, last: first + more })
+        for index in first..=first + more { model.push_back(:kept_step(program, index)) }
+      }
+      :take_line => expect outbox.take_line() == model.pop_front()
+    }
+
+    expect outbox.size == model.size
+  }
+}
+
+test "steps that are added one at a time take the room of one" {
+  var outbox = Outbox.new()
+  for index in 0..1000 {
+    outbox.add_run(Run { program: 1, first: index, last: index })
+  }
+
+  expect outbox.items.size == 1 and outbox.size == 1000
+}
