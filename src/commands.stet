@@ -18,6 +18,7 @@ pub type Command =
   | pulses(List<Pulse>)
   | abort(program: Int)
   | queue
+  | results
 
 // `word` counts from 1, which is the command's own name.
 pub type SyntaxError = unknown_command | missing_argument | bad_argument(word: Int)
@@ -42,6 +43,7 @@ fn parse_words(words: [Str]) -> Command fails SyntaxError {
         and every i, pulse in pulses { read_pulse(words[i + 1]) == pulse }
       :abort(id) => words.size == 2 and words[0] == "abort" and words[1].to_int() == id
       :queue => words.size == 1 and words[0] == "queue"
+      :results => words.size == 1 and words[0] == "results"
     }
   }
 
@@ -52,7 +54,8 @@ fn parse_words(words: [Str]) -> Command fails SyntaxError {
     ["abort", id] => :abort(id.to_int() else fail :bad_argument(2))
     ["abort", _, _, ..] => fail :bad_argument(3)
     ["queue"] => :queue
-    ["queue", ..] => fail :bad_argument(2)
+    ["results"] => :results
+    ["queue" | "results", ..] => fail :bad_argument(2)
     ["sweep" | "pulses" | "abort", ..] => fail :missing_argument
     else => fail :unknown_command
   }

@@ -76,6 +76,11 @@ test "queue has no arguments" {
   expect parse("queue 1") fails :bad_argument(2)
 }
 
+test "results has no arguments" {
+  expect parse("results") == :results
+  expect parse("results 1") fails :bad_argument(2)
+}
+
 test "anything else is unknown" {
   expect parse(each("hello ann", "SWEEP 1 0 1", "swoop")) fails :unknown_command
   expect parse([255, 254]) fails :unknown_command

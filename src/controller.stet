@@ -15,7 +15,8 @@ import ./program { Program }
 import ./students { Student, StudentId }
 import ./units { Milliseconds }
 
-// A program is aborted, and doesn't skip measurements, once its owner is this many messages behind.
+// A program that isn't kept is aborted, and doesn't skip measurements, once its owner is this many
+// messages behind.
 const max_backlog = 100_000
 
 // A smaller backlog than this fits in what every connection may hold. A larger one only grows while
@@ -31,12 +32,17 @@ pub type Request =
   | submit(Student, Frozen<Program>)
   | abort(Student, program: Int)
   | show_queue(Student)
+  | show_results(Student)
   | leave(Student)
 
 // The student on whose behalf a request is made.
 pub spec fn Request.sender(self) -> Student {
   match self {
-    :submit(student, _) | :abort(student, _) | :show_queue(student) | :leave(student) => student
+    :submit(student, _)
+      | :abort(student, _)
+      | :show_queue(student)
+      | :show_results(student)
+      | :leave(student) => student
   }
 }
 
@@ -74,9 +80,9 @@ fn is_stopping() -> Bool { tasks.is_canceled() }
 spec fn applied() -> List<Int> { Cell.apply.calls.map(call => Int(call.args.code)) }
 spec fn held() -> List<Int> { Cell.measure.calls.map(call => call.args.dwell.units) }
 
-// How many measurements have been posted, to anyone.
+// How many measurements have been reported, to anyone.
 spec fn reported() -> Int {
-  Outboxes.post.calls.count(call => call.args.message is :step(_))
+  Outboxes.report.calls.count(call => call.args.event is :step(_))
 }
 
 spec fn is_played(compiled: Program) -> Bool {
@@ -86,7 +92,8 @@ spec fn is_played(compiled: Program) -> Bool {
 }
 
 spec fn is_deaf(student: Student) -> Bool {
-  last Outboxes.backlog(student) returned backlog
+  not student.has_key()
+    and last Outboxes.backlog(student) returned backlog
     and (backlog >= max_backlog
       or (backlog >= large_backlog and last memory.has_room_for returned false))
 }
@@ -111,10 +118,12 @@ fn run_job(edit queue: Lineup, job: Job) {
   // Whatever the cell is given is a code of the converter's, within the compliance limit.
   claim before Cell.apply(code) { job.program.grid.allows(code) }
 
-  // No step is taken unless there's memory for its measurement to wait in.
+  // No step is taken unless there's memory for its measurement to wait in. A kept program's was
+  // set aside when it was accepted.
   claim before Cell.apply(_) {
-    last Outboxes.backlog(job.owner) returned backlog
-      and (backlog < large_backlog or last memory.has_room_for returned true)
+    job.owner.has_key()
+      or (last Outboxes.backlog(job.owner) returned backlog
+        and (backlog < large_backlog or last memory.has_room_for returned true))
   }
 
   // The cell is given the program's steps once each and in order, and measures each of them for its
@@ -129,17 +138,19 @@ fn run_job(edit queue: Lineup, job: Job) {
       and program.dwells_in(job.program.segments).get(Cell.measure.calls.size) == dwell.units
   }
 
-  claim before Outboxes.post(_, message) {
-    if message is :finished(id) { id == job.id and is_played(job.program) }
+  claim before Outboxes.report(_, id, event) {
+    if event is :finished { id == job.id and is_played(job.program) }
   }
 
   // A program that runs to its end is reported as finished.
-  claim not play returned true or Outboxes.post(job.owner, :finished(job.id)) called
+  claim not play returned true or Outboxes.report(job.owner, job.id, :finished) called
 
-  // Each measurement is posted once, in order, as it was made, and only to the program's owner.
-  claim before Outboxes.post(student, message) {
-    if message is :step(sample) {
+  // Each measurement is reported once, in order, as it was made, and only to the program's owner.
+  claim before Outboxes.post(_, message) { message is not :step(_) | :finished(_) }
+  claim before Outboxes.report(student, id, event) {
+    if event is :step(sample) {
       student == job.owner
+        and id == job.id
         and sample.program == job.id
         and reported() + 1 == Cell.measure.calls.size
         and applied().last() == sample.code
@@ -153,7 +164,7 @@ fn run_job(edit queue: Lineup, job: Job) {
   claim before Cell.apply(_) { reported() == Cell.measure.calls.size }
 
   Cell.connect()
-  Outboxes.post(job.owner, :started(job.id))
+  Outboxes.report(job.owner, job.id, :started)
   is_complete = play(edit queue, job)
   Cell.release()
 
@@ -163,7 +174,7 @@ fn run_job(edit queue: Lineup, job: Job) {
     }
 
     log("finished", job)
-    Outboxes.post(job.owner, :finished(job.id))
+    Outboxes.report(job.owner, job.id, :finished)
   }
 }
 
@@ -190,7 +201,7 @@ fn play(edit queue: Lineup, job: Job) -> Bool {
       invariant reported() == Cell.measure.calls.size == Cell.apply.calls.size
       invariant queue.jobs.first() == job
 
-      if is_too_far_behind(job.owner) {
+      if not job.owner.has_key() and is_too_far_behind(job.owner) {
         abort(edit queue, job.owner, job.id, :not_reading)
         return false
       }
@@ -203,7 +214,7 @@ fn play(edit queue: Lineup, job: Job) -> Bool {
 
       potential = job.program.grid.potential(code)
       current = Cell.measure(segment.dwell)
-      Outboxes.post(job.owner, :step(Sample {
+      Outboxes.report(job.owner, job.id, :step(Sample {
         program: job.id,
         segment: i + 1,
         time,
@@ -292,9 +303,13 @@ fn answer(edit queue: Lineup, request: Request) {
   }
 
   // The sender is answered and nobody else is told anything. No request gets anyone a result.
-  claim request is :leave(_) or Outboxes.post.calls.size == 1
+  claim request is :leave(_) or Outboxes.post.calls.size + Outboxes.report.calls.size == 1
   claim before Outboxes.post(student, message) {
     student == request.sender() and message is not :finished(_)
+  }
+
+  claim before Outboxes.report(student, _, event) {
+    student == request.sender() and event is :aborted(_)
   }
 
   claim reported() == 0
@@ -303,6 +318,7 @@ fn answer(edit queue: Lineup, request: Request) {
     :submit(student, program) => submit(edit queue, student, program)
     :abort(student, id) => abort(edit queue, student, id, :requested)
     :show_queue(student) => show_queue(queue, student)
+    :show_results(student) => Outboxes.post(student, :results(Outboxes.results(student.id)))
     :leave(student) if student.has_key() => {}
     :leave(student) => for job in queue.jobs.filter(job => job.owner.id == student.id) {
       abort(edit queue, student, job.id, :disconnected)
@@ -322,6 +338,7 @@ fn submit(edit queue: Lineup, student: Student, program: Frozen<Program>) {
 
   place = queue.jobs.size
   id = queue.add(student, program) catch denial { return turn_away(student, denial) }
+  if student.has_key() { Outboxes.keep(student, id, program.step_count()) }
   log("queued", queue.jobs[place])
   Outboxes.post(student, :queued(id, place, program.step_count(), program.duration))
 }
@@ -349,7 +366,7 @@ fn abort(edit queue: Lineup, student: Student, id: Int, reason: AbortReason) {
   }
 
   log("aborted", job, [("reason", "{reason.name}")])
-  Outboxes.post(student, :aborted(id, reason))
+  Outboxes.report(student, id, :aborted(reason))
 }
 
 fn show_queue(queue: Lineup, student: Student) {

@@ -503,6 +503,42 @@ test "a program that's sent with a key holds its place, and stays its owner's" {
   })
 }
 
+test "a student's results list their kept programs, and nobody else's" {
+  with_server(() => {
+    join_as_ann()
+    join("bo")
+    expect send("ann", "results\n") == "results size=0\n"
+    _ = send("ann", "sweep 100 0 1\npulses 0:1 0:3600000\npulses 0:1\npulses 0:1\n")
+    _ = send("bo", "pulses 0:1\n")
+    reconnect_as_ann()
+    expect send("ann", "abort 3\nresults\n") == """
+      aborted program=3 reason=requested
+      results size=4
+      result program=1 state=finished measured=5 steps=5
+      result program=2 state=running measured=1 steps=2
+      result program=3 state=aborted measured=0 steps=1
+      result program=4 state=waiting measured=0 steps=1
+
+      """
+    expect send("bo", "results\n") == "results size=0\n"
+  })
+}
+
+test "a kept program runs on, and its lines wait, while memory is short and its owner isn't reading" {
+  with_server(() => {
+    join_as_ann()
+    join("bo")
+    var told = write_bytes("ann", "sweep 1000 -2000 2000\n", 100ms).bytes().utf8_lossy()
+    runtime.simulate_memory_shortage(true)
+    wait(10s)
+    told.add(send_until("ann", "", "finished"))
+    runtime.simulate_memory_shortage(false)
+
+    expect told.count("\nstep ") == 16_001
+    expect told == send_until("bo", "sweep 1000 -2000 2000\n", "finished").replace("m=2", "m=1")
+  })
+}
+
 type Member = ann | bo | cy
 type Place = Int where 0 <= it <= 3
 

@@ -14,6 +14,7 @@ pub type Message =
   | finished(program: Int)
   | aborted(program: Int, reason: AbortReason)
   | queue(List<Entry>)
+  | results(List<Summary>)
   | refused(Refusal)
   | error(Problem)
 
@@ -32,6 +33,22 @@ pub data Entry { program: Int, owner: Name, is_yours: Bool, duration: Millisecon
 
 pub type AbortReason = requested | disconnected | not_reading
 
+// What can happen to a program once it has been accepted.
+pub type Event = started | step(Sample) | finished | aborted(AbortReason)
+
+pub fn Event.message(self, program: Int) -> Message {
+  match self {
+    :started => :started(program)
+    :step(sample) => :step(sample)
+    :finished => :finished(program)
+    :aborted(reason) => :aborted(program, reason)
+  }
+}
+
+// How far a kept program has got.
+pub type State = waiting | running | finished | aborted
+pub data Summary { program: Int, state: State, measured: Size, step_count: Size }
+
 pub type Problem = syntax(SyntaxError) | line_too_long | denied(Denial)
 
 pub fn text(message: Message) -> Text {
@@ -47,6 +64,7 @@ pub fn text(message: Message) -> Text {
     :finished(id) => "finished program={id}\n"
     :aborted(id, reason) => "aborted program={id} reason={reason.name}\n"
     :queue(entries) => listing(entries)
+    :results(summaries) => "results size={summaries.size}\n" + summaries.map(result_line).join("")
     :refused(refusal) => "refused segment={refusal.segment} reason={refusal.reason.name()}"
       + " potential={refusal.potential.text()} nearest={units.text(refusal.nearest)}\n"
     :error(problem) => "error reason={describe(problem)}\n"
@@ -61,6 +79,11 @@ fn listing(entries: [Entry]) -> Text {
   }
 
   lines
+}
+
+fn result_line(summary: Summary) -> Text {
+  "result program={summary.program} state={summary.state.name}"
+    + " measured={summary.measured} steps={summary.step_count}\n"
 }
 
 fn describe(problem: Problem) -> Text {

@@ -1,13 +1,24 @@
-// The messages that each student has yet to be sent. Replies and measurements all come through
-// here, which keeps them in order, and means that the cell never waits for a student's socket.
+// Every student's locker. Replies and measurements all come through here, which keeps them in
+// order, and means that the cell never waits for a student's socket.
 import tasks
 import ./locker { Locker }
-import ./messages { Message }
+import ./messages { Event, Message, Summary }
 import ./students { ConnectionId, Name, Student, StudentId, StudentKey }
 
 const outbox_changed = tasks.Notify.new()
 
-pub shared port Outboxes = Store { open, close, count, is_current, post, backlog, take_batch }
+pub shared port Outboxes = Store {
+  open,
+  close,
+  count,
+  is_current,
+  post,
+  backlog,
+  take_batch,
+  keep,
+  report,
+  results,
+}
 
 pub type Store {
   lockers: Map<StudentId, Locker> = Map(),
@@ -62,7 +73,9 @@ fn Store.close(edit self, student: Student) {
   claim (old self).is_current(student) or identical(@lockers, old @lockers)
 
   @connection_count -= 1
-  if @is_current(student) { @lockers.swap_remove(student.id) }
+  if not @is_current(student) { return }
+  @lockers[student.id].hand_to(none)
+  if @lockers[student.id].is_unused() { @lockers.swap_remove(student.id) }
 }
 
 // How many connections have said hello and are still open, including any that have been replaced.
@@ -89,7 +102,7 @@ fn Store.post(edit self, student: Student, take message: Message) {
 }
 
 // How many messages are waiting to be sent.
-fn Store.backlog(self, student: Student) -> Size {
+fn Store.backlog(self, student: Student) -> Int {
   claim result == @waiting(student).size
 
   if @is_current(student) { @lockers[student.id].backlog() } else { 0 }
@@ -102,4 +115,24 @@ fn Store.take_batch(edit self, student: Student) -> List<Message> {
   claim @is_current(student) or identical(self, old self)
 
   if @is_current(student) { @lockers[student.id].take_batch() } else { [] }
+}
+
+// Keeps a program that has just been accepted, even if its student has left in the meantime.
+fn Store.keep(edit self, student: Student, id: Int, step_count: Size) {
+  claim @differs_only_for(old self, student.id)
+
+  @lockers.get_or_insert(student.id, Locker.new()).keep(student.connection, id, step_count)
+}
+
+// Tells a student what has happened to one of their programs, and records it if that's kept.
+fn Store.report(edit self, student: Student, id: Int, event: Event) {
+  claim @differs_only_for(old self, student.id)
+
+  edit locker = @lockers.get(student.id) else return
+  locker.report(student.connection, id, event)
+  if locker.connection is some(connection) { notifier(connection).wake_all() }
+}
+
+fn Store.results(self, student: StudentId) -> List<Summary> {
+  @lockers.get(student)?.results() else []
 }

@@ -48,6 +48,9 @@ pub fn serve(edit connection: listener.Connection, grid: Grid) fails listener.En
     Outboxes.open returned student and message is not :step(_) | :finished(_)
   }
 
+  // It can only change what's kept by asking the controller.
+  claim Outboxes.keep never called and Outboxes.report never called
+
   // It's the student whose name and key it gave.
   claim before Outboxes.open(name, key) { commands.parse_hello returned some((name, key)) }
 
@@ -160,6 +163,7 @@ fn request_for(command: Command, student: Student, grid: Grid) -> Request fails 
         and sent == compiled
       :abort(id) => result == :abort(student, id)
       :queue => result == :show_queue(student)
+      :results => result == :show_results(student)
     }
   }
 
@@ -168,6 +172,7 @@ fn request_for(command: Command, student: Student, grid: Grid) -> Request fails 
     :pulses(pulses) => submission(student, program.compile_pulses(grid, pulses))
     :abort(id) => :abort(student, id)
     :queue => :show_queue(student)
+    :results => :show_results(student)
   }
 }
 
