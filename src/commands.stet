@@ -19,6 +19,7 @@ pub type Command =
   | abort(program: Int)
   | queue
   | results
+  | fetch(program: Int, after: Size)
 
 // `word` counts from 1, which is the command's own name.
 pub type SyntaxError = unknown_command | missing_argument | bad_argument(word: Int)
@@ -44,6 +45,13 @@ fn parse_words(words: [Str]) -> Command fails SyntaxError {
       :abort(id) => words.size == 2 and words[0] == "abort" and words[1].to_int() == id
       :queue => words.size == 1 and words[0] == "queue"
       :results => words.size == 1 and words[0] == "results"
+      :fetch(id, after) => words[0] == "fetch"
+        and words[1].to_int() == id
+        and (if words.size == 2 {
+          after == 0
+        } else {
+          words.size == 3 and words[2].to_int() == after
+        })
     }
   }
 
@@ -51,12 +59,15 @@ fn parse_words(words: [Str]) -> Command fails SyntaxError {
     ["sweep", rate, _, _, ..] =>
       :sweep(read_rate(rate) else fail :bad_argument(2), read_each(words, 2, potential.read))
     ["pulses", _, ..] => :pulses(read_each(words, 1, read_pulse))
-    ["abort", id] => :abort(id.to_int() else fail :bad_argument(2))
+    ["abort", id] => :abort(read_program(id))
     ["abort", _, _, ..] => fail :bad_argument(3)
     ["queue"] => :queue
     ["results"] => :results
     ["queue" | "results", ..] => fail :bad_argument(2)
-    ["sweep" | "pulses" | "abort", ..] => fail :missing_argument
+    ["fetch", id] => :fetch(read_program(id), 0)
+    ["fetch", id, after] => :fetch(read_program(id), read_count(after) else fail :bad_argument(3))
+    ["fetch", _, _, _, ..] => fail :bad_argument(4)
+    ["sweep" | "pulses" | "abort" | "fetch", ..] => fail :missing_argument
     else => fail :unknown_command
   }
 }
@@ -69,6 +80,11 @@ fn read_each<T>(words: [Str], first: Size, read_one: fn(Str) -> T?) -> List<T> f
 
   values
 }
+
+// A program's number is always the second word.
+fn read_program(word: Str) -> Int fails SyntaxError { word.to_int() else fail :bad_argument(2) }
+
+fn read_count(word: Str) -> Size? { Size.of(try word.to_int()) }
 
 fn read_rate(word: Str) -> ScanRate? { ScanRate.of(try MillivoltsPerSecond.read(word)) }
 

@@ -81,6 +81,15 @@ test "results has no arguments" {
   expect parse("results 1") fails :bad_argument(2)
 }
 
+test "a fetch names one program, and may say how many steps to leave out" {
+  expect parse("fetch 7") == :fetch(7, 0)
+  expect parse("fetch 7 3") == :fetch(7, 3)
+  expect parse("fetch") fails :missing_argument
+  expect parse(each("fetch all", "fetch all x")) fails :bad_argument(2)
+  expect parse("fetch 7 {each("-1", "1.5", "x", "9".repeat(20))}") fails :bad_argument(3)
+  expect parse("fetch 7 3 4") fails :bad_argument(4)
+}
+
 test "anything else is unknown" {
   expect parse(each("hello ann", "SWEEP 1 0 1", "swoop")) fails :unknown_command
   expect parse([255, 254]) fails :unknown_command

@@ -33,6 +33,7 @@ pub type Request =
   | abort(Student, program: Int)
   | show_queue(Student)
   | show_results(Student)
+  | fetch(Student, program: Int, after: Size)
   | leave(Student)
 
 // The student on whose behalf a request is made.
@@ -42,6 +43,7 @@ pub spec fn Request.sender(self) -> Student {
       | :abort(student, _)
       | :show_queue(student)
       | :show_results(student)
+      | :fetch(student, _, _)
       | :leave(student) => student
   }
 }
@@ -279,6 +281,12 @@ spec fn withdraws(request: Request, student: StudentId, id: Int) -> Bool {
     and (request == :abort(request.sender(), id) or (request is :leave(_) and student is :guest(_)))
 }
 
+// How many replies have been given. A fetch that succeeds gives its own.
+spec fn replies() -> Int {
+  fetches = if Outboxes.fetch returned _ { Outboxes.fetch.calls.size } else { 0 }
+  Outboxes.post.calls.size + Outboxes.report.calls.size + fetches
+}
+
 fn answer(edit queue: Lineup, request: Request) {
   // A program leaves the queue if its owner withdraws it, and stays if not.
   claim every job in (old queue).jobs {
@@ -302,8 +310,9 @@ fn answer(edit queue: Lineup, request: Request) {
     if request is :show_queue(_) { message is :queue(_) }
   }
 
-  // The sender is answered and nobody else is told anything. No request gets anyone a result.
-  claim request is :leave(_) or Outboxes.post.calls.size + Outboxes.report.calls.size == 1
+  // The sender is answered and nobody else is told anything. No request makes up a result.
+  claim request is :leave(_) or replies() == 1
+  claim before Outboxes.fetch(student, id, after) { request == :fetch(student, id, after) }
   claim before Outboxes.post(student, message) {
     student == request.sender() and message is not :finished(_)
   }
@@ -319,6 +328,9 @@ fn answer(edit queue: Lineup, request: Request) {
     :abort(student, id) => abort(edit queue, student, id, :requested)
     :show_queue(student) => show_queue(queue, student)
     :show_results(student) => Outboxes.post(student, :results(Outboxes.results(student.id)))
+    :fetch(student, id, after) => Outboxes.fetch(student, id, after) catch problem {
+      Outboxes.post(student, :error(problem))
+    }
     :leave(student) if student.has_key() => {}
     :leave(student) => for job in queue.jobs.filter(job => job.owner.id == student.id) {
       abort(edit queue, student, job.id, :disconnected)

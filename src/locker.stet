@@ -1,6 +1,6 @@
 // All that the server holds for one student: their kept programs, and the messages that their
 // connection has yet to be sent.
-import ./messages { Event, Message, State, Summary }
+import ./messages { Event, Message, Problem, State, Summary }
 import ./outbox { Line, Outbox, Run }
 import ./recording { Recording }
 import ./students { ConnectionId }
@@ -27,6 +27,15 @@ fn Kept.record(edit self, event: Event) -> Size? {
   }
 
   none
+}
+
+// The line that the program ended with. Only its owner can abort one that's kept.
+fn Kept.ending(self, id: Int) -> Message? {
+  match @state {
+    :waiting | :running => none
+    :finished => :finished(id)
+    :aborted => :aborted(id, :requested)
+  }
 }
 
 pub type Locker {
@@ -119,4 +128,19 @@ pub fn Locker.results(self) -> List<Summary> {
     measured: kept.recording.size,
     step_count: kept.step_count,
   })
+}
+
+// Sends a kept program's steps after the first `after`, and then follows it to its end.
+pub fn Locker.fetch(edit self, id: Int, after: Size) fails Problem {
+  edit kept = @kept.get(id) else fail :denied(:no_such_program)
+  measured = kept.recording.size
+  if after > measured { fail :syntax(:bad_argument(3)) }
+
+  kept.is_followed = true
+  @outbox.add(:fetching(id, after))
+  if after < measured {
+    @outbox.add_run(Run { program: id, first: after, last: measured - 1 })
+  }
+
+  if kept.ending(id) is some(message) { @outbox.add(message) }
 }

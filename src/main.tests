@@ -539,6 +539,93 @@ test "a kept program runs on, and its lines wait, while memory is short and its 
   })
 }
 
+test "a student can leave, and fetch the steps that they haven't got" {
+  with_server(() => {
+    join_as_ann()
+    expect write_bytes_until("ann", "sweep 100 0 1\n", 1s, _ => true)
+      .bytes()
+      .starts_with("queued program=1 place=0 steps=5 duration=25\n")
+    close("ann")
+    wait(1s)
+    join_as_ann()
+    expect send("ann", "results\nfetch 1 3\nfetch 1 5\nfetch 1 6\nabort 1\n") == """
+      results size=1
+      result program=1 state=finished measured=5 steps=5
+      fetching program=1 after=3
+      step program=1 segment=2 time=20 code=32769 potential=0.5 current=0.407227
+      step program=1 segment=2 time=25 code=32768 potential=0 current=-0.088204
+      finished program=1
+      fetching program=1 after=5
+      finished program=1
+      error reason=bad_argument word=3
+      error reason=no_such_program
+
+      """
+  })
+}
+
+test "a kept program can be fetched before it starts" {
+  with_server(() => {
+    join("bob")
+    join("cy")
+    join_as_ann()
+    _ = send("bob", "pulses 0:3600000\n")
+    expect send("ann", "pulses 250:100 0:100\n").starts_with("queued program=2 ")
+    close("ann")
+    expect send("cy", "pulses 1:1\nabort 2\n")
+      == "queued program=3 place=2 steps=1 duration=1\nerror reason=not_yours\n"
+
+    join_as_ann()
+    expect send("ann", "queue\n")
+      .contains("entry place=1 program=2 owner=ann yours=true duration=200\n")
+    expect send("ann", "fetch 2\n") == "fetching program=2 after=0\n"
+    close("bob")
+    expect send_until("ann", "", "finished") == """
+      started program=2
+      step program=2 segment=1 time=100 code=33268 potential=250 current=92.635092
+      step program=2 segment=2 time=200 code=32768 potential=0 current=-57.309497
+      finished program=2
+
+      """
+    expect send_until("cy", "", "finished").starts_with("started program=3\n")
+  })
+}
+
+test "a program that's aborted while it's being fetched ends once, after its last step" {
+  with_server(() => {
+    join_as_ann("first")
+    _ = send_until("first", "pulses 500:10 0:3600000\n", "step ")
+    join_as_ann()
+    expect send("first", "") == "bye reason=replaced\n"
+    expect send("ann", "results\nfetch 1\nabort 1\nresults\nfetch 1 1\n") == """
+      results size=1
+      result program=1 state=running measured=1 steps=2
+      fetching program=1 after=0
+      step program=1 segment=1 time=10 code=33768 potential=500 current=452.442332
+      aborted program=1 reason=requested
+      results size=1
+      result program=1 state=aborted measured=1 steps=2
+      fetching program=1 after=1
+      aborted program=1 reason=requested
+
+      """
+  })
+}
+
+test "fetching a program that's being sent starts over, and its later steps come once" {
+  with_server(() => {
+    join_as_ann()
+    _ = send_until("ann", "pulses 0:10 0:5000\n", "step ")
+    expect send_until("ann", "fetch 1\n", "finished") == """
+      fetching program=1 after=0
+      step program=1 segment=1 time=10 code=32768 potential=0 current=0
+      step program=1 segment=2 time=5010 code=32768 potential=0 current=0
+      finished program=1
+
+      """
+  })
+}
+
 type Member = ann | bo | cy
 type Place = Int where 0 <= it <= 3
 

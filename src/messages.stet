@@ -15,6 +15,7 @@ pub type Message =
   | aborted(program: Int, reason: AbortReason)
   | queue(List<Entry>)
   | results(List<Summary>)
+  | fetching(program: Int, after: Size)
   | refused(Refusal)
   | error(Problem)
 
@@ -65,6 +66,7 @@ pub fn text(message: Message) -> Text {
     :aborted(id, reason) => "aborted program={id} reason={reason.name}\n"
     :queue(entries) => listing(entries)
     :results(summaries) => "results size={summaries.size}\n" + summaries.map(result_line).join("")
+    :fetching(id, after) => "fetching program={id} after={after}\n"
     :refused(refusal) => "refused segment={refusal.segment} reason={refusal.reason.name()}"
       + " potential={refusal.potential.text()} nearest={units.text(refusal.nearest)}\n"
     :error(problem) => "error reason={describe(problem)}\n"

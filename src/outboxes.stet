@@ -2,7 +2,7 @@
 // order, and means that the cell never waits for a student's socket.
 import tasks
 import ./locker { Locker }
-import ./messages { Event, Message, Summary }
+import ./messages { Event, Message, Problem, Summary }
 import ./students { ConnectionId, Name, Student, StudentId, StudentKey }
 
 const outbox_changed = tasks.Notify.new()
@@ -18,6 +18,7 @@ pub shared port Outboxes = Store {
   keep,
   report,
   results,
+  fetch,
 }
 
 pub type Store {
@@ -135,4 +136,13 @@ fn Store.report(edit self, student: Student, id: Int, event: Event) {
 
 fn Store.results(self, student: StudentId) -> List<Summary> {
   @lockers.get(student)?.results() else []
+}
+
+// A connection that has been replaced can't have lines sent to the new one.
+fn Store.fetch(edit self, student: Student, id: Int, after: Size) fails Problem {
+  claim @differs_only_for(old self, student.id)
+
+  if not @is_current(student) { return }
+  @lockers[student.id].fetch(id, after)
+  notifier(student.connection).wake_all()
 }

@@ -50,6 +50,7 @@ pub fn serve(edit connection: listener.Connection, grid: Grid) fails listener.En
 
   // It can only change what's kept by asking the controller.
   claim Outboxes.keep never called and Outboxes.report never called
+  claim Outboxes.fetch never called
 
   // It's the student whose name and key it gave.
   claim before Outboxes.open(name, key) { commands.parse_hello returned some((name, key)) }
@@ -164,6 +165,7 @@ fn request_for(command: Command, student: Student, grid: Grid) -> Request fails 
       :abort(id) => result == :abort(student, id)
       :queue => result == :show_queue(student)
       :results => result == :show_results(student)
+      :fetch(id, after) => result == :fetch(student, id, after)
     }
   }
 
@@ -173,6 +175,7 @@ fn request_for(command: Command, student: Student, grid: Grid) -> Request fails 
     :abort(id) => :abort(student, id)
     :queue => :show_queue(student)
     :results => :show_results(student)
+    :fetch(id, after) => :fetch(student, id, after)
   }
 }
 
