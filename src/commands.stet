@@ -20,6 +20,7 @@ pub type Command =
   | queue
   | results
   | fetch(program: Int, after: Size)
+  | forget(program: Int)
 
 // `word` counts from 1, which is the command's own name.
 pub type SyntaxError = unknown_command | missing_argument | bad_argument(word: Int)
@@ -43,6 +44,7 @@ fn parse_words(words: [Str]) -> Command fails SyntaxError {
         and pulses.size == words.size - 1
         and every i, pulse in pulses { read_pulse(words[i + 1]) == pulse }
       :abort(id) => words.size == 2 and words[0] == "abort" and words[1].to_int() == id
+      :forget(id) => words.size == 2 and words[0] == "forget" and words[1].to_int() == id
       :queue => words.size == 1 and words[0] == "queue"
       :results => words.size == 1 and words[0] == "results"
       :fetch(id, after) => words[0] == "fetch"
@@ -60,14 +62,15 @@ fn parse_words(words: [Str]) -> Command fails SyntaxError {
       :sweep(read_rate(rate) else fail :bad_argument(2), read_each(words, 2, potential.read))
     ["pulses", _, ..] => :pulses(read_each(words, 1, read_pulse))
     ["abort", id] => :abort(read_program(id))
-    ["abort", _, _, ..] => fail :bad_argument(3)
+    ["forget", id] => :forget(read_program(id))
+    ["abort" | "forget", _, _, ..] => fail :bad_argument(3)
     ["queue"] => :queue
     ["results"] => :results
     ["queue" | "results", ..] => fail :bad_argument(2)
     ["fetch", id] => :fetch(read_program(id), 0)
     ["fetch", id, after] => :fetch(read_program(id), read_count(after) else fail :bad_argument(3))
     ["fetch", _, _, _, ..] => fail :bad_argument(4)
-    ["sweep" | "pulses" | "abort" | "fetch", ..] => fail :missing_argument
+    ["sweep" | "pulses" | "abort" | "fetch" | "forget", ..] => fail :missing_argument
     else => fail :unknown_command
   }
 }

@@ -90,6 +90,13 @@ test "a fetch names one program, and may say how many steps to leave out" {
   expect parse("fetch 7 3 4") fails :bad_argument(4)
 }
 
+test "a forget names one program" {
+  expect parse("forget 7") == :forget(7)
+  expect parse("forget") fails :missing_argument
+  expect parse("forget all") fails :bad_argument(2)
+  expect parse("forget 7 8") fails :bad_argument(3)
+}
+
 test "anything else is unknown" {
   expect parse(each("hello ann", "SWEEP 1 0 1", "swoop")) fails :unknown_command
   expect parse([255, 254]) fails :unknown_command

@@ -6,6 +6,7 @@ import server/config
 import server/listener
 import server/mailbox
 import ./cell { Cell }
+import ./expiry
 import ./grid { Grid }
 import ./lineup { Denial, Job, Lineup }
 import ./memory
@@ -34,6 +35,7 @@ pub type Request =
   | show_queue(Student)
   | show_results(Student)
   | fetch(Student, program: Int, after: Size)
+  | forget(Student, program: Int)
   | leave(Student)
 
 // The student on whose behalf a request is made.
@@ -44,6 +46,7 @@ pub spec fn Request.sender(self) -> Student {
       | :show_queue(student)
       | :show_results(student)
       | :fetch(student, _, _)
+      | :forget(student, _)
       | :leave(student) => student
   }
 }
@@ -313,6 +316,10 @@ fn answer(edit queue: Lineup, request: Request) {
   // The sender is answered and nobody else is told anything. No request makes up a result.
   claim request is :leave(_) or replies() == 1
   claim before Outboxes.fetch(student, id, after) { request == :fetch(student, id, after) }
+  claim before Outboxes.forget(student, id) {
+    request is :forget(sender, named) and sender.id == student and named == id
+  }
+
   claim before Outboxes.post(student, message) {
     student == request.sender() and message is not :finished(_)
   }
@@ -331,6 +338,7 @@ fn answer(edit queue: Lineup, request: Request) {
     :fetch(student, id, after) => Outboxes.fetch(student, id, after) catch problem {
       Outboxes.post(student, :error(problem))
     }
+    :forget(student, id) => forget(student, id)
     :leave(student) if student.has_key() => {}
     :leave(student) => for job in queue.jobs.filter(job => job.owner.id == student.id) {
       abort(edit queue, student, job.id, :disconnected)
@@ -379,6 +387,15 @@ fn abort(edit queue: Lineup, student: Student, id: Int, reason: AbortReason) {
 
   log("aborted", job, [("reason", "{reason.name}")])
   Outboxes.report(student, id, :aborted(reason))
+}
+
+fn forget(student: Student, id: Int) {
+  Outboxes.forget(student.id, id) catch denial {
+    return Outboxes.post(student, :error(:denied(denial)))
+  }
+
+  expiry.log_drop(student.id, id, "forgotten")
+  Outboxes.post(student, :forgotten(id))
 }
 
 fn show_queue(queue: Lineup, student: Student) {

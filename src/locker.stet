@@ -1,5 +1,6 @@
 // All that the server holds for one student: their kept programs, and the messages that their
 // connection has yet to be sent.
+import ./lineup { Denial }
 import ./messages { Event, Message, Problem, State, Summary }
 import ./outbox { Line, Outbox, Run }
 import ./recording { Recording }
@@ -9,19 +10,29 @@ import ./students { ConnectionId }
 const max_batch_size = 1000
 
 // `is_followed` says whether the student's connection is sent the program's lines as they come.
-data Kept { step_count: Size, recording: Recording, state: State = :waiting, is_followed: Bool }
+data Kept {
+  step_count: Size,
+  recording: Recording,
+  state: State = :waiting,
+  ended_at: MonotonicTime? = none,
+  is_followed: Bool,
+}
 
 // Records an event. If it's a step, returns its position.
-fn Kept.record(edit self, event: Event) -> Size? {
+fn Kept.record(edit self, event: Event, now: MonotonicTime) -> Size? {
   match event {
     :started => @state = :running
     :step(sample) => {
       @recording.add(sample)
       return @recording.size - 1
     }
-    :finished => @state = :finished
+    :finished => {
+      @state = :finished
+      @ended_at = now
+    }
     :aborted(_) => {
       @state = :aborted
+      @ended_at = now
       @recording.trim()
     }
   }
@@ -38,23 +49,30 @@ fn Kept.ending(self, id: Int) -> Message? {
   }
 }
 
+pub data Ended { program: Int, at: MonotonicTime }
+
+// `dropped` has the recordings that are no longer kept, but that the outbox may still refer to.
 pub type Locker {
   pub readonly connection: ConnectionId? = none,
   outbox: Outbox = Outbox.new(),
   kept: Map<Int, Kept> = Map(),
+  dropped: Map<Int, Recording> = Map(),
 }
 
 pub fn Locker.new() -> Locker { Locker {} }
 
 // The messages that are waiting to be sent, oldest first.
 pub spec fn Locker.waiting(self) -> List<Message> {
-  @outbox.lines().map(line => message_for(line, @kept))
+  @outbox.lines().map(line => message_for(line, @kept, @dropped))
 }
 
-fn message_for(take line: Line, kept: Map<Int, Kept>) -> Message {
+fn message_for(take line: Line, kept: Map<Int, Kept>, dropped: Map<Int, Recording>) -> Message {
   match take line {
     :message(message) => message
-    :kept_step(id, index) => :step(kept[id].recording.sample(id, index))
+    :kept_step(id, index) => match kept.get(id) {
+      some(program) => :step(program.recording.sample(id, index))
+      none => :step(dropped[id].sample(id, index))
+    }
   }
 }
 
@@ -66,6 +84,7 @@ pub fn Locker.hand_to(edit self, connection: ConnectionId?) {
 
   @connection = connection
   @outbox = Outbox.new()
+  @dropped.clear()
   for _, edit kept in @kept { kept.is_followed = false }
 }
 
@@ -87,9 +106,10 @@ pub fn Locker.take_batch(edit self) -> List<Message> {
 
   var batch = List<Message>()
   while batch.size < max_batch_size and @outbox.take_line() is some(line) {
-    batch.push(message_for(line, @kept))
+    batch.push(message_for(line, @kept, @dropped))
   }
 
+  if @outbox.size == 0 { @dropped.clear() }
   batch
 }
 
@@ -104,13 +124,13 @@ pub fn Locker.keep(edit self, sender: ConnectionId, id: Int, step_count: Size) {
 
 // Records what has happened to a kept program, and sends that if the program is being followed.
 // `asker` sent the program, or else the abort. It's always told of that, as its reply.
-pub fn Locker.report(edit self, asker: ConnectionId, id: Int, event: Event) {
+pub fn Locker.report(edit self, asker: ConnectionId, id: Int, event: Event, now: MonotonicTime) {
   edit kept = @kept.get(id) else {
     if @connection == asker { @outbox.add(event.message(id)) }
     return
   }
 
-  step = kept.record(event)
+  step = kept.record(event, now)
   if not (kept.is_followed or (event is :aborted(_) and @connection == asker)) { return }
 
   if step is some(index) {
@@ -122,12 +142,14 @@ pub fn Locker.report(edit self, asker: ConnectionId, id: Int, event: Event) {
 
 // The kept programs, by number.
 pub fn Locker.results(self) -> List<Summary> {
-  @kept.map((id, kept) => Summary {
-    program: id,
-    state: kept.state,
-    measured: kept.recording.size,
-    step_count: kept.step_count,
-  })
+  @kept
+    .map((id, kept) => Summary {
+      program: id,
+      state: kept.state,
+      measured: kept.recording.size,
+      step_count: kept.step_count,
+    })
+    .sorted_by(summary => summary.program)
 }
 
 // Sends a kept program's steps after the first `after`, and then follows it to its end.
@@ -143,4 +165,18 @@ pub fn Locker.fetch(edit self, id: Int, after: Size) fails Problem {
   }
 
   if kept.ending(id) is some(message) { @outbox.add(message) }
+}
+
+// Drops an ended program's results. Any of its steps that are waiting will still be sent.
+pub fn Locker.forget(edit self, id: Int) fails Denial {
+  if (@kept.get(id) else fail :no_such_program).ended_at is none { fail :not_ended }
+
+  kept = @kept.swap_remove(id) else panic("it was just found")
+  if @outbox.has_steps_of(id) { @dropped[id] = take kept.recording }
+}
+
+pub fn Locker.oldest_ended(self) -> Ended? {
+  @kept
+    .filter_map((id, kept) => Ended { program: id, at: try kept.ended_at })
+    .min_by(ended => ended.at)
 }

@@ -9,6 +9,7 @@ import server/listener
 import server/mailbox
 import ./cell { Cell, SimulatedCell }
 import ./controller { Requests }
+import ./expiry
 import ./grid { Bits, Compliance, Grid, StepSize }
 import ./outboxes { Outboxes }
 import ./program
@@ -27,7 +28,7 @@ claim never uses Cell except [controller.run]
 
 // Nor does anything reach the outboxes or the mailbox, but the functions whose claims say who is
 // told what, and on whose behalf a request is made.
-claim never uses Outboxes except [controller.run, session.serve]
+claim never uses Outboxes except [controller.run, expiry.run, session.serve]
 claim never uses Outboxes.take_batch except [session.serve]
 claim never uses Requests except [controller.run, session.serve]
 
@@ -55,7 +56,7 @@ fn main() {
       port => Console.line("listening on {address.line_with_port(port)}"),
       connection => session.serve(edit connection, grid),
       session.send_goodbye,
-      background: () => controller.run(grid),
+      background: () => tasks.cancel_when(() => controller.run(grid), expiry.run),
     )
     if not has_listened { tasks.quit(1) }
   }

@@ -578,6 +578,7 @@ test "a kept program can be fetched before it starts" {
     join_as_ann()
     expect send("ann", "queue\n")
       .contains("entry place=1 program=2 owner=ann yours=true duration=200\n")
+    expect send("ann", "forget 2\n") == "error reason=not_ended\n"
     expect send("ann", "fetch 2\n") == "fetching program=2 after=0\n"
     close("bob")
     expect send_until("ann", "", "finished") == """
@@ -623,6 +624,79 @@ test "fetching a program that's being sent starts over, and its later steps come
       finished program=1
 
       """
+  })
+}
+
+test "only someone with the same name and key can see or forget results, and no key is logged" {
+  with_server(() => {
+    since = checkpoint()
+    join_as_ann()
+    _ = send_until("ann", "sweep 100 0 1\n", "finished")
+    for i, who in ["ann tulip-42y", "bob tulip-42x", "ann"] {
+      expect send("other-{i}", "hello {who}\n").starts_with("welcome ")
+      expect send("other-{i}", "results\nfetch 1\nfetch 1 6\nforget 1\n")
+        == "results size=0\n" + "error reason=no_such_program\n".repeat(3)
+    }
+
+    expect send("short", "hello ann tulip-4\n") == "bye reason=expected_hello\n"
+    expect send("ann", "forget 1\nfetch 1\nforget 1\n")
+      == "forgotten program=1\n" + "error reason=no_such_program\n".repeat(2)
+    expect since.was_logged(`dropped student="ann" program=1 reason="forgotten"`)
+    expect not since.was_logged("tulip")
+  })
+}
+
+test "forgetting a program doesn't cut its fetch short" {
+  with_server(() => {
+    join_as_ann()
+    live = send_until("ann", "sweep 1000 -1000 1000\n", "finished")
+    (_, steps) = live.cut_text("started program=1\n")
+    expect send_until("ann", "fetch 1\nforget 1\nresults\n", "results")
+      == "fetching program=1 after=0\n{steps else ""}forgotten program=1\nresults size=0\n"
+  })
+}
+
+// What `results` says when just these programs are kept, and each has finished its one step.
+fn finished_results(first: Int, last: Int) -> Text {
+  var lines = "results size={last - first + 1}\n"
+  for id in first..=last {
+    lines.add("result program={id} state=finished measured=1 steps=1\n")
+  }
+
+  lines
+}
+
+test "results are dropped a week after their program ends" {
+  with_server(() => {
+    join_as_ann()
+    since = checkpoint()
+    _ = send("ann", "pulses 0:3600000\n".repeat(16))
+    reconnect_as_ann()
+    expect send("ann", "pulses 0:3600000\n") == "error reason=too_many_programs\n"
+    close("ann")
+
+    // The clock moves in jumps, which have to be short for the first program to end on time.
+    wait(2h, jumps: 1000)
+    wait(7 * 24h - 90m)
+    join_as_ann()
+    expect send("ann", "results\n") == finished_results(1, 16)
+    close("ann")
+
+    wait(1h)
+    expect since.was_logged(`dropped student="ann" program=1 reason="expired"`)
+    join_as_ann()
+    expect send("ann", "results\n") == finished_results(2, 16)
+  })
+}
+
+test "an aborted program's week starts at its abort, and ends even during a long step" {
+  with_server(() => {
+    join_as_ann()
+    _ = send("ann", "pulses 0:3600000\npulses 0:604800000\npulses 0:1\nabort 3\n")
+    wait(7 * 24h - 1m)
+    expect send("ann", "results\n").contains("result program=3 state=aborted ")
+    wait(2m)
+    expect send("ann", "results\n").starts_with("results size=2\n")
   })
 }
 

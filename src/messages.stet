@@ -16,6 +16,7 @@ pub type Message =
   | queue(List<Entry>)
   | results(List<Summary>)
   | fetching(program: Int, after: Size)
+  | forgotten(program: Int)
   | refused(Refusal)
   | error(Problem)
 
@@ -67,6 +68,7 @@ pub fn text(message: Message) -> Text {
     :queue(entries) => listing(entries)
     :results(summaries) => "results size={summaries.size}\n" + summaries.map(result_line).join("")
     :fetching(id, after) => "fetching program={id} after={after}\n"
+    :forgotten(id) => "forgotten program={id}\n"
     :refused(refusal) => "refused segment={refusal.segment} reason={refusal.reason.name()}"
       + " potential={refusal.potential.text()} nearest={units.text(refusal.nearest)}\n"
     :error(problem) => "error reason={describe(problem)}\n"

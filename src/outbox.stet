@@ -54,6 +54,14 @@ pub fn Outbox.add_run(edit self, run: Run) {
   }
 }
 
+pub fn Outbox.has_steps_of(self, program: Int) -> Bool {
+  claim result or every line in @lines() {
+    if line is :kept_step(id, _) { id != program }
+  }
+
+  @items.any(item => item is :run(run) and run.program == program)
+}
+
 pub fn Outbox.take_line(edit self) -> Line? {
   claim if result is some(line) {
     [line] + @lines() == (old self).lines()

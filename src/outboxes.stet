@@ -1,7 +1,8 @@
 // Every student's locker. Replies and measurements all come through here, which keeps them in
 // order, and means that the cell never waits for a student's socket.
 import tasks
-import ./locker { Locker }
+import ./lineup { Denial }
+import ./locker { Ended, Locker }
 import ./messages { Event, Message, Problem, Summary }
 import ./students { ConnectionId, Name, Student, StudentId, StudentKey }
 
@@ -19,6 +20,8 @@ pub shared port Outboxes = Store {
   report,
   results,
   fetch,
+  forget,
+  oldest_ended,
 }
 
 pub type Store {
@@ -130,7 +133,7 @@ fn Store.report(edit self, student: Student, id: Int, event: Event) {
   claim @differs_only_for(old self, student.id)
 
   edit locker = @lockers.get(student.id) else return
-  locker.report(student.connection, id, event)
+  locker.report(student.connection, id, event, Clock.monotonic())
   if locker.connection is some(connection) { notifier(connection).wake_all() }
 }
 
@@ -145,4 +148,19 @@ fn Store.fetch(edit self, student: Student, id: Int, after: Size) fails Problem 
   if not @is_current(student) { return }
   @lockers[student.id].fetch(id, after)
   notifier(student.connection).wake_all()
+}
+
+fn Store.forget(edit self, student: StudentId, id: Int) fails Denial {
+  claim @differs_only_for(old self, student)
+
+  edit locker = @lockers.get(student) else fail :no_such_program
+  locker.forget(id)
+  if locker.is_unused() { @lockers.swap_remove(student) }
+}
+
+// The kept program that ended first, and its owner.
+fn Store.oldest_ended(self) -> (StudentId, Ended)? {
+  @lockers
+    .filter_map((student, locker) => (student, try locker.oldest_ended()))
+    .min_by(((_, ended)) => ended.at)
 }

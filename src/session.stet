@@ -50,7 +50,7 @@ pub fn serve(edit connection: listener.Connection, grid: Grid) fails listener.En
 
   // It can only change what's kept by asking the controller.
   claim Outboxes.keep never called and Outboxes.report never called
-  claim Outboxes.fetch never called
+  claim Outboxes.fetch never called and Outboxes.forget never called
 
   // It's the student whose name and key it gave.
   claim before Outboxes.open(name, key) { commands.parse_hello returned some((name, key)) }
@@ -166,6 +166,7 @@ fn request_for(command: Command, student: Student, grid: Grid) -> Request fails 
       :queue => result == :show_queue(student)
       :results => result == :show_results(student)
       :fetch(id, after) => result == :fetch(student, id, after)
+      :forget(id) => result == :forget(student, id)
     }
   }
 
@@ -176,6 +177,7 @@ fn request_for(command: Command, student: Student, grid: Grid) -> Request fails 
     :queue => :show_queue(student)
     :results => :show_results(student)
     :fetch(id, after) => :fetch(student, id, after)
+    :forget(id) => :forget(student, id)
   }
 }
 
