@@ -13,6 +13,7 @@ import ./memory
 import ./messages { AbortReason, Entry, Sample }
 import ./outboxes { Outboxes }
 import ./program { Program }
+import ./recording
 import ./students { Student, StudentId }
 import ./units { Milliseconds }
 
@@ -302,10 +303,12 @@ fn answer(edit queue: Lineup, request: Request) {
       or (request == :submit(job.owner, job.program) and queue.jobs == (old queue).jobs + [job])
   }
 
-  // A submission is only turned away by the queue's own quotas, or for lack of memory.
+  // A submission is only turned away by the queue's own quotas, or for lack of memory. One that
+  // would be kept also needs room, and memory for its results.
   claim if request is :submit(student, compiled) {
     Lineup.add(owner: student, program: compiled) called
       or config.has_memory_for_growth returned false
+      or (student.has_key() and Outboxes.can_keep returned false)
   }
 
   // Whoever asks for the listing gets it, however short memory is.
@@ -356,11 +359,23 @@ fn submit(edit queue: Lineup, student: Student, program: Frozen<Program>) {
   // Near the memory limit, the listener would otherwise end the student's connection.
   if not config.has_memory_for_growth() { return turn_away(student, :queue_full) }
 
+  if student.has_key()
+      and queue.quota_reached(student.id) is none
+      and lack_of_room(program.step_count()) is some(denial) {
+    return turn_away(student, denial)
+  }
+
   place = queue.jobs.size
   id = queue.add(student, program) catch denial { return turn_away(student, denial) }
   if student.has_key() { Outboxes.keep(student, id, program.step_count()) }
   log("queued", queue.jobs[place])
   Outboxes.post(student, :queued(id, place, program.step_count(), program.duration))
+}
+
+// Why a program of this many steps can't be kept, if it can't.
+fn lack_of_room(step_count: Size) -> Denial? {
+  if not Outboxes.can_keep(step_count) { return :store_full }
+  if memory.has_room_for(step_count * recording.bytes_per_step) { none } else { :queue_full }
 }
 
 pub fn turn_away(student: Student, denial: Denial) {

@@ -33,7 +33,7 @@ WatchedCell is Cell {
   fn release(edit self) { @drivers -= 1 }
 }
 
-with Cell = WatchedCell {}, Outboxes = outboxes.new(), Requests = mailbox.new()
+with Cell = WatchedCell {}, Outboxes = outboxes.new(1000), Requests = mailbox.new()
 
 // Student 1's levels are 100, 101 and 102 mV, and so on, so a code shows whose program it's from.
 fn codes_of(student: Student) -> List<Code> {

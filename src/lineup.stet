@@ -8,7 +8,13 @@ const max_jobs_per_student = 16
 // `owner` has the connection that sent the program, which may have ended since.
 pub data Job { id: Int, owner: Student, program: Frozen<Program> }
 
-pub type Denial = queue_full | too_many_programs | no_such_program | not_yours | not_ended
+pub type Denial =
+  | queue_full
+  | too_many_programs
+  | store_full
+  | no_such_program
+  | not_yours
+  | not_ended
 
 pub type Lineup { pub readonly jobs: List<Job> = [], next_id: Int = 1 }
   // Ids are given out in order, so nobody is ever ahead of a job that was accepted before theirs.
@@ -22,6 +28,15 @@ pub type Lineup { pub readonly jobs: List<Job> = [], next_id: Int = 1 }
 
 pub fn Lineup.new() -> Lineup { Lineup {} }
 
+// Why this student can't add a program now, if they can't.
+pub fn Lineup.quota_reached(self, student: StudentId) -> Denial? {
+  if @jobs.count(job => job.owner.id == student) >= max_jobs_per_student {
+    return :too_many_programs
+  }
+
+  if @jobs.size >= max_jobs { :queue_full } else { none }
+}
+
 // Puts a program at the back of the queue, and returns its id.
 pub fn Lineup.add(edit self, owner: Student, take program: Frozen<Program>) -> Int fails Denial {
   claim if succeeds { @jobs == old @jobs + [Job { id: result, owner, program }] }
@@ -32,11 +47,7 @@ pub fn Lineup.add(edit self, owner: Student, take program: Frozen<Program>) -> I
   spec owned = (old @jobs).count(job => job.owner.id == owner.id)
   claim succeeds == (owned < max_jobs_per_student and (old @jobs).size < max_jobs)
 
-  if @jobs.count(job => job.owner.id == owner.id) >= max_jobs_per_student {
-    fail :too_many_programs
-  }
-
-  if @jobs.size >= max_jobs { fail :queue_full }
+  if @quota_reached(owner.id) is some(denial) { fail denial }
 
   id = @next_id
   @next_id += 1

@@ -49,6 +49,11 @@ fn Kept.ending(self, id: Int) -> Message? {
   }
 }
 
+// How much of the server's room for steps it takes.
+fn Kept.counted_steps(self) -> Size {
+  if @state is :aborted { @recording.size } else { @step_count }
+}
+
 pub data Ended { program: Int, at: MonotonicTime }
 
 // `dropped` has the recordings that are no longer kept, but that the outbox may still refer to.
@@ -77,6 +82,14 @@ fn message_for(take line: Line, kept: Map<Int, Kept>, dropped: Map<Int, Recordin
 }
 
 pub fn Locker.is_unused(self) -> Bool { @connection is none and @kept.is_empty() }
+
+pub fn Locker.kept_programs(self) -> Size { @kept.size }
+
+pub fn Locker.kept_steps(self) -> Int {
+  var total = 0
+  for _, kept in @kept { total += kept.counted_steps() }
+  total
+}
 
 // Hands the locker to a new connection, or to none. Nothing that was meant for the old one is sent.
 pub fn Locker.hand_to(edit self, connection: ConnectionId?) {

@@ -1,4 +1,4 @@
-// potentiostat --listen HOST:PORT [--compliance MV] [--step MV] [--bits N]
+// potentiostat --listen HOST:PORT [--compliance MV] [--step MV] [--bits N] [--keep-steps N]
 //
 // Lets students share one simulated cell. README.md describes the protocol.
 
@@ -21,6 +21,7 @@ data Options is cli.Cli {
   compliance: Compliance = 2000,  // the largest potential in either direction, in mV
   step: StepSize = 0.5,           // the converter's step size, in mV
   bits: Bits = 16,                // the converter's width
+  keep_steps: Size = 5_000_000,   // how many steps may be kept for students with keys
 }
 
 // The controller's claims about the cell hold for the whole server, since nothing else reaches it.
@@ -46,9 +47,12 @@ claim before controller.run(grid) { is_operators(grid) }
 
 // The exit code is 2 for a bad option, and 1 for any other failure.
 fn main() {
-  Options { listen: address, compliance, step, bits } = cli.read<Options>("potentiostat")
+  Options { listen: address, compliance, step, bits, keep_steps } =
+    cli.read<Options>("potentiostat")
   grid = Grid { compliance, step, bits }
-  with Outboxes = outboxes.new(), Requests = mailbox.new(), Cell = SimulatedCell.new(grid) {
+  with Outboxes = outboxes.new(keep_steps),
+      Requests = mailbox.new(),
+      Cell = SimulatedCell.new(grid) {
     has_listened = listener.serve(
       address.host,
       address.port,

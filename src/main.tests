@@ -43,6 +43,7 @@ test "the server doesn't start with limits that make no sense" {
     "--step 0.0000001",
     "--bits 0",
     "--bits 33",
+    "--keep-steps -1",
   )
   scenarios.run(main, autostart: false, () => {
     expect run_command("--listen 127.0.0.1:8090 {option}").exit_code == 2
@@ -653,6 +654,74 @@ test "forgetting a program doesn't cut its fetch short" {
     (_, steps) = live.cut_text("started program=1\n")
     expect send_until("ann", "fetch 1\nforget 1\nresults\n", "results")
       == "fetching program=1 after=0\n{steps else ""}forgotten program=1\nresults size=0\n"
+  })
+}
+
+test "a kept program counts in full until it's dropped, or by its measured steps once aborted" {
+  with_server(["--keep-steps", "10"], () => {
+    join_as_ann()
+    join("bob")
+    since = checkpoint()
+    _ = send_until("ann", "sweep 100 0 1\n", "finished")
+    expect send("ann", "pulses 0:3600000 0:1 0:1 0:1 0:1\n").starts_with("queued program=2 ")
+    expect send("ann", "pulses 0:1\npulses 0.3:1\n") == """
+      error reason=store_full
+      refused segment=1 reason=off_grid potential=0.3 nearest=0.5
+
+      """
+    expect since.was_logged(`refused student="ann" reason="store_full"`)
+    expect send("bob", "pulses 0:1\n").starts_with("queued program=3 ")
+
+    expect send("ann", "abort 2\n") == "aborted program=2 reason=requested\n"
+    expect send_until("ann", "sweep 100 0 1\n", "finished").starts_with("queued program=4 ")
+    expect send("ann", "pulses 0:1\n") == "error reason=store_full\n"
+    expect send("ann", "forget 1\npulses 0:1\n")
+      .starts_with("forgotten program=1\nqueued program=5 ")
+  })
+}
+
+test "there's room for 5,000,000 steps, unless the operator says otherwise" {
+  with_server(() => {
+    join_as_ann()
+    _ = send("bob", "hello bob\npulses 0:3600000\n")
+    expect send("ann", "sweep 100{" -1000 1000".repeat(625)}\n") == "error reason=store_full\n"
+    expect send("ann", "sweep 100{" -1000 1000".repeat(624)} -1000 999.5\n")
+      .starts_with("queued program=2 place=1 steps=4999999 ")
+    expect send("ann", "pulses 0:1\n").starts_with("queued program=3 ")
+    expect send("ann", "pulses 0:1\n") == "error reason=store_full\n"
+  })
+}
+
+test "1,000 programs are kept, whoever's they are, and none is dropped to make room" {
+  with_server(() => {
+    join_as_ann()
+    _ = send("other", "hello bo daisy-7-7\npulses 0:3600000\n")
+    for id in 2..=1000 {
+      expect send("ann", "pulses 0:1\nabort {id}\n").starts_with("queued program={id} ")
+    }
+
+    expect send("ann", "pulses 0:1\n") == "error reason=store_full\n"
+    expect send("ann", "results\n").starts_with("results size=999\nresult program=2 ")
+    expect send("ann", "forget 2\npulses 0:1\n").contains("queued program=1001 ")
+    expect send("ann", "results\n").starts_with("results size=999\nresult program=3 ")
+  })
+}
+
+test "a quota on the queue, or a lack of memory, comes ahead of store_full" {
+  with_server(["--keep-steps", "16"], () => {
+    join_as_ann()
+    expect send("ann", "pulses 0:3600000\n".repeat(17)).ends_with("=too_many_programs\n")
+    expect send("bo", "hello bo daisy-7-7\npulses 0:1\n").ends_with("=store_full\n")
+
+    runtime.simulate_memory_shortage(true)
+    expect send("bo", "pulses 0:1\n") == "error reason=queue_full\n"
+    runtime.simulate_memory_shortage(false)
+
+    for i in 0..15 {
+      _ = send("guest-{i}", "hello guest\n" + "pulses 0:1\n".repeat(16))
+    }
+
+    expect send("bo", "pulses 0:1\n") == "error reason=queue_full\n"
   })
 }
 

@@ -6,6 +6,8 @@ import ./locker { Ended, Locker }
 import ./messages { Event, Message, Problem, Summary }
 import ./students { ConnectionId, Name, Student, StudentId, StudentKey }
 
+const max_kept_programs = 1000
+
 const outbox_changed = tasks.Notify.new()
 
 pub shared port Outboxes = Store {
@@ -16,6 +18,7 @@ pub shared port Outboxes = Store {
   post,
   backlog,
   take_batch,
+  can_keep,
   keep,
   report,
   results,
@@ -25,6 +28,7 @@ pub shared port Outboxes = Store {
 }
 
 pub type Store {
+  max_kept_steps: Size,
   lockers: Map<StudentId, Locker> = Map(),
   next_id: ConnectionId = 1,
   connection_count: Int = 0,
@@ -47,7 +51,7 @@ spec fn Store.differs_only_for(self, before: Store, student: StudentId) -> Bool 
   }
 }
 
-pub fn new() -> Store { Store {} }
+pub fn new(max_kept_steps: Size) -> Store { Store { max_kept_steps } }
 
 // This is woken when the connection's outbox gets a message, or another connection takes it over.
 pub fn notifier(connection: ConnectionId) -> tasks.Notify { outbox_changed.derive(Int(connection)) }
@@ -119,6 +123,17 @@ fn Store.take_batch(edit self, student: Student) -> List<Message> {
   claim @is_current(student) or identical(self, old self)
 
   if @is_current(student) { @lockers[student.id].take_batch() } else { [] }
+}
+
+// Whether one more program of this many steps fits in the room for kept ones.
+fn Store.can_keep(self, step_count: Size) -> Bool {
+  var programs = 1, steps: Int = step_count
+  for _, locker in @lockers {
+    programs += locker.kept_programs()
+    steps += locker.kept_steps()
+  }
+
+  programs <= max_kept_programs and steps <= @max_kept_steps
 }
 
 // Keeps a program that has just been accepted, even if its student has left in the meantime.

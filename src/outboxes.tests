@@ -1,4 +1,4 @@
-with Outboxes = new()
+with Outboxes = new(1000)
 
 fn numbered(n: Int) -> Message { :error(:syntax(:bad_argument(n))) }
 
@@ -37,7 +37,7 @@ test "a connection that's replaced gets no more, and its end doesn't disturb the
 // Each backlog takes about 2 MB, so the limit has room for one of them and not for all.
 test "students who have caught up hold no memory for what they were behind by" {
   tasks.isolated(limits: tasks.Limits { memory: 8 << 20 }, () => {
-    var store = new()
+    var store = new(1000)
     for _ in 0..10 {
       student = store.open("ann", none)
       for n in 0..20_000 { store.post(student, numbered(n)) }
