@@ -51,7 +51,7 @@
 - Closing only the sending side of a connection counts as disconnecting.
 - Once unread output has filled a student's connection, they are disconnected if they read nothing
   for a minute. Without a key, their commands wait until they read again. With one, they only wait
-  once 100,000 lines of replies are unsent, or 2,000 when memory is short.
+  once 100,000 lines of replies are unsent, or 300 when memory is short.
 - A connection that's silent for a minute before `hello`, or in the middle of a line, is closed.
   Otherwise it may be silent for any time. Blank lines are ignored after `hello`.
 - Nothing is saved. A shutdown aborts every program, kept or not, drops all results, and may drop

@@ -22,9 +22,8 @@ import ./units { Milliseconds }
 const max_backlog = 100_000
 
 // A smaller backlog than this fits in what every connection may hold. A larger one only grows while
-// there's room for its outbox to double, which takes up to this many bytes for each message.
+// there's room for its outbox to double.
 const large_backlog = 2000
-const growth_per_message = 200
 
 // How much lost time a program makes up. Any more would rush its steps and flood its owner.
 const max_catch_up = 100ms
@@ -237,7 +236,7 @@ fn play(edit queue: Lineup, job: Job) -> Bool {
 fn is_too_far_behind(student: Student) -> Bool {
   backlog = Outboxes.backlog(student)
   backlog >= max_backlog
-    or (backlog >= large_backlog and not memory.has_room_for(backlog * growth_per_message))
+    or (backlog >= large_backlog and not memory.has_room_for(backlog * memory.per_message))
 }
 
 fn on_clock(time: Milliseconds) -> Duration { 1us * time.units.ceil_div(1000) }

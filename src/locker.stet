@@ -6,9 +6,6 @@ import ./outbox { Line, Outbox, Run }
 import ./recording { Recording }
 import ./students { ConnectionId }
 
-// A session reads its student's commands between batches.
-const max_batch_size = 1000
-
 // `is_followed` says whether the student's connection is sent the program's lines as they come.
 data Kept {
   step_count: Size,
@@ -113,13 +110,19 @@ pub fn Locker.backlog(self) -> Int {
   @outbox.size
 }
 
-pub fn Locker.take_batch(edit self) -> List<Message> {
-  claim @connection == old @connection and result + @waiting() == (old self).waiting()
-  claim result.size == min((old self).waiting().size, max_batch_size)
+pub fn Locker.weight(self) -> Int { @outbox.weight }
 
-  var batch = List<Message>()
-  while batch.size < max_batch_size and @outbox.take_line() is some(line) {
-    batch.push(message_for(line, @kept, @dropped))
+// Takes the oldest messages, until they weigh `full_weight` or there are no more.
+pub fn Locker.take_batch(edit self, full_weight: Size) -> List<Message> {
+  claim @connection == old @connection and result + @waiting() == (old self).waiting()
+  claim result.size <= full_weight
+  claim @waiting().is_empty() or result.sum(message => message.weight()) >= full_weight
+
+  var batch = List<Message>(), weight = 0
+  while weight < full_weight and @outbox.take_line() is some(line) {
+    message = message_for(line, @kept, @dropped)
+    weight += message.weight()
+    batch.push(message)
   }
 
   if @outbox.size == 0 { @dropped.clear() }

@@ -657,6 +657,87 @@ test "forgetting a program doesn't cut its fetch short" {
   })
 }
 
+// Has Ann run a sweep whose 8,001 steps are far more than a connection holds, and returns them with
+// its last line.
+fn run_large_sweep() -> Text {
+  join_as_ann()
+  (_, lines) =
+    send_until("ann", "sweep 1000 -1000 1000\n", "finished").cut_text("started program=1\n")
+  lines else panic("it didn't start")
+}
+
+// Sends text, and reads only the first of what comes back.
+fn send_without_reading(student: Str, text: Str) -> Text {
+  write_bytes(student, text, 0s).bytes().utf8_lossy()
+}
+
+test "commands take effect while a fetch has filled the connection" {
+  with_server(() => {
+    lines = run_large_sweep()
+    join("bo")
+    _ = send("ann", "pulses 0:3600000\n")
+    _ = send("bo", "pulses 0:3600000\n")
+    runtime.simulate_memory_shortage(each(false, true))
+
+    var told = send_without_reading("ann", "fetch 1\n")
+    wait(10s)
+    told.add(send_without_reading("ann", "abort 2\n"))
+    expect send("bo", "") == "started program=3\n"
+    expect not told.contains("finished")
+
+    told.add(send_until("ann", "", "aborted"))
+    expect told == "fetching program=1 after=0\n{lines}aborted program=2 reason=requested\n"
+  })
+}
+
+test "commands wait once too many replies have piled up behind a fetch, and none is lost" {
+  with_server(() => {
+    lines = run_large_sweep()
+    join("bo")
+    _ = send("ann", "pulses 0:3600000\n")
+    _ = send("bo", "pulses 0:3600000\n")
+    runtime.simulate_memory_shortage(true)
+
+    var told = send_without_reading("ann", "fetch 1\n" + "results\n".repeat(200) + "abort 2\n")
+    expect send("bo", "") == ""
+    told.add(send_until("ann", "", "aborted"))
+    expect told.starts_with("fetching program=1 after=0\n{lines}results size=2\n")
+    expect told.count("results size=2\n") == 200
+    expect send("bo", "") == "started program=3\n"
+  })
+}
+
+test "a student with a key who reads nothing for a minute is disconnected, and loses nothing" {
+  with_server(() => {
+    lines = run_large_sweep()
+    var told = send_without_reading("ann", "fetch 1\n")
+    wait(55s)
+    told.add(send_until("ann", "", "finished"))
+    expect told == "fetching program=1 after=0\n{lines}"
+
+    _ = send_without_reading("ann", "fetch 1\n")
+    wait(65s)
+    expect not send("ann", "").contains("finished")
+    reconnect_as_ann()
+    expect send_until("ann", "fetch 1\n", "finished") == told
+  })
+}
+
+test "a connection that's replaced in the middle of a fetch is told so on a line of its own" {
+  with_server(() => {
+    lines = run_large_sweep()
+    var told = send_without_reading("ann", "fetch 1\n")
+    wait(1s)
+    join_as_ann("second")
+    told.add(send_without_reading("ann", "forget 1\n"))
+    wait(1s)
+    expect send_until("second", "fetch 1\n", "finished") == "fetching program=1 after=0\n{lines}"
+
+    told.add(send_until("ann", "", "bye "))
+    expect told.ends_with("\nbye reason=replaced\n") and not told.contains("finished")
+  })
+}
+
 test "a kept program counts in full until it's dropped, or by its measured steps once aborted" {
   with_server(["--keep-steps", "10"], () => {
     join_as_ann()

@@ -53,6 +53,18 @@ pub data Summary { program: Int, state: State, measured: Size, step_count: Size 
 
 pub type Problem = syntax(SyntaxError) | line_too_long | denied(Denial)
 
+// About how many ordinary lines would take as much memory.
+pub fn Message.weight(self) -> Int {
+  claim result >= 1
+
+  match self {
+    :queue(entries) => 1 + entries.size
+    :results(summaries) => 1 + summaries.size
+    :refused(Refusal { potential: :fine(fine), .. }) => 1 + fine.word.size / 100
+    else => 1
+  }
+}
+
 pub fn text(message: Message) -> Text {
   match message {
     :welcome(name, grid) => "welcome name={name} compliance={units.text(grid.compliance)}"

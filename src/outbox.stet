@@ -21,7 +21,12 @@ spec fn Item.lines(self) -> List<Line> {
   }
 }
 
-pub type Outbox { items: Deque<Item> = Deque(), pub readonly size: Int = 0 }
+// `size` counts the lines. `weight` adds up the messages' weights, and leaves out the runs.
+pub type Outbox {
+  items: Deque<Item> = Deque(),
+  pub readonly size: Int = 0,
+  pub readonly weight: Int = 0,
+}
   claim @size == @lines().size
 
 pub spec fn Outbox.lines(self) -> List<Line> {
@@ -37,8 +42,9 @@ pub fn Outbox.new() -> Outbox {
 pub fn Outbox.add(edit self, take message: Message) {
   claim @lines() == (old self).lines() + [:message(message)]
 
-  @items.push_back(:message(message))
   @size += 1
+  @weight += message.weight()
+  @items.push_back(:message(message))
 }
 
 pub fn Outbox.add_run(edit self, run: Run) {
@@ -72,7 +78,10 @@ pub fn Outbox.take_line(edit self) -> Line? {
   item = try @items.pop_front()
   @size -= 1
   line: Line = match take item {
-    :message(message) => :message(message)
+    :message(message) => {
+      @weight -= message.weight()
+      :message(message)
+    }
     :run(run) => {
       if run.first < run.last { @items.push_front(:run(Run { ..run, first: run.first + 1 })) }
       :kept_step(run.program, run.first)

@@ -17,6 +17,7 @@ test "lines come out in order, as from a plain list" (changes: List<Change>) {
     }
 
     expect outbox.size == model.size
+    expect outbox.weight == model.count(line => line is :message(_))
   }
 }
 

@@ -6,6 +6,11 @@ import ./locker { Ended, Locker }
 import ./messages { Event, Message, Problem, Summary }
 import ./students { ConnectionId, Name, Student, StudentId, StudentKey }
 
+// A session reads its student's commands between batches. Every connection may be stuck in a fetch
+// at once, and still has to leave memory for the next, so a student with a key gets smaller ones.
+const batch_weight = 1000
+const keyed_batch_weight = 100
+
 const max_kept_programs = 1000
 
 const outbox_changed = tasks.Notify.new()
@@ -17,6 +22,7 @@ pub shared port Outboxes = Store {
   is_current,
   post,
   backlog,
+  weight,
   take_batch,
   can_keep,
   keep,
@@ -116,13 +122,19 @@ fn Store.backlog(self, student: Student) -> Int {
   if @is_current(student) { @lockers[student.id].backlog() } else { 0 }
 }
 
+// How much memory they take, in ordinary lines. A kept program's steps take none of their own.
+fn Store.weight(self, student: Student) -> Int {
+  if @is_current(student) { @lockers[student.id].weight() } else { 0 }
+}
+
 fn Store.take_batch(edit self, student: Student) -> List<Message> {
   claim @is_current(student) == (old self).is_current(student)
   claim @differs_only_for(old self, student.id)
   claim result + @waiting(student) == (old self).waiting(student)
   claim @is_current(student) or identical(self, old self)
 
-  if @is_current(student) { @lockers[student.id].take_batch() } else { [] }
+  if not @is_current(student) { return [] }
+  @lockers[student.id].take_batch(if student.has_key() { keyed_batch_weight } else { batch_weight })
 }
 
 // Whether one more program of this many steps fits in the room for kept ones.

@@ -13,6 +13,15 @@ test "a student's messages come out in order, a batch at a time" {
   expect Outboxes.backlog(ann) == 0
 }
 
+test "a batch has fewer messages if they're long" {
+  ann = Outboxes.open("ann", none)
+  summary = Summary { program: 1, state: :waiting, measured: 0, step_count: 1 }
+  for _ in 0..3 { Outboxes.post(ann, :results(List.filled(499, summary))) }
+
+  expect Outboxes.weight(ann) == 1500
+  expect Outboxes.take_batch(ann).size == 2 and Outboxes.weight(ann) == 500
+}
+
 test "a newcomer doesn't get the messages of a student who has left" {
   ann = Outboxes.open("ann", none)
   Outboxes.close(ann)

@@ -21,6 +21,14 @@ const max_line_size = 64 << 10
 const memory_per_byte = 64
 const max_short_line_size = 1 << 10
 
+// Replies pile up behind a fetch, so a student's commands wait once there are this many lines of
+// them. The smaller limit is for when memory is short, and has room for a listing of the queue.
+const max_reply_weight = 100_000
+const large_reply_weight = 300
+
+// How often a full connection is tried again, for a student with a key.
+const full_connection_pause = 10ms
+
 pub const options: listener.Options = listener.Options {
   shutdown_timeout: 4s,
   files_per_connection: 0,
@@ -73,28 +81,99 @@ pub fn serve(edit connection: listener.Connection, grid: Grid) fails listener.En
   connection.idle_timeout = forever
   var is_too_long = false
   loop {
-    connection.send(Outboxes.take_batch(student).map(messages.text).join(""))
+    batch = next_batch(student)
+    if student.has_key() {
+      send_while_obeying(edit connection, batch, edit is_too_long, student, grid)
+    } else {
+      connection.send(batch)
+    }
+
     connection.mark_idle()
-    line = connection.read_line_or(
-      max_line_size,
-      outboxes.notifier(student.connection),
-      () => Outboxes.backlog(student) > 0 or not Outboxes.is_current(student),
-    ) catch :too_long {
-      // The line is dropped a piece at a time, since `skip_line` would send nothing until its end.
-      connection.skip(max_line_size)
-      is_too_long = true
+    if not Outboxes.is_current(student) { return connection.send("bye reason=replaced\n") }
+
+    _ = obey_next(edit connection, edit is_too_long, student, grid, () => {
+      Outboxes.backlog(student) > 0 or not Outboxes.is_current(student)
+    })
+  }
+}
+
+fn next_batch(student: Student) -> Text { Outboxes.take_batch(student).map(messages.text).join("") }
+
+// A fetch can fill the connection at once, and `send` would then hold up the student's commands.
+fn send_while_obeying(
+  edit connection: listener.Connection,
+  batch: [u8],
+  edit is_too_long: Bool,
+  student: Student,
+  grid: Grid,
+) fails listener.EndReason {
+  // A fetch to a fast reader never has to wait, so it gives the cell and the others a turn here.
+  _ = tasks.sleep(0s)
+
+  var sent = 0, progressed_at = Clock.monotonic()
+  while sent < batch.size {
+    :sent(count) = Net.write_some(connection.socket, batch[sent..]) else fail :aborted
+    if count > 0 {
+      sent += count
+      progressed_at = Clock.monotonic()
       continue
     }
 
-    if not Outboxes.is_current(student) { return connection.send("bye reason=replaced\n") }
-    text = line else continue
-    if is_too_long {
-      Outboxes.post(student, :error(:line_too_long))
-      is_too_long = false
-    } else if not text.trim().is_empty() {
-      obey(text, student, grid)
+    if Clock.monotonic() - progressed_at >= options.write_timeout { fail :aborted }
+    has_read = obey_next(
+      edit connection,
+      edit is_too_long,
+      student,
+      grid,
+      () => true,
+    ) catch reason {
+      // The goodbye mustn't begin in the middle of a line.
+      connection.send(batch[sent..])
+      connection.flush()
+      fail reason
     }
+
+    if not has_read and tasks.sleep(full_connection_pause) is not :woke { fail :aborted }
   }
+}
+
+// Waits for a line and obeys it. Returns false if `should_stop` is true before one has arrived.
+// `is_too_long` says whether the start of the line has been dropped.
+fn obey_next(
+  edit connection: listener.Connection,
+  edit is_too_long: Bool,
+  student: Student,
+  grid: Grid,
+  should_stop: concurrent nonblocking fn() -> Bool,
+) -> Bool fails listener.EndReason {
+  if student.has_key() and has_too_many_replies(student) { return false }
+
+  line = connection.read_line_or(
+    max_line_size,
+    outboxes.notifier(student.connection),
+    should_stop,
+  ) catch :too_long {
+    // The line is dropped a piece at a time, since `skip_line` would send nothing until its end.
+    connection.skip(max_line_size)
+    is_too_long = true
+    return true
+  }
+
+  text = line else return false
+  if is_too_long {
+    Outboxes.post(student, :error(:line_too_long))
+    is_too_long = false
+  } else if Outboxes.is_current(student) and not text.trim().is_empty() {
+    obey(text, student, grid)
+  }
+
+  true
+}
+
+fn has_too_many_replies(student: Student) -> Bool {
+  weight = Outboxes.weight(student)
+  weight >= max_reply_weight
+    or (weight >= large_reply_weight and not memory.has_room_for(weight * memory.per_message))
 }
 
 fn obey(line: [u8], student: Student, grid: Grid) fails listener.EndReason {
