@@ -850,6 +850,24 @@ test "an aborted program's week starts at its abort, and ends even during a long
   })
 }
 
+test "a shutdown aborts kept programs too, whether or not their owner is connected" {
+  with_server(() => {
+    join_as_ann()
+    _ = send("ann", "pulses 0:3600000\npulses 0:1\n")
+    is_connected = each(true, false)
+    if not is_connected { close("ann") }
+    since = checkpoint()
+    simulate(only: [], () => send_sigterm())
+
+    expect since.exit_codes() == [0]
+    expect checkpoint().at - since.at < 1000
+    if is_connected { expect send("ann", "") == "bye reason=shutting_down\n" }
+    for id in 1..=2 {
+      expect since.was_logged(`aborted student="ann" program=` + "{id} ")
+    }
+  })
+}
+
 type Member = ann | bo | cy
 type Place = Int where 0 <= it <= 3
 
