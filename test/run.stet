@@ -1,46 +1,8 @@
 // Checks the built server, for what a simulation can't show: real sockets, speed and memory.
-// It gets the program's path in PROGRAM and a free port in PORT.
-import exec
 import net
-import settings
 import tasks
-
-// These are the longest lines that the server takes.
-const longest_sweep = "sweep 1" + " 0 1".repeat(16_382) + "\n"
-const longest_train = "pulses" + " 0:1".repeat(16_382) + "\n"
-
-// Sends text, and returns the lines that arrive, up to the one that contains `ending`.
-fn ask(student: net.Conn, text: Str, ending: Str) -> List<Text> {
-  student.add(text.bytes)
-  var received = List<u8>()
-  loop {
-    received.extend(student.next() else panic("the connection closed before `{ending}`"))
-    if received.ends_with("\n") and received.last_items(300).contains(ending) {
-      return received.utf8_lossy().lines().map(line => Text(line))
-    }
-  }
-}
-
-fn join(port: net.Port, name: Str) -> net.Conn {
-  student = net.connect("127.0.0.1", port)
-  _ = ask(student, "hello {name}\n", "welcome")
-  student
-}
-
-// Scans the whole range four times, at the shortest dwell time.
-fn check_fastest_sweep(port: net.Port) {
-  student = join(port, "fast")
-  began = Clock.monotonic()
-  lines = ask(student, "sweep 5000 -2000 2000 -2000 2000\n", "finished")
-  elapsed = Clock.monotonic() - began
-  if elapsed < 3.2s or elapsed > 10s { panic("a sweep of 3.2 s took {elapsed}") }
-
-  steps = lines.filter(line => line.starts_with("step "))
-  if steps.size != 32_001 { panic("got {steps.size} steps") }
-  for i, line in steps {
-    code = 36_768 - (i % 16_000 - 8000).abs()
-    if not line.contains(" code={code} ") { panic("step {i} is {line}") }
-  }
+import ./support/lab {
+  ask, check_fastest_sweep, fill_queue, join, longest_sweep, longest_train, with_server,
 }
 
 // Fills the queue with the largest programs, and then has their owners disconnect.
@@ -89,15 +51,8 @@ fn check_abort_without_memory(port: net.Port) {
   ann = join(port, "ann")
   _ = ask(ann, "pulses 0:3600000\n", "started")
 
-  var others = List<net.Conn>(), queued = 0
-  loop {
-    if queued % 16 == 0 { others.push(join(port, "sender-{others.size}")) }
-    reply = ask(others[others.size - 1], longest_sweep, "=")[0]
-    if reply == "error reason=queue_full" { break }
-    if not reply.starts_with("queued ") { panic("a large program got {reply}") }
-    queued += 1
-  }
-
+  (senders, queued) = fill_queue(port, longest_sweep)
+  var others = senders
   for i in 0..50 { others.push(join(port, "student-{i}")) }
 
   // The reply to the abort comes last, and is the only one with a reason.
@@ -194,23 +149,6 @@ fn check_silent_connection(port: net.Port) {
     listing = ask(student, "queue\n", "=")
     if listing != ["queue size=0"] { panic("a student got {listing}") }
   }
-}
-
-fn with_server<E>(memory: Setting, check: fn(net.Port) fails E) {
-  program = Env.get("PROGRAM") else panic("PROGRAM isn't set")
-  port = settings.port("PORT") else panic("PORT isn't set")
-  command = exec.any_program(program, ["--listen", "127.0.0.1:{port}"])
-  start = exec.Start {
-    output: :pipe,
-    error: :inherit,
-    settings: [exec.EnvVar { name: "STET_MEMORY", value: memory }],
-  }
-
-  :started(server) = exec.start(command, start) else panic("the server didn't start")
-  if Exec.stream(server, :output)?.next() is none { panic("the server didn't start") }
-
-  tasks.limit_waits(1m, () => check(port))
-  if exec.stop(server, :term, 10s) is not :exited(0) { panic("the server didn't stop cleanly") }
 }
 
 fn main() {
