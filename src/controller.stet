@@ -59,6 +59,7 @@ pub fn run(grid: Grid) {
   claim before Cell.connect() { Cell.release.calls.size == Cell.connect.calls.size }
   claim never uses Cell except [run_job]
   claim never uses Lineup.remove except [run_job, answer]
+  claim never uses Outboxes.keep except [submit]
 
   // Whatever is sent to the controller, the cell only gets codes that this grid allows.
   claim before Cell.apply(code) { grid.allows(code) }
@@ -358,6 +359,21 @@ fn submit(edit queue: Lineup, student: Student, program: Frozen<Program>) {
     if message is :queued(id, place, _, duration) {
       Lineup.add returned id and place == (old queue).jobs.size and duration == program.duration
     }
+  }
+
+  // A program is kept for its sender if they have a key, and only if there's room and memory.
+  claim before Outboxes.post(_, message) {
+    if message is :queued(id, _, step_count, _) {
+      student.has_key() == (Outboxes.keep(student, id, step_count) called)
+    }
+  }
+
+  claim before Outboxes.keep(owner, id, step_count) {
+    owner == student
+      and Lineup.add returned id
+      and Outboxes.can_keep(step_count) returned true
+      and last memory.has_room_for(bytes) returned true
+      and bytes >= step_count * recording.bytes_per_step
   }
 
   // Near the memory limit, the listener would otherwise end the student's connection.

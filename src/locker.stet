@@ -1,7 +1,7 @@
 // All that the server holds for one student: their kept programs, and the messages that their
 // connection has yet to be sent.
 import ./lineup { Denial }
-import ./messages { Event, Message, Problem, State, Summary }
+import ./messages { Event, Message, Problem, Sample, State, Summary }
 import ./outbox { Line, Outbox, Run }
 import ./recording { Recording }
 import ./students { ConnectionId }
@@ -60,15 +60,78 @@ pub type Locker {
   kept: Map<Int, Kept> = Map(),
   dropped: Map<Int, Recording> = Map(),
 }
+  // Every step that's waiting to be sent is still held.
+  claim every line in @outbox.lines() {
+    if line is :kept_step(id, index) { 0 <= index < held(@kept, @dropped, id).size }
+  }
 
-pub fn Locker.new() -> Locker { Locker {} }
+// All the steps of a program that are held, whether it's kept or dropped.
+spec fn held(kept: Map<Int, Kept>, dropped: Map<Int, Recording>, id: Int) -> List<Sample> {
+  if kept.get(id) is some(program) { return program.recording.samples(id) }
+  dropped.get(id)?.samples(id) else []
+}
+
+spec fn meaning(line: Line, kept: Map<Int, Kept>, dropped: Map<Int, Recording>) -> Message {
+  match line {
+    :message(message) => message
+    :kept_step(id, index) => if held(kept, dropped, id).get(index) is some(sample) {
+      :step(sample)
+    } else {
+      :error(:denied(:no_such_program))
+    }
+  }
+}
 
 // The messages that are waiting to be sent, oldest first.
 pub spec fn Locker.waiting(self) -> List<Message> {
-  @outbox.lines().map(line => message_for(line, @kept, @dropped))
+  @outbox.lines().map(line => meaning(line, @kept, @dropped))
+}
+
+pub spec fn Locker.keeps(self, id: Int) -> Bool { @kept.has(id) }
+pub spec fn Locker.follows(self, id: Int) -> Bool { @kept.get(id)?.is_followed else false }
+pub spec fn Locker.ended_at(self, id: Int) -> MonotonicTime? { (try @kept.get(id)).ended_at }
+
+// The steps that a kept program has measured so far.
+pub spec fn Locker.measured(self, id: Int) -> List<Sample> {
+  @kept.get(id)?.recording.samples(id) else []
+}
+
+// The line that a kept program ended with, if it has.
+pub spec fn Locker.ending(self, id: Int) -> List<Message> {
+  if @kept.get(id)?.state == :finished { return [:finished(id)] }
+  if @kept.get(id)?.state == :aborted { [:aborted(id, :requested)] } else { [] }
+}
+
+// Whether this program is just as it was, apart from whether it's followed.
+pub spec fn Locker.has_same(self, before: Locker, id: Int) -> Bool {
+  @keeps(id) == before.keeps(id)
+    and @measured(id) == before.measured(id)
+    and @ending(id) == before.ending(id)
+    and @ended_at(id) == before.ended_at(id)
+}
+
+// Whether the connection is the same, and every kept program is just as it was.
+pub spec fn Locker.differs_only_in_outbox(self, before: Locker) -> Bool {
+  @connection == before.connection and identical(@kept, before.kept)
+}
+
+// The same, but leaving out one program.
+pub spec fn Locker.differs_only_for(self, before: Locker, id: Int) -> Bool {
+  @connection == before.connection and every other: Int {
+    other == id or identical(@kept.get(other), before.kept.get(other))
+  }
+}
+
+pub fn Locker.new() -> Locker {
+  claim result.connection is none and result.waiting().is_empty()
+  claim every id: Int { not result.keeps(id) }
+
+  Locker {}
 }
 
 fn message_for(take line: Line, kept: Map<Int, Kept>, dropped: Map<Int, Recording>) -> Message {
+  claim result == meaning(line, kept, dropped)
+
   match take line {
     :message(message) => message
     :kept_step(id, index) => match kept.get(id) {
@@ -78,7 +141,13 @@ fn message_for(take line: Line, kept: Map<Int, Kept>, dropped: Map<Int, Recordin
   }
 }
 
-pub fn Locker.is_unused(self) -> Bool { @connection is none and @kept.is_empty() }
+pub fn Locker.is_unused(self) -> Bool {
+  claim if result {
+    @connection is none and every id: Int { not @keeps(id) }
+  }
+
+  @connection is none and @kept.is_empty()
+}
 
 pub fn Locker.kept_programs(self) -> Size { @kept.size }
 
@@ -91,6 +160,7 @@ pub fn Locker.kept_steps(self) -> Int {
 // Hands the locker to a new connection, or to none. Nothing that was meant for the old one is sent.
 pub fn Locker.hand_to(edit self, connection: ConnectionId?) {
   claim @connection == connection and @waiting().is_empty()
+  claim every id: Int { @has_same(old self, id) and not @follows(id) }
 
   @connection = connection
   @outbox = Outbox.new()
@@ -99,7 +169,7 @@ pub fn Locker.hand_to(edit self, connection: ConnectionId?) {
 }
 
 pub fn Locker.post(edit self, take message: Message) {
-  claim @connection == old @connection and @waiting() == (old self).waiting() + [message]
+  claim @differs_only_in_outbox(old self) and @waiting() == (old self).waiting() + [message]
 
   @outbox.add(message)
 }
@@ -114,7 +184,7 @@ pub fn Locker.weight(self) -> Int { @outbox.weight }
 
 // Takes the oldest messages, until they weigh `full_weight` or there are no more.
 pub fn Locker.take_batch(edit self, full_weight: Size) -> List<Message> {
-  claim @connection == old @connection and result + @waiting() == (old self).waiting()
+  claim @differs_only_in_outbox(old self) and result + @waiting() == (old self).waiting()
   claim result.size <= full_weight
   claim @waiting().is_empty() or result.sum(message => message.weight()) >= full_weight
 
@@ -131,6 +201,11 @@ pub fn Locker.take_batch(edit self, full_weight: Size) -> List<Message> {
 
 // Sets aside the memory for a program's results. The connection that sent it follows it.
 pub fn Locker.keep(edit self, sender: ConnectionId, id: Int, step_count: Size) {
+  require not @kept.has(id) and not @dropped.has(id)
+  claim @differs_only_for(old self, id) and @waiting() == (old self).waiting()
+  claim @keeps(id) and @measured(id).is_empty() and @ending(id).is_empty() and @ended_at(id) is none
+  claim @follows(id) == (@connection == sender)
+
   @kept[id] = Kept {
     step_count,
     recording: Recording.new(step_count),
@@ -141,6 +216,32 @@ pub fn Locker.keep(edit self, sender: ConnectionId, id: Int, step_count: Size) {
 // Records what has happened to a kept program, and sends that if the program is being followed.
 // `asker` sent the program, or else the abort. It's always told of that, as its reply.
 pub fn Locker.report(edit self, asker: ConnectionId, id: Int, event: Event, now: MonotonicTime) {
+  require if event is :step(sample) { sample.program == id }
+  claim @differs_only_for(old self, id)
+  claim @keeps(id) == (old self).keeps(id) and @follows(id) == (old self).follows(id)
+
+  // A step is added to those before it, and nothing else changes them.
+  claim if @keeps(id) and event is :step(sample) {
+    @measured(id) == (old self).measured(id) + [sample]
+  } else {
+    @measured(id) == (old self).measured(id)
+  }
+
+  claim if @keeps(id) and event is :finished | :aborted(_) {
+    @ended_at(id) == now
+      and @ending(id)
+        == [if event is :finished { Message.finished(id) } else { :aborted(id, :requested) }]
+  } else {
+    @ended_at(id) == (old self).ended_at(id)
+  }
+
+  // It's sent once, or else not at all.
+  claim if @follows(id) or (@connection == asker and (event is :aborted(_) or not @keeps(id))) {
+    @waiting() == (old self).waiting() + [event.message(id)]
+  } else {
+    @waiting() == (old self).waiting()
+  }
+
   edit kept = @kept.get(id) else {
     if @connection == asker { @outbox.add(event.message(id)) }
     return
@@ -170,6 +271,18 @@ pub fn Locker.results(self) -> List<Summary> {
 
 // Sends a kept program's steps after the first `after`, and then follows it to its end.
 pub fn Locker.fetch(edit self, id: Int, after: Size) fails Problem {
+  claim succeeds == ((old self).keeps(id) and after <= (old self).measured(id).size)
+  claim if fails problem {
+    identical(self, old self) and (@keeps(id) or problem == :denied(:no_such_program))
+  }
+
+  claim @differs_only_for(old self, id) and @has_same(old self, id)
+  claim if succeeds {
+    steps = @measured(id)[after..].map(sample => Message.step(sample))
+    @follows(id)
+      and @waiting() == (old self).waiting() + [:fetching(id, after)] + steps + @ending(id)
+  }
+
   edit kept = @kept.get(id) else fail :denied(:no_such_program)
   measured = kept.recording.size
   if after > measured { fail :syntax(:bad_argument(3)) }
@@ -185,6 +298,10 @@ pub fn Locker.fetch(edit self, id: Int, after: Size) fails Problem {
 
 // Drops an ended program's results. Any of its steps that are waiting will still be sent.
 pub fn Locker.forget(edit self, id: Int) fails Denial {
+  claim succeeds == ((old self).ended_at(id) is not none)
+  claim if succeeds { not @keeps(id) } else { identical(self, old self) }
+  claim @differs_only_for(old self, id) and @waiting() == (old self).waiting()
+
   if (@kept.get(id) else fail :no_such_program).ended_at is none { fail :not_ended }
 
   kept = @kept.swap_remove(id) else panic("it was just found")
@@ -192,6 +309,8 @@ pub fn Locker.forget(edit self, id: Int) fails Denial {
 }
 
 pub fn Locker.oldest_ended(self) -> Ended? {
+  claim if result is some(ended) { @ended_at(ended.program) == ended.at }
+
   @kept
     .filter_map((id, kept) => Ended { program: id, at: try kept.ended_at })
     .min_by(ended => ended.at)

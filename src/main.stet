@@ -31,6 +31,8 @@ claim never uses Cell except [controller.run]
 // told what, and on whose behalf a request is made.
 claim never uses Outboxes except [controller.run, expiry.run, session.serve]
 claim never uses Outboxes.take_batch except [session.serve]
+claim never uses Outboxes.forget except [controller.answer, expiry.run]
+claim never uses Outboxes.report except [controller.run]
 claim never uses Requests except [controller.run, session.serve]
 
 spec fn is_operators(grid: Grid) -> Bool {

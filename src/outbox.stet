@@ -9,7 +9,7 @@ pub type Line = message(Message) | kept_step(program: Int, index: Int)
 pub data Run { program: Int, first: Size, last: Size } where first <= last
 
 pub spec fn Run.lines(self) -> List<Line> {
-  range_list(@first, @last + 1).map(index => Line.kept_step(@program, index))
+  List.filled_by(@last - @first + 1, n => Line.kept_step(@program, @first + n))
 }
 
 type Item = message(Message) | run(Run)

@@ -3,7 +3,7 @@
 import tasks
 import ./lineup { Denial }
 import ./locker { Ended, Locker }
-import ./messages { Event, Message, Problem, Summary }
+import ./messages { Event, Message, Problem, Sample, Summary }
 import ./students { ConnectionId, Name, Student, StudentId, StudentKey }
 
 // A session reads its student's commands between batches. Every connection may be stuck in a fetch
@@ -50,6 +50,37 @@ spec fn Store.waiting(self, student: Student) -> List<Message> {
   if @is_current(student) { @lockers[student.id].waiting() } else { [] }
 }
 
+// The steps that one of a student's programs has measured, or none if they have no such kept one.
+spec fn Store.measured(self, student: StudentId, id: Int) -> List<Sample>? {
+  locker = try @lockers.get(student)
+  if locker.keeps(id) { locker.measured(id) } else { none }
+}
+
+spec fn Store.ended_at(self, student: StudentId, id: Int) -> MonotonicTime? {
+  (try @lockers.get(student)).ended_at(id)
+}
+
+// Whether the student's connection is sent this kept program's lines as they come.
+spec fn Store.follows(self, student: StudentId, id: Int) -> Bool {
+  @lockers.get(student)?.follows(id) else false
+}
+
+// Whether the student's kept programs are as they were, leaving out any that's given.
+spec fn Store.keeps_the_same(self, before: Store, student: StudentId, but: Int?) -> Bool {
+  every id: Int {
+    id == but
+      or (@measured(student, id) == before.measured(student, id)
+        and @ended_at(student, id) == before.ended_at(student, id))
+  }
+}
+
+// Whether the student still follows the same programs, leaving out any that's given.
+spec fn Store.follows_the_same(self, before: Store, student: StudentId, but: Int?) -> Bool {
+  every id: Int {
+    id == but or @follows(student, id) == before.follows(student, id)
+  }
+}
+
 // Whether everyone else's locker is just as it was.
 spec fn Store.differs_only_for(self, before: Store, student: StudentId) -> Bool {
   every other: StudentId {
@@ -68,7 +99,8 @@ fn Store.open(edit self, name: Name, key: StudentKey?) -> Student {
   claim result.id
     == if key is some(given) { :keyed(name, given) } else { :guest(result.connection) }
   claim @is_current(result) and @waiting(result).is_empty()
-  claim @differs_only_for(old self, result.id)
+  claim @differs_only_for(old self, result.id) and @keeps_the_same(old self, result.id, none)
+  claim every id: Int { not @follows(result.id, id) }
 
   connection = @next_id
   @next_id += 1
@@ -82,6 +114,7 @@ fn Store.open(edit self, name: Name, key: StudentKey?) -> Student {
 
 fn Store.close(edit self, student: Student) {
   claim not @is_current(student) and @differs_only_for(old self, student.id)
+  claim @keeps_the_same(old self, student.id, none)
 
   // The end of a connection that was replaced doesn't disturb the new one.
   claim (old self).is_current(student) or identical(@lockers, old @lockers)
@@ -104,6 +137,8 @@ fn Store.is_current(self, student: Student) -> Bool {
 fn Store.post(edit self, student: Student, take message: Message) {
   claim @is_current(student) == (old self).is_current(student)
   claim @differs_only_for(old self, student.id)
+  claim @keeps_the_same(old self, student.id, none)
+    and @follows_the_same(old self, student.id, none)
   claim if @is_current(student) {
     @waiting(student) == (old self).waiting(student) + [message]
   } else {
@@ -130,6 +165,8 @@ fn Store.weight(self, student: Student) -> Int {
 fn Store.take_batch(edit self, student: Student) -> List<Message> {
   claim @is_current(student) == (old self).is_current(student)
   claim @differs_only_for(old self, student.id)
+  claim @keeps_the_same(old self, student.id, none)
+    and @follows_the_same(old self, student.id, none)
   claim result + @waiting(student) == (old self).waiting(student)
   claim @is_current(student) or identical(self, old self)
 
@@ -150,7 +187,11 @@ fn Store.can_keep(self, step_count: Size) -> Bool {
 
 // Keeps a program that has just been accepted, even if its student has left in the meantime.
 fn Store.keep(edit self, student: Student, id: Int, step_count: Size) {
-  claim @differs_only_for(old self, student.id)
+  require student.has_key()
+  claim @differs_only_for(old self, student.id) and @waiting(student) == (old self).waiting(student)
+  claim @keeps_the_same(old self, student.id, id) and @follows_the_same(old self, student.id, id)
+  claim @measured(student.id, id) is some(steps) and steps.is_empty()
+  claim @ended_at(student.id, id) is none and @follows(student.id, id) == @is_current(student)
 
   @lockers.get_or_insert(student.id, Locker.new()).keep(student.connection, id, step_count)
 }
@@ -158,6 +199,30 @@ fn Store.keep(edit self, student: Student, id: Int, step_count: Size) {
 // Tells a student what has happened to one of their programs, and records it if that's kept.
 fn Store.report(edit self, student: Student, id: Int, event: Event) {
   claim @differs_only_for(old self, student.id)
+  claim @keeps_the_same(old self, student.id, id) and @follows_the_same(old self, student.id, none)
+
+  // A kept program's step is added to those before it, whether or not its owner is connected.
+  spec before = (old self).measured(student.id, id)
+  claim @measured(student.id, id)
+    == if before is some(steps) and event is :step(sample) { steps + [sample] } else { before }
+
+  // Its week starts when it ends.
+  claim if before is not none and event is :finished | :aborted(_) {
+    last Clock.monotonic returned now and @ended_at(student.id, id) == now
+  } else {
+    @ended_at(student.id, id) == (old self).ended_at(student.id, id)
+  }
+
+  // The student's connection is told once if it follows the program. If not, it's only told of its
+  // own abort, or of a program that it sent and that isn't kept.
+  claim every reader: Student {
+    is_asker = reader.connection == student.connection and (event is :aborted(_) or before is none)
+    is_told = @is_current(reader) and (is_asker or @follows(student.id, id))
+    if reader.id == student.id {
+      @waiting(reader)
+        == (old self).waiting(reader) + (if is_told { [event.message(id)] } else { [] })
+    }
+  }
 
   edit locker = @lockers.get(student.id) else return
   locker.report(student.connection, id, event, Clock.monotonic())
@@ -171,6 +236,26 @@ fn Store.results(self, student: StudentId) -> List<Summary> {
 // A connection that has been replaced can't have lines sent to the new one.
 fn Store.fetch(edit self, student: Student, id: Int, after: Size) fails Problem {
   claim @differs_only_for(old self, student.id)
+  claim @keeps_the_same(old self, student.id, none) and @follows_the_same(old self, student.id, id)
+
+  // A student can fetch any of their own kept programs from any step so far, and nothing else.
+  spec own = (old self).measured(student.id, id)
+  claim if (old self).is_current(student) {
+    succeeds == (own is some(steps) and after <= steps.size)
+  }
+
+  claim if fails problem { own is not none or problem == :denied(:no_such_program) }
+  claim if succeeds and (old self).is_current(student) {
+    own is some(steps)
+      and @follows(student.id, id)
+      and @waiting(student)
+        == (old self).waiting(student)
+          + [:fetching(id, after)]
+          + steps[after..].map(sample => Message.step(sample))
+          + @lockers[student.id].ending(id)
+  } else {
+    identical(self, old self)
+  }
 
   if not @is_current(student) { return }
   @lockers[student.id].fetch(id, after)
@@ -179,6 +264,12 @@ fn Store.fetch(edit self, student: Student, id: Int, after: Size) fails Problem 
 
 fn Store.forget(edit self, student: StudentId, id: Int) fails Denial {
   claim @differs_only_for(old self, student)
+  claim @keeps_the_same(old self, student, id) and @follows_the_same(old self, student, id)
+
+  // Only a student's own ended program is dropped, and no line that's waiting is lost with it.
+  claim succeeds == ((old self).ended_at(student, id) is not none)
+  claim if succeeds { @measured(student, id) is none } else { identical(self, old self) }
+  claim every reader: Student { @waiting(reader) == (old self).waiting(reader) }
 
   edit locker = @lockers.get(student) else fail :no_such_program
   locker.forget(id)
@@ -187,6 +278,8 @@ fn Store.forget(edit self, student: StudentId, id: Int) fails Denial {
 
 // The kept program that ended first, and its owner.
 fn Store.oldest_ended(self) -> (StudentId, Ended)? {
+  claim if result is some((student, ended)) { @ended_at(student, ended.program) == ended.at }
+
   @lockers
     .filter_map((student, locker) => (student, try locker.oldest_ended()))
     .min_by(((_, ended)) => ended.at)

@@ -67,6 +67,9 @@ pub fn serve(edit connection: listener.Connection, grid: Grid) fails listener.En
   claim before obey(_, student, _) { Outboxes.open returned student }
   claim never uses Requests except [obey, leave]
 
+  // Its programs are compiled for the grid that it was given.
+  claim before program.compile(used, _) { used == grid }
+
   connection.mark_idle()
 
   // Any other first line closes the connection, since the client may speak some other protocol.
