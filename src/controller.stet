@@ -329,7 +329,7 @@ fn answer(edit queue: Lineup, request: Request) {
   }
 
   claim before Outboxes.post(student, message) {
-    student == request.sender() and message is not :finished(_)
+    student == request.sender() and message is not :step(_) | :finished(_)
   }
 
   claim before Outboxes.report(student, _, event) {
