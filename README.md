@@ -2,27 +2,29 @@
 
 A TCP server through which students share one simulated electrochemical cell. It compiles cyclic
 sweeps and pulse trains into DAC codes with dwell times, runs them one at a time, and sends each
-program's owner the current at every step.
+program's owner the current at every step. A student who gives a key can leave, and collect the
+results later.
 
     stet build
     tmp/main --listen 127.0.0.1:9000
 
 | Option | Default | Meaning |
 |-|-|-|
-| `--listen HOST:PORT` | | Where students connect. There's no sign-in, so keep it to the lab's network |
+| `--listen HOST:PORT` | | Where students connect. Anyone who can reach it may use the cell, so keep it to the lab's network |
 | `--compliance MV` | 2000 | The largest potential allowed, in either direction |
 | `--step MV` | 0.5 | The converter's step size |
 | `--bits N` | 16 | The converter's width. Codes run from 0 to 2^N − 1, and the middle one is 0 mV |
+| `--keep-steps N` | 5000000 | How many steps may be kept, for all students together. Each takes 32 bytes of memory |
 
 `--compliance` and `--step` take up to six decimals.
 
-Compiled, refused, queued, finished and aborted programs are logged to standard error. Limit the
-log's size: every refusal is logged, and one script that kept retrying wrote nearly 3 MB a second.
+Compiled, refused, queued, finished, aborted and dropped programs are logged to standard error. Limit
+the log's size: every refusal is logged, and one script that kept retrying wrote nearly 3 MB a second.
 
 ## The protocol
 
-Connect with any line client, and stay connected until your programs have ended. Here, `>` marks
-what the student sends.
+Connect with any line client. Without a key, stay connected until your programs have ended. Here, `>`
+marks what the student sends.
 
     > hello ann
     welcome name=ann compliance=2000 step=0.5 bits=16
@@ -53,11 +55,14 @@ refused, and `potential` repeats it just as it was sent.
 
 | Command | What it does |
 |-|-|
-| `hello NAME` | Comes first. A name is up to 32 ASCII letters, digits, `-`, `_` and `.` |
+| `hello NAME [KEY]` | Comes first. A name is up to 32 ASCII letters, digits, `-`, `_` and `.`, and a key is 8 to 64 of them |
 | `sweep RATE VERTEX VERTEX …` | Starts at the first vertex, scans to each of the others, and returns to the first. Segment n runs from the nth vertex to the next |
 | `pulses LEVEL:WIDTH …` | Holds each level for its width. Segment n is the nth pulse |
 | `queue` | Lists the queue. Place 0 is the program on the cell |
-| `abort PROGRAM` | Aborts a running or waiting program that this connection sent |
+| `abort PROGRAM` | Aborts a running or waiting program of yours |
+| `results` | Lists your kept programs by number, each as `waiting`, `running`, `finished` or `aborted` |
+| `fetch PROGRAM [N]` | Sends a kept program's steps after the first N, goes on live, and ends with `finished` or `aborted`. N is from 0, the default, to the number measured |
+| `forget PROGRAM` | Drops the results of a kept program that has ended. An earlier fetch still completes |
 
 Each command gets one reply, in order. `started`, `step`, `finished` and `aborted` lines may arrive
 between replies. A step's current is measured at the end of its dwell time.
@@ -65,11 +70,52 @@ between replies. A step's current is measured at the end of its dwell time.
 | Line | Its `reason` |
 |-|-|
 | `refused` | `off_grid`, `beyond_compliance`, `beyond_converter`, `too_fast` (a dwell under 0.1 ms) or `too_long` (a program over a week) |
-| `error` | `unknown_command`, `missing_argument`, `bad_argument` (with the `word`, counting from 1), `line_too_long` (over 64 KiB), `too_many_programs` (16 for a connection), `queue_full` (256 programs, or no memory), `no_such_program` or `not_yours` |
-| `aborted` | `requested`, or `not_reading` if you fall 100,000 lines behind, or 2,000 when memory is short |
-| `bye` | `expected_hello`, `timed_out`, `server_full` or `shutting_down`. The connection then closes |
+| `error` | `unknown_command`, `missing_argument`, `bad_argument` (with the `word`, counting from 1), `line_too_long` (over 64 KiB), `too_many_programs` (16 waiting or running for a student), `queue_full` (256 programs, or no memory), `store_full`, `no_such_program`, `not_yours` or `not_ended` |
+| `aborted` | `requested`, or `not_reading` if you have no key and fall 100,000 lines behind, or 2,000 when memory is short |
+| `bye` | `expected_hello`, `replaced`, `timed_out`, `server_full` or `shutting_down`. The connection then closes |
 
 The cell is a dummy cell: 1 kΩ in series with 99 kΩ and 100 µF in parallel.
+
+## Leaving and collecting
+
+Say hello with a key of your own choosing, and every program that's accepted from you is kept. It
+holds its place and runs, however your connection ends.
+
+    > hello ann tulip-42x
+    welcome name=ann compliance=2000 step=0.5 bits=16
+    > sweep 100 0 1
+    queued program=1 place=0 steps=5 duration=25
+
+Ann disconnects here, with three steps saved. When she comes back, she's sent nothing until she asks.
+
+    > hello ann tulip-42x
+    welcome name=ann compliance=2000 step=0.5 bits=16
+    > results
+    results size=1
+    result program=1 state=finished measured=5 steps=5
+    > fetch 1 3
+    fetching program=1 after=3
+    step program=1 segment=2 time=20 code=32769 potential=0.5 current=0.407227
+    step program=1 segment=2 time=25 code=32768 potential=0 current=-0.088204
+    finished program=1
+    > forget 1
+    forgotten program=1
+
+- **Keys travel unencrypted, and can't be recovered.** Anyone who can watch the network can read
+  yours, so don't use a password. If you lose it, nobody can collect or abort your programs.
+- Your name and key together identify you, and there's no registration. A mistyped key is somebody
+  else, who has no results. If you're already connected, the older connection gets
+  `bye reason=replaced`.
+- After a drop, fetch with the number of whole `step` lines that you have. Fetching a program that's
+  already being sent starts over from the new reply. `started` only comes if the program starts after
+  the fetch.
+- Your commands take effect during a fetch, but their replies follow the steps already measured.
+- Results are dropped a week after their program ends, and never sooner to make room. A restart loses
+  everything.
+- The server keeps at most 1,000 programs and `--keep-steps` steps. A program counts in full until
+  it's dropped, or by its measured steps once it's aborted. One that doesn't fit gets `store_full`,
+  unless a refusal, `too_many_programs` or `queue_full` applies. One that fits, but whose results the
+  memory couldn't hold, gets `queue_full` when it's sent.
 
 ## What's proved
 
@@ -94,29 +140,45 @@ The cell:
   check at run time, described below.
 - A running program's steps are applied once each and in order, and each is measured once, with its
   own dwell time, before the next. Its owner is told `finished` only after the last. It's cut short
-  only if its owner aborts it, leaves or falls too far behind, or if the server is stopping. Once
-  the owner is 2,000 lines behind, no step is taken unless the check for memory has passed.
+  only if its owner aborts it, if an owner without a key leaves or falls too far behind, or if the
+  server is stopping. Once such an owner is 2,000 lines behind, no step is taken unless the check for
+  memory has passed.
 - The cell is connected for one program at a time, is given codes only while it's connected, and is
   released before it's connected again, whether the program finished or was aborted.
 
 The queue, and who is told what:
 
-- A compiled program is queued unless a quota is reached or memory is short. The queue stays in the
-  order of acceptance, and only the program at its front runs.
+- A compiled program is queued unless a quota is reached, memory is short or there's no room to keep
+  it. The queue stays in the order of acceptance, and only the program at its front runs.
 - An abort takes out just the program that it names, and only for its owner. When the controller
-  is told that a student has left, it takes out all of their programs and nobody else's. A connection
-  sends commands to the controller only as itself.
+  is told that a student has left, it takes out all of their programs if they have no key, none if
+  they have one, and nobody else's. A connection sends commands to the controller only as the student
+  that it said hello as.
 - An `abort` or a `queue` that's understood, on a line of up to 1 KiB, is never turned away for lack
   of memory. That there's enough left to answer it is only tested.
-- Each measurement goes once, in order and as it was measured, into its owner's outbox and no other.
-  An outbox keeps its messages in order, a connection reads only its own, and a newcomer never gets
-  an old one.
+- Each measurement goes once, in order and as it was measured, into the outbox of its owner's
+  connection that sent or fetched the program, if there is one, and into no other. An outbox keeps
+  its messages in order, a connection reads only its own, and a new connection's starts empty.
+
+Kept programs:
+
+- A program that's queued for a student with a key is kept, and only after the checks for room and
+  for memory have passed. Each step that it measures is added to its results, whether or not its owner
+  is connected. Connecting, disconnecting and reading change no results.
+- `fetch` succeeds for any of your own kept programs, from any step so far, and for nothing else. It
+  puts exactly the later steps into your outbox, in order, and then the ending if there is one. Each
+  step after that is added once.
+- Results are only dropped once their program has ended, and then by their owner's `forget`, or when
+  a week has passed. Dropping them takes nothing out of an outbox.
+- Nothing that's done under one name and key changes the results or the outbox of another.
 
 ## Where the proofs stop
 
 - **At the mailbox** between the connections and the controller. Each side is proved by itself, and
   that a request arrives as it was sent is left to the library and the tests. So the controller checks
   at run time that each program was compiled for the cell's limits, and stops the server if not.
+- **At the results.** The controller and the store of results are also proved apart. The store checks
+  at run time that a program's number is new, and that a step belongs to its program and has room.
 - **At the socket.** They begin at a line's words, and end where messages leave an outbox.
 - **At the clock.** They say what happens and in which order, but not when, or that a waiting program
   ever starts.
@@ -136,10 +198,16 @@ Arithmetic that isn't proved to fit is checked at run time.
   held up, steps are shortened by up to 100 ms in all.
 - That the checks for memory leave enough of it, so that nobody loses their connection to a large
   program or to someone else's backlog.
+- The listing in `results`, counting the room for kept programs, and which error comes first. That
+  results are dropped soon after their week, and that their memory is really set aside and given back.
+- That a replaced connection is told and closed, that a fetch doesn't hold up the cell, and that
+  commands take effect during one. No key is in the log, and the compiler refuses code that would print
+  one once it has been read.
 - That nothing another student is told depends on a pulse train's levels.
-- That a connection which ends gives up its programs, and the handling of slow readers, a full server
-  (where a silent connection gives way to a newcomer), shutdown and the log. The values of the
-  quotas and of the limits on timing are tested too.
-- All that three students are told is compared with a plain model. Students who submit, abort and
-  leave at once are tested in simulation. test/run.stet runs the fastest sweep, a full queue of the
-  largest programs and servers that are short of memory or connections through the built program.
+- That a connection without a key gives up its programs when it ends, and the handling of slow readers,
+  a full server (where a silent connection gives way to a newcomer), shutdown and the log. The values
+  of the quotas and of the limits on timing are tested too.
+- All that five students are told, two of them with keys, is compared with a plain model. Students who
+  submit, abort and leave at once are tested in simulation. The scripts in test/ run the fastest sweep,
+  a full queue of the largest programs, a long sweep through dropped connections, and servers that are
+  short of memory or connections through the built program.
