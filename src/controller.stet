@@ -78,7 +78,7 @@ pub fn run(grid: Grid) {
 
   // Kept programs are still queued when their students have gone.
   for job in queue.jobs.filter(job => job.owner.has_key()) {
-    log("aborted", job, [("reason", "shutting_down")])
+    log("aborted", job, [("reason", "{AbortReason.shutting_down.name}")])
   }
 
   Requests.close()

@@ -863,7 +863,7 @@ test "a shutdown aborts kept programs too, whether or not their owner is connect
     expect checkpoint().at - since.at < 1000
     if is_connected { expect send("ann", "") == "bye reason=shutting_down\n" }
     for id in 1..=2 {
-      expect since.was_logged(`aborted student="ann" program=` + "{id} ")
+      expect since.was_logged("aborted student=\"ann\" program={id} reason=\"shutting_down\"")
     }
   })
 }

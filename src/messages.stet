@@ -33,7 +33,7 @@ pub data Sample {
 // What anyone may see of a program in the queue. Its potentials are its owner's business.
 pub data Entry { program: Int, owner: Name, is_yours: Bool, duration: Milliseconds }
 
-pub type AbortReason = requested | disconnected | not_reading
+pub type AbortReason = requested | disconnected | not_reading | shutting_down
 
 // What can happen to a program once it has been accepted.
 pub type Event = started | step(Sample) | finished | aborted(AbortReason)
