@@ -1,10 +1,21 @@
 # Notes
 
+## Open questions
+
+- **What should a vertex get that's on the converter's grid, but isn't a whole number of heights from
+  the one before, as in `sweep 100:5 0 12`?** For now it's refused, with the new reason `off_height`
+  and `nearest=10`. Turning early or late would break rule 1. A shorter last step would break rule 2,
+  and rule 11 too if it lasted as long as the others.
+- **Should the other refusals' `nearest` go by the height too?** For now it doesn't, since those
+  vertices are to be refused as before. So `sweep 100:5 0 12.2` is told `nearest=12`, and 12 is then
+  refused as `off_height`.
+
 ## Rules that must always hold
 
 1. The cell gets exactly the vertices and pulse levels that I sent, or my program doesn't run. One
    that is off the DAC's grid is refused, and never rounded.
-2. Each segment of my sweep reaches its vertex in a whole number of DAC steps.
+2. Each segment of my sweep reaches its vertex in a whole number of steps, all of the sweep's
+   height. That's a whole number of DAC steps, and one unless I chose it.
 3. The cell is never asked for a potential beyond the compliance limit, or for a code that the
    converter doesn't have.
 4. However many decimals my potential has, a refusal names my first offending segment and the truly
@@ -17,17 +28,24 @@
    however often my connection drops or short memory gets, until it's forgotten, its week is up or
    the server stops.
 10. Only someone with my name and key can get a kept program's measurements, abort it or forget it.
+11. A sweep with a height scans at the rate that I asked for.
+12. A sweep without a height gives just the same lines as one with a height of one DAC step.
 
 ## Other rules
 
 - The compliance limit applies to the programmed potential, and one exactly at the limit is allowed.
 - If two allowed potentials are equally near, the one closer to 0 mV is suggested.
+- An `off_height` refusal suggests the nearest allowed potential that the sweep's steps can land on.
+  If two are equally near and equally far from 0 mV, it's the one that the segment reaches first.
+- A vertex is only `off_height` if it has no other fault, so a height of one DAC step never gets that.
 - Within a segment, a fault in a potential is reported before one in the timing. A refusal for
   timing gives the segment's end as both `potential` and `nearest`.
 - These are a `bad_argument`, which is reported ahead of any refusal: a word that's no number, a
-  number too large to read (over about 9.2e12), a rate or width with a nonzero digit past the sixth
-  decimal, and a scan rate of 0 or less.
-- A potential's exponent may have any number of digits. A rate's or a width's may have three.
+  number too large to read (over about 9.2e12), a rate, height or width with a nonzero digit past the
+  sixth decimal, a rate or height of 0 or less, and a height that's no whole number of DAC steps. The
+  first such word is the one that's named.
+- A height has no limit of its own, and may be larger than the converter's range.
+- A potential's exponent may have any number of digits. That of a rate, height or width may have three.
 - A sweep's first step applies its first vertex. A vertex that repeats the one before it, or that
   closes the cycle, adds no step.
 - The cell starts each program at rest. `time` and `current` follow the dwell times, so a server that
