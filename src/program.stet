@@ -12,14 +12,19 @@ const min_dwell: Milliseconds = 0.1
 // A week. This is how long one program may keep the cell from everyone else.
 const max_duration: Milliseconds = 7 * 24 * 60 * 60 * 1000
 
-// A run of codes that ends at `end`, each one DAC step on from the last, and each held for `dwell`.
-// It includes `start` unless the segment before has already applied that. A pulse is a run of one.
-pub data Segment { start: Code, end: Code, step_count: Size, dwell: Milliseconds }
-  where step_count <= (end - start).abs() + 1
+// A run of codes that ends at `end`, each `stride` on from the last, and each held for `dwell`. The
+// stride is negative on the way down. A pulse is a run of one.
+pub data Segment { end: Code, stride: Int, step_count: Size, dwell: Milliseconds }
+
+// The code that's this many steps back from the end.
+pub spec fn Segment.code_before(self, steps: Int) -> Int { @end - steps * @stride }
+
+// Its first code, or its end if it has no steps.
+pub spec fn Segment.first(self) -> Int { @code_before(max(@step_count - 1, 0)) }
 
 // The segment's codes, in order.
 pub spec fn Segment.codes(self) -> List<Int> {
-  range_list(1 - @step_count, 1).map(offset => @end + offset * (@end - @start).sign())
+  range_list(1 - @step_count, 1).map(offset => @end + offset * @stride)
 }
 
 // How long each of them is held, in nanoseconds.
@@ -28,12 +33,12 @@ pub spec fn Segment.dwells(self) -> List<Int> { range_list(0, @step_count).map(_
 // Returns the code for one of the segment's steps, counting from 0.
 pub fn Segment.code_at(self, index: Size) -> Code {
   require index < @step_count
-  claim min(@start, @end) <= result <= max(@start, @end)
-  claim (@end - result).abs() == @step_count - 1 - index
+  claim min(@first(), @end) <= result <= max(@first(), @end)
+  claim result == @code_before(@step_count - 1 - index)
   claim result == @codes()[index]
 
   steps_left = @step_count - 1 - index
-  if @start < @end { @end - steps_left } else { @end + steps_left }
+  @end - steps_left * @stride
 }
 
 pub type Program {
@@ -41,7 +46,7 @@ pub type Program {
   pub readonly segments: List<Segment>,
   pub readonly duration: Milliseconds,
 }
-  claim every segment in @segments { @grid.allows(segment.start) and @grid.allows(segment.end) }
+  claim every segment in @segments { @grid.allows(segment.first()) and @grid.allows(segment.end) }
   // The duration that the queue shows is the time that the steps take, which is at most a week.
   claim @duration.units == @segments.sum(segment => segment.step_count * segment.dwell.units)
   claim 0 <= @duration <= max_duration
@@ -198,7 +203,7 @@ pub fn compile_sweep(grid: Grid, rate: ScanRate, vertices: [Potential]) -> Progr
       segment = result.segments[i]
       next = vertices[(i + 1) % vertices.size]
       moves = segment.step_count - (if i == 0 { 1 } else { 0 })
-      vertex.is_exactly(grid.nanovolts(segment.start))
+      vertex.is_exactly(grid.nanovolts(segment.code_before(moves)))
         and next.is_exactly(grid.nanovolts(segment.end))
         and moves * grid.step.units == (next.nanovolts() - vertex.nanovolts()).abs()
         and segment.dwell == dwell_at(grid, rate)
@@ -290,10 +295,11 @@ spec fn is_acceptable(grid: Grid, legs: [Leg], i: Int) -> Bool {
 }
 
 spec fn is_compiled_from(grid: Grid, segment: Segment, leg: Leg) -> Bool {
-  leg.start.is_exactly(grid.nanovolts(segment.start))
+  moves = segment.step_count - (if leg.includes_start { 1 } else { 0 })
+  leg.start.is_exactly(grid.nanovolts(segment.code_before(moves)))
     and leg.end.is_exactly(grid.nanovolts(segment.end))
-    and segment.step_count
-      == (segment.end - segment.start).abs() + (if leg.includes_start { 1 } else { 0 })
+    and segment.step_count == steps_in(grid, leg)
+    and segment.stride == (leg.end.nanovolts() - leg.start.nanovolts()).sign()
     and segment.dwell == leg.dwell
 }
 
@@ -352,9 +358,7 @@ fn compile(grid: Grid, legs: [Leg]) -> Program fails Refusal {
 fn compile_leg(grid: Grid, leg: Leg, number: Int, time_left: Milliseconds) -> Segment
     fails Refusal {
   claim succeeds == fits(grid, leg, time_left.units)
-  claim if succeeds {
-    is_compiled_from(grid, result, leg) and result.step_count == steps_in(grid, leg)
-  }
+  claim if succeeds { is_compiled_from(grid, result, leg) }
 
   start = grid.code_for(leg.start) catch fault {
     fail refusal_of(grid, number, :potential(fault), leg.start)
@@ -370,7 +374,7 @@ fn compile_leg(grid: Grid, leg: Leg, number: Int, time_left: Milliseconds) -> Se
     fail refusal_of(grid, number, :too_long, leg.end)
   }
 
-  Segment { start, end, step_count, dwell: leg.dwell }
+  Segment { end, stride: (end - start).sign(), step_count, dwell: leg.dwell }
 }
 
 fn refusal_of(grid: Grid, segment: Int, reason: Reason, potential: Potential) -> Refusal {

@@ -2,20 +2,19 @@
 part of program
 
 spec fn is_scan_of(grid: Grid, vertices: [Potential], i: Int, segment: Segment) -> Bool {
-  0 <= i < vertices.size
-    and grid.nanovolts(segment.start) == vertices[i].nanovolts()
-    and grid.nanovolts(segment.end) == vertices[(i + 1) % vertices.size].nanovolts()
-    and segment.step_count == (segment.end - segment.start).abs() + (if i == 0 { 1 } else { 0 })
+  if not 0 <= i < vertices.size { return false }
+  from = vertices[i].nanovolts()
+  to = vertices[(i + 1) % vertices.size].nanovolts()
+  moves = moves_from(grid, vertices, i)
+  grid.nanovolts(segment.code_before(moves)) == from
+    and segment.stride == (to - from).sign()
+    and segment.step_count == moves + (if i == 0 { 1 } else { 0 })
 }
 
 proof fn segment_follows_ramp(grid: Grid, vertices: [Potential], i: Int, segment: Segment) {
   require is_scan_of(grid, vertices, i, segment)
   claim segment.codes().map(code => grid.nanovolts(code))
     == (if i == 0 { [vertices[0].nanovolts()] } else { [] }) + ramp_from(grid, vertices, i)
-
-  prove moves_from(grid, vertices, i) == (segment.end - segment.start).abs()
-  prove (grid.nanovolts(segment.end) - grid.nanovolts(segment.start)).sign()
-    == (segment.end - segment.start).sign()
 }
 
 // The first `count` segments give the first vertex, and then the first `count` ramps.
