@@ -176,7 +176,7 @@ test "a student who reads twice as fast as the sweep runs isn't blamed for a ser
   set_time_limit(120s)
   tasks.cancel_when(() => {
     cycle: List<Potential> = [:whole(-2000), :whole(2000)]
-    ann = submit_as_newcomer(program.compile_sweep(usual, 10_000, cycle.repeat(15)))
+    ann = submit_as_newcomer(program.compile_sweep(usual, 10_000, usual.step, cycle.repeat(15)))
     var told = 0, last: Message? = none
     while last is not some(:finished(_) | :aborted(_, _)) {
       _ = tasks.sleep(50ms)

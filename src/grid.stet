@@ -14,6 +14,16 @@ pub type Code = Int where 0 <= it < 1 << 32
 
 pub data Grid { compliance: Compliance, step: StepSize, bits: Bits }
 
+// How far each step of a sweep moves the potential.
+pub type Height = Millivolts where it > 0
+
+// Whether the height is a whole number of the converter's steps.
+pub fn Grid.can_step_by(self, height: Height) -> Bool {
+  claim result == (height.units % @step.units == 0)
+
+  height.units % @step.units == 0
+}
+
 // Why a potential can't be given to the cell.
 pub type Fault = beyond_compliance | beyond_converter | off_grid
 
@@ -102,4 +112,41 @@ pub fn Grid.nearest(self, potential: Potential) -> Millivolts {
   excess = quarters % step
   rounding = if 2 * excess.abs() > step { excess.sign() } else { 0 }
   @step * (quarters / step + rounding)
+}
+
+// Whether `found` is allowed, steps of this height land on it from `start`, and no other such
+// potential is closer to `vertex`, or as close and closer to 0 mV. Those two are in nanovolts.
+pub spec fn Grid.is_nearest_landing(
+  self,
+  start: Int,
+  height: Height,
+  vertex: Int,
+  found: Millivolts,
+) -> Bool {
+  miss = (found.units - vertex).abs()
+  @has(:whole(found)) and (found.units - start) % height.units == 0 and every code: Int {
+    other = @nanovolts(code)
+    if @allows(code) and (other - start) % height.units == 0 {
+      miss < (other - vertex).abs()
+        or (miss == (other - vertex).abs() and found.units.abs() <= other.abs())
+    }
+  }
+}
+
+// Of the allowed potentials that steps of this height can land on from `start`, returns the one
+// that's closest to `vertex`. A tie goes toward 0 mV, and then toward `start`.
+pub fn Grid.nearest_landing(self, start: Code, height: Height, vertex: Code) -> Millivolts {
+  proved require @allows(start) and @allows(vertex) and @can_step_by(height)
+  claim @is_nearest_landing(@nanovolts(start), height, @nanovolts(vertex), result)
+
+  // The steps pass the vertex between `short` and `past`. Only `past` can be beyond a limit.
+  distance = (@potential(vertex) - @potential(start)).units
+  shortfall = distance.abs() % height.units
+  short = @potential(vertex) - Millivolts.units(shortfall * distance.sign())
+  overshoot = height.units - shortfall
+  if overshoot > shortfall { return short }
+
+  past = short + height * distance.sign()
+  is_allowed = @nearest(:whole(past)) == past
+  if is_allowed and (overshoot < shortfall or past.abs() < short.abs()) { past } else { short }
 }

@@ -44,7 +44,7 @@ spec fn is_operators(grid: Grid) -> Bool {
 // The limits that the operator set are the ones that the cell is built on, that every program is
 // compiled for, and that the controller holds each code to.
 claim before SimulatedCell.new(grid) { is_operators(grid) }
-claim before program.compile(grid, _) { is_operators(grid) }
+claim before program.compile(grid, _, _) { is_operators(grid) }
 claim before controller.run(grid) { is_operators(grid) }
 
 // The exit code is 2 for a bad option, and 1 for any other failure.

@@ -2,7 +2,7 @@
 // Program, so its claims hold for everything that reaches the cell.
 part proofs/program
 
-import ./grid { Code, Fault, Grid }
+import ./grid { Code, Fault, Grid, Height }
 import ./potential { Potential }
 import ./units { Milliseconds, Millivolts, MillivoltsPerSecond }
 
@@ -68,11 +68,13 @@ spec fn Program.potentials(self) -> List<Int> {
 
 pub fn Program.step_count(self) -> Int { @segments.sum(segment => segment.step_count) }
 
-pub type Reason = potential(Fault) | too_fast | too_long
+// A vertex is `off_height` if the cell could be given it, but the sweep's steps would pass over it.
+pub type Reason = potential(Fault) | off_height | too_fast | too_long
 
 pub fn Reason.name(self) -> Text {
   match self {
     :potential(fault) => fault.name
+    :off_height => "off_height"
     :too_fast => "too_fast"
     :too_long => "too_long"
   }
@@ -82,13 +84,41 @@ pub fn Reason.name(self) -> Text {
 // ends, and is its own nearest.
 pub data Refusal { segment: Int, reason: Reason, potential: Potential, nearest: Millivolts }
 
-// Whether the refusal's reason is true of a segment that has this dwell time, and that would end
-// this many nanoseconds into its program. A fault in a potential comes before one in the timing.
-spec fn is_true_reason(grid: Grid, refusal: Refusal, dwell: Milliseconds, ends_at: Int) -> Bool {
+// Whether one potential is a whole number of steps of this height from the other.
+spec fn lands_on(start: Potential, height: Height, end: Potential) -> Bool {
+  (end.nanovolts() - start.nanovolts()).abs() % height.units == 0
+}
+
+// Whether the refusal's reason is true of a segment whose steps do or don't land on its end, that
+// has this dwell time, and that would end this far into its program. Times are in nanoseconds. A
+// fault in a potential comes before one in the timing.
+spec fn is_true_reason(
+  grid: Grid,
+  refusal: Refusal,
+  lands: Bool,
+  dwell: Int,
+  ends_at: Int,
+) -> Bool {
+  is_on_grid = grid.has(refusal.potential)
   match refusal.reason {
     :potential(fault) => grid.has_fault(refusal.potential, fault)
-    :too_fast => grid.has(refusal.potential) and dwell < min_dwell
-    :too_long => grid.has(refusal.potential) and dwell >= min_dwell and ends_at > max_duration.units
+    :off_height => is_on_grid and not lands
+    :too_fast => is_on_grid and lands and dwell < min_dwell.units
+    :too_long => is_on_grid and lands and dwell >= min_dwell.units and ends_at > max_duration.units
+  }
+}
+
+// Whether the refusal suggests the right potential, for a segment that begins at `start`.
+spec fn is_true_nearest(grid: Grid, refusal: Refusal, start: Potential, height: Height) -> Bool {
+  if refusal.reason is :off_height {
+    grid.is_nearest_landing(
+      start.nanovolts(),
+      height,
+      refusal.potential.nanovolts(),
+      refusal.nearest,
+    )
+  } else {
+    refusal.nearest == grid.nearest(refusal.potential)
   }
 }
 
@@ -140,7 +170,7 @@ pub fn compile_pulses(grid: Grid, pulses: [Pulse]) -> Program fails Refusal {
   claim if fails refusal {
     at = refusal.segment - 1
     not is_valid_pulse(grid, pulses, at)
-      and is_true_reason(grid, refusal, pulses[at].width, pulse_ends_at(pulses, at))
+      and is_true_reason(grid, refusal, true, pulses[at].width.units, pulse_ends_at(pulses, at))
       and every i in 0..at { is_valid_pulse(grid, pulses, i) }
   }
 
@@ -148,54 +178,64 @@ pub fn compile_pulses(grid: Grid, pulses: [Pulse]) -> Program fails Refusal {
     start: pulse.level,
     end: pulse.level,
     includes_start: true,
-    dwell: pulse.width,
+    dwell: pulse.width.units,
   })
 
   // A pulse is valid just when its leg is acceptable.
   prove every i in 0..pulses.size {
-    nanoseconds(grid, legs[..i + 1]) == pulse_ends_at(pulses, i)
-      and is_acceptable(grid, legs, i) == is_valid_pulse(grid, pulses, i)
+    nanoseconds(grid.step, legs[..i + 1]) == pulse_ends_at(pulses, i)
+      and is_acceptable(grid, grid.step, legs, i) == is_valid_pulse(grid, pulses, i)
   }
 
-  compile(grid, legs)
+  compile(grid, grid.step, legs)
 }
 
 pub type ScanRate = MillivoltsPerSecond where it > 0
 
 // When a sweep's segment i ends, in nanoseconds from the start. It has taken one step to apply the
-// first vertex, and one for each DAC step that it has covered since.
-spec fn sweep_ends_at(grid: Grid, dwell: Milliseconds, vertices: [Potential], i: Int) -> Int {
+// first vertex, and one for each height that it has covered since.
+spec fn sweep_ends_at(height: Height, dwell: Int, vertices: [Potential], i: Int) -> Int {
   require 0 <= i < vertices.size
 
-  moves = range_list(0, i + 1).sum(j => moves_from(grid, vertices, j))
-  (1 + moves) * dwell.units
+  moves = range_list(0, i + 1).sum(j => moves_from(height, vertices, j))
+  (1 + moves) * dwell
 }
 
-// How many DAC steps there are from vertex i to the next.
-spec fn moves_from(grid: Grid, vertices: [Potential], i: Int) -> Int {
+// How many steps there are from vertex i to the next.
+spec fn moves_from(height: Height, vertices: [Potential], i: Int) -> Int {
   if not 0 <= i < vertices.size { return 0 }
-  (vertices[(i + 1) % vertices.size].nanovolts() - vertices[i].nanovolts()).abs() / grid.step.units
+  (vertices[(i + 1) % vertices.size].nanovolts() - vertices[i].nanovolts()).abs() / height.units
 }
 
 // The potentials on the way from vertex i to the next, in nanovolts, leaving out the one it's at.
-spec fn ramp_from(grid: Grid, vertices: [Potential], i: Int) -> List<Int> {
+spec fn ramp_from(height: Height, vertices: [Potential], i: Int) -> List<Int> {
   if not 0 <= i < vertices.size { return [] }
   from = vertices[i].nanovolts()
   direction = (vertices[(i + 1) % vertices.size].nanovolts() - from).sign()
-  range_list(1, moves_from(grid, vertices, i) + 1).map(n => from + n * direction * grid.step.units)
+  range_list(1, moves_from(height, vertices, i) + 1).map(n => from + n * direction * height.units)
 }
 
-spec fn is_valid_scan(grid: Grid, dwell: Milliseconds, vertices: [Potential], i: Int) -> Bool {
+spec fn is_valid_scan(
+  grid: Grid,
+  height: Height,
+  dwell: Int,
+  vertices: [Potential],
+  i: Int,
+) -> Bool {
   0 <= i < vertices.size
     and grid.has(vertices[i])
     and grid.has(vertices[(i + 1) % vertices.size])
-    and dwell >= min_dwell
-    and sweep_ends_at(grid, dwell, vertices, i) <= max_duration.units
+    and lands_on(vertices[i], height, vertices[(i + 1) % vertices.size])
+    and dwell >= min_dwell.units
+    and sweep_ends_at(height, dwell, vertices, i) <= max_duration.units
 }
 
 // Segment n runs from the nth vertex to the next, and the last returns to the first vertex. One
 // that's already at its vertex has no steps.
-pub fn compile_sweep(grid: Grid, rate: ScanRate, vertices: [Potential]) -> Program fails Refusal {
+pub fn compile_sweep(grid: Grid, rate: ScanRate, height: Height, vertices: [Potential]) -> Program
+    fails Refusal {
+  require grid.can_step_by(height)
+
   // Each segment covers exactly the distance between its vertices, in a whole number of steps. The
   // first has one more, which applies the starting potential.
   claim if succeeds {
@@ -205,22 +245,22 @@ pub fn compile_sweep(grid: Grid, rate: ScanRate, vertices: [Potential]) -> Progr
       moves = segment.step_count - (if i == 0 { 1 } else { 0 })
       vertex.is_exactly(grid.nanovolts(segment.code_before(moves)))
         and next.is_exactly(grid.nanovolts(segment.end))
-        and moves * grid.step.units == (next.nanovolts() - vertex.nanovolts()).abs()
-        and segment.dwell == dwell_at(grid, rate)
+        and moves * height.units == (next.nanovolts() - vertex.nanovolts()).abs()
+        and segment.dwell.units == dwell_at(height, rate)
     }
   }
 
-  // Step by step, that's the first vertex, and then every potential on the way round the cycle.
+  // Step by step, that's the first vertex, and then one height at a time round the cycle.
   claim if succeeds and vertices.size > 0 {
-    ramps = range_list(0, vertices.size).flat_map(i => ramp_from(grid, vertices, i))
+    ramps = range_list(0, vertices.size).flat_map(i => ramp_from(height, vertices, i))
     result.potentials() == [vertices[0].nanovolts()] + ramps
   } by {
-    sweep_follows_ramps(grid, vertices, result.segments, vertices.size)
+    sweep_follows_ramps(grid, height, vertices, result.segments, vertices.size)
   }
 
   claim if succeeds {
     step_count = result.segments.sum(segment => segment.step_count)
-    result.duration.units == step_count * dwell_at(grid, rate).units
+    result.duration.units == step_count * Int(dwell_at(height, rate))
   }
 
   // Nothing that's accepted asks for a potential beyond the compliance limit.
@@ -233,21 +273,29 @@ pub fn compile_sweep(grid: Grid, rate: ScanRate, vertices: [Potential]) -> Progr
     start = vertices[refusal.segment - 1]
     end = vertices[refusal.segment % vertices.size]
     refusal.potential == (if grid.has(start) { end } else { start })
-      and refusal.nearest == grid.nearest(refusal.potential)
+      and is_true_nearest(grid, refusal, start, height)
       and every i in 0..refusal.segment - 1 { grid.has(vertices[i]) and grid.has(vertices[i + 1]) }
   }
 
   // A sweep is accepted if every segment is valid. If not, the first invalid one is named, and why.
-  spec step_time = dwell_at(grid, rate)
-  claim succeeds == every i in 0..vertices.size { is_valid_scan(grid, step_time, vertices, i) }
+  spec step_time = Int(dwell_at(height, rate))
+  claim succeeds
+    == every i in 0..vertices.size { is_valid_scan(grid, height, step_time, vertices, i) }
   claim if fails refusal {
     at = refusal.segment - 1
-    not is_valid_scan(grid, step_time, vertices, at)
-      and is_true_reason(grid, refusal, step_time, sweep_ends_at(grid, step_time, vertices, at))
-      and every i in 0..at { is_valid_scan(grid, step_time, vertices, i) }
+    lands = lands_on(vertices[at], height, vertices[(at + 1) % vertices.size])
+    not is_valid_scan(grid, height, step_time, vertices, at)
+      and is_true_reason(
+        grid,
+        refusal,
+        lands,
+        step_time,
+        sweep_ends_at(height, step_time, vertices, at),
+      )
+      and every i in 0..at { is_valid_scan(grid, height, step_time, vertices, i) }
   }
 
-  dwell = dwell_at(grid, rate)
+  dwell = dwell_at(height, rate)
   legs = List.filled_by(vertices.size, i => Leg {
     start: vertices[i],
     end: vertices[(i + 1) % vertices.size],
@@ -257,97 +305,105 @@ pub fn compile_sweep(grid: Grid, rate: ScanRate, vertices: [Potential]) -> Progr
 
   // A segment is valid just when its leg is acceptable.
   prove every i in 0..vertices.size {
-    nanoseconds(grid, legs[..i + 1]) == sweep_ends_at(grid, dwell, vertices, i)
-      and is_acceptable(grid, legs, i) == is_valid_scan(grid, dwell, vertices, i)
+    nanoseconds(height, legs[..i + 1]) == sweep_ends_at(height, step_time, vertices, i)
+      and is_acceptable(grid, height, legs, i)
+        == is_valid_scan(grid, height, step_time, vertices, i)
   }
 
-  compile(grid, legs)
+  compile(grid, height, legs)
 }
 
-// How long one DAC step takes at this rate, to the nearest nanosecond.
-fn dwell_at(grid: Grid, rate: ScanRate) -> Milliseconds {
-  claim 2 * (result.units * rate.units - grid.step.units * 1_000_000_000).abs() <= rate.units
+// How many nanoseconds one step takes at this rate, to the nearest. A tall, slow step can take far
+// longer than a Milliseconds holds.
+fn dwell_at(height: Height, rate: ScanRate) -> i128 {
+  claim 2 * (result * rate.units - height.units * 1_000_000_000).abs() <= rate.units
 
-  Milliseconds.units((grid.step.units * 1_000_000_000 + rate.units / 2) / rate.units)
+  (i128(height.units) * 1_000_000_000 + rate.units / 2) / rate.units
 }
 
-// A segment as it was asked for, before anything has been checked.
-data Leg { start: Potential, end: Potential, includes_start: Bool, dwell: Milliseconds }
+// A segment as it was asked for, before anything has been checked. `dwell` is in nanoseconds.
+data Leg { start: Potential, end: Potential, includes_start: Bool, dwell: i128 }
 
-spec fn steps_in(grid: Grid, leg: Leg) -> Int {
-  (leg.end.nanovolts() - leg.start.nanovolts()).abs() / grid.step.units
+spec fn steps_in(height: Height, leg: Leg) -> Int {
+  (leg.end.nanovolts() - leg.start.nanovolts()).abs() / height.units
     + (if leg.includes_start { 1 } else { 0 })
 }
 
-spec fn nanoseconds(grid: Grid, legs: [Leg]) -> Int {
-  legs.sum(leg => steps_in(grid, leg) * leg.dwell.units)
+spec fn nanoseconds(height: Height, legs: [Leg]) -> Int {
+  legs.sum(leg => steps_in(height, leg) * Int(leg.dwell))
 }
 
-spec fn fits(grid: Grid, leg: Leg, nanoseconds_left: Int) -> Bool {
+spec fn fits(grid: Grid, height: Height, leg: Leg, nanoseconds_left: Int) -> Bool {
   grid.has(leg.start)
     and grid.has(leg.end)
-    and leg.dwell >= min_dwell
-    and steps_in(grid, leg) * leg.dwell.units <= nanoseconds_left
+    and lands_on(leg.start, height, leg.end)
+    and leg.dwell >= min_dwell.units
+    and steps_in(height, leg) * Int(leg.dwell) <= nanoseconds_left
 }
 
-spec fn is_acceptable(grid: Grid, legs: [Leg], i: Int) -> Bool {
-  0 <= i < legs.size and fits(grid, legs[i], max_duration.units - nanoseconds(grid, legs[..i]))
+spec fn is_acceptable(grid: Grid, height: Height, legs: [Leg], i: Int) -> Bool {
+  0 <= i < legs.size
+    and fits(grid, height, legs[i], max_duration.units - nanoseconds(height, legs[..i]))
 }
 
-spec fn is_compiled_from(grid: Grid, segment: Segment, leg: Leg) -> Bool {
+spec fn is_compiled_from(grid: Grid, height: Height, segment: Segment, leg: Leg) -> Bool {
   moves = segment.step_count - (if leg.includes_start { 1 } else { 0 })
   leg.start.is_exactly(grid.nanovolts(segment.code_before(moves)))
     and leg.end.is_exactly(grid.nanovolts(segment.end))
-    and segment.step_count == steps_in(grid, leg)
-    and segment.stride == (leg.end.nanovolts() - leg.start.nanovolts()).sign()
-    and segment.dwell == leg.dwell
+    and segment.step_count == steps_in(height, leg)
+    and segment.stride * grid.step.units
+      == (leg.end.nanovolts() - leg.start.nanovolts()).sign() * height.units
+    and segment.dwell.units == leg.dwell
 }
 
-fn compile(grid: Grid, legs: [Leg]) -> Program fails Refusal {
+fn compile(grid: Grid, height: Height, legs: [Leg]) -> Program fails Refusal {
+  proved require grid.can_step_by(height)
+
   claim if succeeds {
-    every i in 0..legs.size { is_acceptable(grid, legs, i) }
+    every i in 0..legs.size { is_acceptable(grid, height, legs, i) }
   }
 
   claim if succeeds {
     result.grid == grid
       and result.segments.size == legs.size
-      and every i, leg in legs { is_compiled_from(grid, result.segments[i], leg) }
+      and every i, leg in legs { is_compiled_from(grid, height, result.segments[i], leg) }
   }
 
   // A refusal names the first segment that isn't acceptable.
   claim if fails refusal {
     at = refusal.segment - 1
     0 <= at < legs.size
-      and not is_acceptable(grid, legs, at)
-      and every i in 0..at { is_acceptable(grid, legs, i) }
+      and not is_acceptable(grid, height, legs, at)
+      and every i in 0..at { is_acceptable(grid, height, legs, i) }
   }
 
   // It gives the first of that segment's potentials that's at fault, and the nearest to it.
   claim if fails refusal {
     leg = legs[refusal.segment - 1]
     refusal.potential == (if grid.has(leg.start) { leg.end } else { leg.start })
-      and refusal.nearest == grid.nearest(refusal.potential)
+      and is_true_nearest(grid, refusal, leg.start, height)
   }
 
   claim if fails refusal {
     at = refusal.segment - 1
-    is_true_reason(grid, refusal, legs[at].dwell, nanoseconds(grid, legs[..at + 1]))
+    lands = lands_on(legs[at].start, height, legs[at].end)
+    is_true_reason(grid, refusal, lands, Int(legs[at].dwell), nanoseconds(height, legs[..at + 1]))
   }
 
   var segments = List<Segment>(), duration: Milliseconds = 0
   for i, leg in legs {
-    invariant 0 <= duration <= max_duration and duration.units == nanoseconds(grid, legs[..i])
+    invariant 0 <= duration <= max_duration and duration.units == nanoseconds(height, legs[..i])
 
     // There's a segment for each leg so far.
     invariant segments.size == i
 
     // None of those legs was at fault, so a refusal names the first that is.
-    invariant every j in 0..i { is_acceptable(grid, legs, j) }
+    invariant every j in 0..i { is_acceptable(grid, height, legs, j) }
 
     // Each segment so far comes from the leg at the same position.
-    invariant every j in 0..i { is_compiled_from(grid, segments[j], legs[j]) }
+    invariant every j in 0..i { is_compiled_from(grid, height, segments[j], legs[j]) }
 
-    segment = compile_leg(grid, leg, i + 1, max_duration - duration)
+    segment = compile_leg(grid, height, leg, i + 1, max_duration - duration)
     duration += segment.dwell * segment.step_count
     segments.push(segment)
   }
@@ -355,10 +411,16 @@ fn compile(grid: Grid, legs: [Leg]) -> Program fails Refusal {
   Program { grid, segments, duration }
 }
 
-fn compile_leg(grid: Grid, leg: Leg, number: Int, time_left: Milliseconds) -> Segment
-    fails Refusal {
-  claim succeeds == fits(grid, leg, time_left.units)
-  claim if succeeds { is_compiled_from(grid, result, leg) }
+fn compile_leg(
+  grid: Grid,
+  height: Height,
+  leg: Leg,
+  number: Int,
+  time_left: Milliseconds,
+) -> Segment fails Refusal {
+  proved require grid.can_step_by(height)
+  claim succeeds == fits(grid, height, leg, time_left.units)
+  claim if succeeds { is_compiled_from(grid, height, result, leg) }
 
   start = grid.code_for(leg.start) catch fault {
     fail refusal_of(grid, number, :potential(fault), leg.start)
@@ -368,13 +430,19 @@ fn compile_leg(grid: Grid, leg: Leg, number: Int, time_left: Milliseconds) -> Se
     fail refusal_of(grid, number, :potential(fault), leg.end)
   }
 
-  if leg.dwell < min_dwell { fail refusal_of(grid, number, :too_fast, leg.end) }
-  step_count = (end - start).abs() + (if leg.includes_start { 1 } else { 0 })
-  if i128(leg.dwell.units) * step_count > time_left.units {
-    fail refusal_of(grid, number, :too_long, leg.end)
+  distance = (end - start).abs()
+  stride = height.units / grid.step.units
+  if distance % stride != 0 {
+    nearest = grid.nearest_landing(start, height, end)
+    fail Refusal { segment: number, reason: :off_height, potential: leg.end, nearest }
   }
 
-  Segment { end, stride: (end - start).sign(), step_count, dwell: leg.dwell }
+  if leg.dwell < min_dwell.units { fail refusal_of(grid, number, :too_fast, leg.end) }
+  step_count = distance / stride + (if leg.includes_start { 1 } else { 0 })
+  if leg.dwell * step_count > time_left.units { fail refusal_of(grid, number, :too_long, leg.end) }
+
+  dwell = Milliseconds.units(Int(leg.dwell))
+  Segment { end, stride: stride * (end - start).sign(), step_count, dwell }
 }
 
 fn refusal_of(grid: Grid, segment: Int, reason: Reason, potential: Potential) -> Refusal {

@@ -68,7 +68,7 @@ pub fn serve(edit connection: listener.Connection, grid: Grid) fails listener.En
   claim never uses Requests except [obey, leave]
 
   // Its programs are compiled for the grid that it was given.
-  claim before program.compile(used, _) { used == grid }
+  claim before program.compile(used, _, _) { used == grid }
 
   connection.mark_idle()
 
@@ -223,7 +223,7 @@ fn obey(line: [u8], student: Student, grid: Grid) fails listener.EndReason {
 // A program is compiled in its student's own task, so that the controller isn't held up.
 fn request_for(command: Command, student: Student, grid: Grid) -> Request fails Refusal {
   // A program is compiled from just the numbers in the command.
-  claim before program.compile_sweep(_, rate, vertices) {
+  claim before program.compile_sweep(_, rate, _, vertices) {
     command is :sweep(asked_rate, asked_vertices)
       and rate == asked_rate
       and vertices == asked_vertices
@@ -253,7 +253,8 @@ fn request_for(command: Command, student: Student, grid: Grid) -> Request fails 
   }
 
   match command {
-    :sweep(rate, vertices) => submission(student, program.compile_sweep(grid, rate, vertices))
+    :sweep(rate, vertices) =>
+      submission(student, program.compile_sweep(grid, rate, grid.step, vertices))
     :pulses(pulses) => submission(student, program.compile_pulses(grid, pulses))
     :abort(id) => :abort(student, id)
     :queue => :show_queue(student)
