@@ -1,8 +1,9 @@
 // Reads the lines that a student sends.
+import ./grid { Grid, Height }
 import ./potential { Potential }
 import ./program { Pulse, ScanRate }
 import ./students { Name, StudentKey }
-import ./units { Milliseconds, MillivoltsPerSecond }
+import ./units { Milliseconds, Millivolts, MillivoltsPerSecond }
 
 // Reads `hello NAME` or `hello NAME KEY`, which has to be a connection's first line.
 pub fn parse_hello(line: [u8]) -> (Name, StudentKey?)? {
@@ -14,7 +15,7 @@ pub fn parse_hello(line: [u8]) -> (Name, StudentKey?)? {
 }
 
 pub type Command =
-  | sweep(rate: ScanRate, vertices: List<Potential>)
+  | sweep(rate: ScanRate, height: Height, vertices: List<Potential>)
   | pulses(List<Pulse>)
   | abort(program: Int)
   | queue
@@ -25,19 +26,19 @@ pub type Command =
 // `word` counts from 1, which is the command's own name.
 pub type SyntaxError = unknown_command | missing_argument | bad_argument(word: Int)
 
-pub fn parse(line: [u8]) -> Command fails SyntaxError {
-  claim if succeeds { parse_words returned result }
+pub fn parse(line: [u8], grid: Grid) -> Command fails SyntaxError {
+  claim if succeeds { parse_words(_, grid) returned result }
 
   text = line.utf8_lossy()
-  parse_words(text.words().list())
+  parse_words(text.words().list(), grid)
 }
 
-fn parse_words(words: [Str]) -> Command fails SyntaxError {
+fn parse_words(words: [Str], grid: Grid) -> Command fails SyntaxError {
   // A command has the value of every number that was sent, in order, and nothing else.
   claim if succeeds {
     match result {
-      :sweep(rate, vertices) => words[0] == "sweep"
-        and MillivoltsPerSecond.read(words[1]) == rate
+      :sweep(rate, height, vertices) => words[0] == "sweep"
+        and read_scan(words[1], grid) == (rate, height)
         and vertices.size == words.size - 2
         and every i, vertex in vertices { potential.read(words[i + 2]) == vertex }
       :pulses(pulses) => words[0] == "pulses"
@@ -58,8 +59,10 @@ fn parse_words(words: [Str]) -> Command fails SyntaxError {
   }
 
   match words {
-    ["sweep", rate, _, _, ..] =>
-      :sweep(read_rate(rate) else fail :bad_argument(2), read_each(words, 2, potential.read))
+    ["sweep", scan, _, _, ..] => {
+      (rate, height) = read_scan(scan, grid) else fail :bad_argument(2)
+      :sweep(rate, height, read_each(words, 2, potential.read))
+    }
     ["pulses", _, ..] => :pulses(read_each(words, 1, read_pulse))
     ["abort", id] => :abort(read_program(id))
     ["forget", id] => :forget(read_program(id))
@@ -89,7 +92,25 @@ fn read_program(word: Str) -> Int fails SyntaxError { word.to_int() else fail :b
 
 fn read_count(word: Str) -> Size? { Size.of(try word.to_int()) }
 
-fn read_rate(word: Str) -> ScanRate? { ScanRate.of(try MillivoltsPerSecond.read(word)) }
+// Reads RATE:HEIGHT, or a RATE alone, whose height is one converter step.
+fn read_scan(word: Str, grid: Grid) -> (ScanRate, Height)? {
+  claim if result is some((rate, height)) {
+    (before, after) = word.cut(':')
+    MillivoltsPerSecond.read(before) == rate
+      and (if after is some(written) {
+        Millivolts.read(written) == height
+      } else {
+        height == grid.step
+      })
+      and height.units % grid.step.units == 0
+  }
+
+  (rate_text, height_text) = word.cut(':')
+  rate = try ScanRate.of(try MillivoltsPerSecond.read(rate_text))
+  height =
+    try Height.of(if height_text is some(text) { try Millivolts.read(text) } else { grid.step })
+  if grid.can_step_by(height) { (rate, height) } else { none }
+}
 
 // Reads LEVEL:WIDTH.
 fn read_pulse(word: Str) -> Pulse? {

@@ -82,11 +82,12 @@ test "a connection that doesn't begin with hello is closed" {
 }
 
 test "a program's owner gets the current at each step, and nobody else does" {
+  rate = each("100", "100:0.5")
   with_server(() => {
     join("ann")
     join("bo")
     since = checkpoint()
-    expect send_until("ann", "sweep 100 0 1\n", "finished") == """
+    expect send_until("ann", "sweep {rate} 0 1\n", "finished") == """
       queued program=1 place=0 steps=5 duration=25
       started program=1
       step program=1 segment=1 time=5 code=32768 potential=0 current=0
@@ -237,6 +238,106 @@ test "a long rate or width, or a number that's too large, is an error ahead of a
       == "error reason=bad_argument word=3\n"
     expect send("ann", "sweep 33.333333333333336 0 1\n") == "error reason=bad_argument word=2\n"
     expect send("ann", "pulses 1e30:1\n") == "error reason=bad_argument word=2\n"
+  })
+}
+
+const small_staircase = """
+  step program=1 segment=1 time=50 code=32768 potential=0 current=0
+  step program=1 segment=1 time=100 code=32778 potential=5 current=3.037202
+  step program=1 segment=1 time=150 code=32788 potential=10 current=4.889904
+  step program=1 segment=2 time=200 code=32778 potential=5 current=-0.046614
+  step program=1 segment=2 time=250 code=32768 potential=0 current=-3.045506
+  finished program=1
+
+  """
+
+test "a sweep moves by the height that it's given" {
+  with_server(() => {
+    join("ann")
+    expect send_until("ann", "sweep 100:5 0 10\n", "finished")
+      == "queued program=1 place=0 steps=5 duration=250\nstarted program=1\n" + small_staircase
+  })
+}
+
+test "a sweep's steps count from its first vertex, and a repeated vertex adds none" {
+  with_server(() => {
+    join("ann")
+    expect send_until("ann", "sweep 300:2 -1.5 2.5 2.5 -3.5\n", "finished") == """
+      queued program=1 place=0 steps=7 duration=46.666669
+      started program=1
+      step program=1 segment=1 time=6.666667 code=32765 potential=-1.5 current=-1.403293
+      step program=1 segment=1 time=13.333334 code=32769 potential=0.5 current=0.558174
+      step program=1 segment=1 time=20.000001 code=32773 potential=2.5 current=2.393206
+      step program=1 segment=3 time=26.666668 code=32769 potential=0.5 current=0.367925
+      step program=1 segment=3 time=33.333335 code=32765 potential=-1.5 current=-1.526766
+      step program=1 segment=3 time=40.000002 code=32761 potential=-3.5 current=-3.299373
+      step program=1 segment=4 time=46.666669 code=32765 potential=-1.5 current=-1.215731
+      finished program=1
+
+      """
+  })
+}
+
+test "a height goes by the operator's step size" {
+  with_server(["--step", "0.152588"], () => {
+    join("ann")
+    told = send_until("ann", "sweep 100:1.52588 0 3.05176\n", "finished")
+    expect told.starts_with("queued program=1 place=0 steps=5 duration=76.294\n")
+    expect told.words().filter_map(word => word.strip_prefix("code=")?.to_int())
+      == [32768, 32778, 32788, 32778, 32768]
+    expect send("ann", "sweep 100:5 0 0\n") == "error reason=bad_argument word=2\n"
+  })
+}
+
+test "a sweep with 5 mV steps can reach 50 V/s" {
+  with_server(() => {
+    join("ann")
+    told = send_until("ann", "sweep 50000:5 -1000 1000\n", "finished")
+    expect told.starts_with("queued program=1 place=0 steps=801 duration=80.1\n")
+    expect told.count("\nstep ") == 801
+    expect told.ends_with(
+      "step program=1 segment=2 time=80.1 code=30768 potential=-1000 current=-991.935862\n"
+        + "finished program=1\n"
+    )
+  })
+}
+
+test "a sweep with a height keeps to its rate on the clock" {
+  height = each(5, 50, 500)
+  with_server(() => {
+    join("ann")
+    began = checkpoint().at
+    _ = send_until("ann", "sweep 100:{height} 0 500\n", "finished")
+
+    // There and back takes 10 s, after one step at the first vertex.
+    expect 10_000 <= checkpoint().at - began - 10 * height < 10_300
+  })
+}
+
+test "a sweep with a height is refused for its timing or its vertices" {
+  (sweep, refusal) = each(
+    ("50001:5 -1000 1000", "segment=1 reason=too_fast potential=1000 nearest=1000"),
+    ("0.001:5 0 300", "segment=2 reason=too_long potential=0 nearest=0"),
+    ("0.000001:9000000000000 0 0", "segment=1 reason=too_long potential=0 nearest=0"),
+    ("100:5 0 2005", "segment=1 reason=beyond_compliance potential=2005 nearest=2000"),
+    ("100:5 0.2 500.2", "segment=1 reason=off_grid potential=0.2 nearest=0"),
+    ("100:5 0 10 -12", "segment=2 reason=off_height potential=-12 nearest=-10"),
+  )
+  with_server(() => {
+    join("ann")
+    expect send("ann", "sweep {sweep}\nqueue\n") == "refused {refusal}\nqueue size=0\n"
+  })
+}
+
+test "a bad height is an error ahead of any refusal" {
+  with_server(() => {
+    join("ann")
+    for scan in ["100:0", "100:-5", "100:", ":5", "100:5:5", "100:5.0000001", "100:1.25"] {
+      expect send("ann", "sweep {scan} 0 10\n") == "error reason=bad_argument word=2\n"
+    }
+
+    expect send("ann", "sweep 100:1.25 0 3000\n") == "error reason=bad_argument word=2\n"
+    expect send("ann", "sweep 100:5 0\n") == "error reason=missing_argument\n"
   })
 }
 
@@ -758,6 +859,22 @@ test "a kept program counts in full until it's dropped, or by its measured steps
     expect send("ann", "pulses 0:1\n") == "error reason=store_full\n"
     expect send("ann", "forget 1\npulses 0:1\n")
       .starts_with("forgotten program=1\nqueued program=5 ")
+  })
+}
+
+test "a kept sweep with a height takes room for its own steps, and only its key fetches it" {
+  hello = "hello ann {"k".repeat(63)}"
+  with_server(["--keep-steps", "10"], () => {
+    expect send("ann", "{hello}k\nsweep 100 0 10\n").ends_with("\nerror reason=store_full\n")
+    expect write_bytes_until("ann", "sweep 100:5 0 10\n", 1s, _ => true)
+      .bytes()
+      .starts_with("queued program=1 place=0 steps=5 duration=250\n")
+    close("ann")
+    wait(1s)
+    expect send("other", "{hello}K\nfetch 1\n").ends_with("\nerror reason=no_such_program\n")
+    expect send("ann", "{hello}k\n").starts_with("welcome ")
+    expect send("ann", "fetch 1 3\n").lines()
+      == ["fetching program=1 after=3"] + small_staircase.lines()[3..]
   })
 }
 

@@ -181,7 +181,7 @@ fn has_too_many_replies(student: Student) -> Bool {
 
 fn obey(line: [u8], student: Student, grid: Grid) fails listener.EndReason {
   // What the controller is sent, or the student is refused, is what came of this line.
-  claim before request_for(asked, _, _) { commands.parse(line) returned asked }
+  claim before request_for(asked, _, _) { commands.parse(line, grid) returned asked }
   claim before mailbox.call<Request, ()>(_, sent, _) {
     request_for returned sent and sent.sender() == student
   }
@@ -203,7 +203,7 @@ fn obey(line: [u8], student: Student, grid: Grid) fails listener.EndReason {
     return controller.turn_away(student, :queue_full)
   }
 
-  command = commands.parse(line) catch problem {
+  command = commands.parse(line, grid) catch problem {
     return Outboxes.post(student, :error(:syntax(problem)))
   }
 
@@ -223,9 +223,10 @@ fn obey(line: [u8], student: Student, grid: Grid) fails listener.EndReason {
 // A program is compiled in its student's own task, so that the controller isn't held up.
 fn request_for(command: Command, student: Student, grid: Grid) -> Request fails Refusal {
   // A program is compiled from just the numbers in the command.
-  claim before program.compile_sweep(_, rate, _, vertices) {
-    command is :sweep(asked_rate, asked_vertices)
+  claim before program.compile_sweep(_, rate, height, vertices) {
+    command is :sweep(asked_rate, asked_height, asked_vertices)
       and rate == asked_rate
+      and height == asked_height
       and vertices == asked_vertices
   }
 
@@ -236,7 +237,7 @@ fn request_for(command: Command, student: Student, grid: Grid) -> Request fails 
 
   claim if succeeds {
     match command {
-      :sweep(_, _) => result is :submit(owner, sent)
+      :sweep(_, _, _) => result is :submit(owner, sent)
         and owner == student
         and last program.compile_sweep returned compiled
         and sent == compiled
@@ -253,8 +254,8 @@ fn request_for(command: Command, student: Student, grid: Grid) -> Request fails 
   }
 
   match command {
-    :sweep(rate, vertices) =>
-      submission(student, program.compile_sweep(grid, rate, grid.step, vertices))
+    :sweep(rate, height, vertices) =>
+      submission(student, program.compile_sweep(grid, rate, height, vertices))
     :pulses(pulses) => submission(student, program.compile_pulses(grid, pulses))
     :abort(id) => :abort(student, id)
     :queue => :show_queue(student)

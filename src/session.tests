@@ -4,7 +4,10 @@ import ./units { Millivolts }
 
 // The refusal or error that a line gets, or "compiled".
 fn verdict(line: Str, grid: Grid) -> Text {
-  command = commands.parse(line) catch problem { return messages.text(:error(:syntax(problem))) }
+  command = commands.parse(line, grid) catch problem {
+    return messages.text(:error(:syntax(problem)))
+  }
+
   _ = request_for(
     command,
     Student { id: :guest(1), name: "ann", connection: 1 },
@@ -129,7 +132,8 @@ test "a potential is judged by its exact value, however it's written" (
 
 // A list takes the most room just after it has doubled.
 test "a line is compiled within the memory that's set aside for it" {
-  (command, word) = each(("sweep 1", " 0"), ("pulses", " 0:1"), ("sweep 1", " 1e-7"))
+  (command, word) =
+    each(("sweep 1", " 0"), ("sweep 1:5", " 0 5"), ("pulses", " 0:1"), ("sweep 1", " 1e-7"))
   size = each(2060, 33_000, max_line_size)
   line = command + word.repeat((size - command.size) / word.size)
   grid = Grid { compliance: 2000, step: 0.5, bits: 16 }
