@@ -18,11 +18,7 @@ pub data Grid { compliance: Compliance, step: StepSize, bits: Bits }
 pub type Height = Millivolts where it > 0
 
 // Whether the height is a whole number of the converter's steps.
-pub fn Grid.can_step_by(self, height: Height) -> Bool {
-  claim result == (height.units % @step.units == 0)
-
-  height.units % @step.units == 0
-}
+pub fn Grid.can_step_by(self, height: Height) -> Bool { height.units % @step.units == 0 }
 
 // Why a potential can't be given to the cell.
 pub type Fault = beyond_compliance | beyond_converter | off_grid
@@ -144,9 +140,34 @@ pub fn Grid.nearest_landing(self, start: Code, height: Height, vertex: Code) -> 
   shortfall = distance.abs() % height.units
   short = @potential(vertex) - Millivolts.units(shortfall * distance.sign())
   overshoot = height.units - shortfall
+  prove (short.units - @nanovolts(start)) % height.units == 0
+  prove every code: Int {
+    gap = (@nanovolts(code) - short.units).abs()
+    if (@nanovolts(code) - @nanovolts(start)) % height.units == 0 {
+      gap == 0 or gap >= height.units
+    }
+  } by {
+    landings_are_apart(@nanovolts(start), height.units, short.units, @nanovolts(code))
+  }
+
   if overshoot > shortfall { return short }
 
   past = short + height * distance.sign()
   is_allowed = @nearest(:whole(past)) == past
+
+  // If `past` isn't allowed then nor is anything further on.
+  spec past_code = vertex + distance.sign() * (overshoot / @step.units)
+  prove overshoot % @step.units == 0 by {
+    remainder_is_multiple(distance.abs(), height.units, @step.units)
+  }
+
+  prove @nanovolts(past_code) == past.units
+  prove is_allowed == @allows(past_code)
+  prove every code: Int {
+    if @allows(code) and not is_allowed {
+      if distance > 0 { @nanovolts(code) < past.units } else { @nanovolts(code) > past.units }
+    }
+  }
+
   if is_allowed and (overshoot < shortfall or past.abs() < short.abs()) { past } else { short }
 }

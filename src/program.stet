@@ -263,6 +263,30 @@ pub fn compile_sweep(grid: Grid, rate: ScanRate, height: Height, vertices: [Pote
     result.duration.units == step_count * Int(dwell_at(height, rate))
   }
 
+  // It scans at the rate that was asked for. In the time that any step takes, that rate would move
+  // the potential just as far as the step does, to within five parts in a million.
+  claim if succeeds {
+    every segment in result.segments {
+      moved = (segment.stride * grid.step.units).abs() * 1_000_000_000
+      asked = segment.dwell.units * rate.units
+      segment.stride == 0 or 200_000 * (moved - asked).abs() <= asked
+    }
+  } by {
+    rounding_is_slight(height, rate, Int(dwell_at(height, rate)))
+  }
+
+  // Steps of one DAC step land on every vertex that's on the grid.
+  claim if fails refusal { height != grid.step or refusal.reason is not :off_height } by {
+    prove every i in 0..vertices.size {
+      next = vertices[(i + 1) % vertices.size]
+      if height == grid.step and grid.has(vertices[i]) and grid.has(next) {
+        lands_on(vertices[i], height, next)
+      }
+    } by {
+      single_steps_land(grid, vertices[i], vertices[(i + 1) % vertices.size])
+    }
+  }
+
   // Nothing that's accepted asks for a potential beyond the compliance limit.
   claim if succeeds {
     every vertex in vertices { vertex.is_within(grid.compliance) }
@@ -430,19 +454,18 @@ fn compile_leg(
     fail refusal_of(grid, number, :potential(fault), leg.end)
   }
 
-  distance = (end - start).abs()
-  stride = height.units / grid.step.units
-  if distance % stride != 0 {
+  distance = (grid.potential(end) - grid.potential(start)).units
+  if distance.abs() % height.units != 0 {
     nearest = grid.nearest_landing(start, height, end)
     fail Refusal { segment: number, reason: :off_height, potential: leg.end, nearest }
   }
 
   if leg.dwell < min_dwell.units { fail refusal_of(grid, number, :too_fast, leg.end) }
-  step_count = distance / stride + (if leg.includes_start { 1 } else { 0 })
+  step_count = distance.abs() / height.units + (if leg.includes_start { 1 } else { 0 })
   if leg.dwell * step_count > time_left.units { fail refusal_of(grid, number, :too_long, leg.end) }
 
-  dwell = Milliseconds.units(Int(leg.dwell))
-  Segment { end, stride: stride * (end - start).sign(), step_count, dwell }
+  stride = distance.sign() * (height.units / grid.step.units)
+  Segment { end, stride, step_count, dwell: Milliseconds.units(Int(leg.dwell)) }
 }
 
 fn refusal_of(grid: Grid, segment: Int, reason: Reason, potential: Potential) -> Refusal {

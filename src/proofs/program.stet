@@ -49,3 +49,16 @@ proof fn sweep_follows_ramps(
 
   segment_follows_ramp(grid, height, vertices, count - 1, segments[count - 1])
 }
+
+// A dwell time is rounded by half a nanosecond at most, and none is under 100,000 nanoseconds.
+proof fn rounding_is_slight(height: Height, rate: ScanRate, dwell: Int) {
+  spec error = (height.units * 1_000_000_000 - dwell * rate.units).abs()
+
+  require 2 * error <= rate.units
+
+  claim if dwell >= min_dwell.units { 200_000 * error <= dwell * rate.units }
+}
+
+proof fn single_steps_land(grid: Grid, start: Potential, end: Potential) {
+  claim if grid.has(start) and grid.has(end) { lands_on(start, grid.step, end) }
+}
