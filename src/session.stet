@@ -235,6 +235,7 @@ fn request_for(command: Command, student: Student, grid: Grid) -> Request fails 
     program.compile_sweep failed refusal or program.compile_pulses failed refusal
   }
 
+  claim if succeeds { result.sender() == student }
   claim if succeeds {
     match command {
       :sweep(_, _, _) => result is :submit(owner, sent)
