@@ -140,14 +140,14 @@ pub fn Grid.nearest_landing(self, start: Code, height: Height, vertex: Code) -> 
   shortfall = distance.abs() % height.units
   short = @potential(vertex) - Millivolts.units(shortfall * distance.sign())
   overshoot = height.units - shortfall
+
+  // The steps land on `short`, so they land nowhere else within a height of it.
   prove (short.units - @nanovolts(start)) % height.units == 0
   prove every code: Int {
     gap = (@nanovolts(code) - short.units).abs()
     if (@nanovolts(code) - @nanovolts(start)) % height.units == 0 {
       gap == 0 or gap >= height.units
     }
-  } by {
-    landings_are_apart(@nanovolts(start), height.units, short.units, @nanovolts(code))
   }
 
   if overshoot > shortfall { return short }
@@ -157,10 +157,7 @@ pub fn Grid.nearest_landing(self, start: Code, height: Height, vertex: Code) -> 
 
   // If `past` isn't allowed then nor is anything further on.
   spec past_code = vertex + distance.sign() * (overshoot / @step.units)
-  prove overshoot % @step.units == 0 by {
-    remainder_is_multiple(distance.abs(), height.units, @step.units)
-  }
-
+  prove overshoot % @step.units == 0
   prove @nanovolts(past_code) == past.units
   prove is_allowed == @allows(past_code)
   prove every code: Int {

@@ -56,19 +56,3 @@ proof fn same_order(potential: Potential, n: Int, d: Int, a: Int, b: Int) {
 
   same_side(potential, n, d, a + b)
 }
-
-// Two places that steps land on are the same, or at least a step apart.
-proof fn landings_are_apart(start: Int, height: Int, a: Int, b: Int) {
-  require height > 0
-  claim if (a - start) % height == 0 and (b - start) % height == 0 {
-    a == b or (a - b).abs() >= height
-  }
-}
-
-proof fn remainder_is_multiple(distance: Int, height: Int, step: Int) {
-  require distance >= 0, height > 0, step > 0, distance % step == 0, height % step == 0
-  claim (height - distance % height) % step == 0
-
-  prove height - distance % height
-    == (height / step * (1 + distance / height) - distance / step) * step
-}
