@@ -2,7 +2,21 @@
 import net
 import tasks
 import ./support/lab {
-  ask, check_fastest_sweep, fill_queue, join, longest_sweep, longest_train, with_server,
+  ask, check_fastest_sweep, fill_queue, join, longest_sweep, longest_train, steps_in, with_server,
+}
+
+// The longest line of a sweep with a height runs at the shortest dwell time, and keeps its pace.
+fn check_longest_staircase(port: net.Port) {
+  student = join(port, "fast")
+  began = Clock.monotonic()
+  steps = steps_in(ask(student, "sweep 50000:5{" 0 5".repeat(16_380)}\n", "finished"))
+  elapsed = Clock.monotonic() - began
+  if elapsed < 3.276s or elapsed > 10s { panic("a sweep of 3.276 s took {elapsed}") }
+
+  if steps.size != 32_761 { panic("got {steps.size} steps") }
+  for i, line in steps {
+    if not line.contains(" code={32_768 + 10 * (i % 2)} ") { panic("step {i} is {line}") }
+  }
 }
 
 // Fills the queue with the largest programs, and then has their owners disconnect.
@@ -153,6 +167,7 @@ fn check_silent_connection(port: net.Port) {
 
 fn main() {
   with_server("1G", check_fastest_sweep)
+  with_server("1G", check_longest_staircase)
   with_server("1G", check_full_queue)
   with_server("128M", check_short_memory)
 
