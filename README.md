@@ -48,15 +48,33 @@ marks what the student sends.
     > abort 2
     aborted program=2 reason=requested
 
-Potentials are in mV, times in ms, scan rates in mV/s and currents in µA, with up to six decimals.
-A vertex or a level may have any number of decimals, written out or by an exponent. It's judged by
-its exact value and never rounded. If it has a nonzero digit past the sixth decimal it's always
-refused, and `potential` repeats it just as it was sent.
+A sweep moves by one converter step at a time, unless its rate carries a height. This one scans at
+100 mV/s in steps of 5 mV:
+
+    > sweep 100:5 0 10
+    queued program=3 place=0 steps=5 duration=250
+    started program=3
+    step program=3 segment=1 time=50 code=32768 potential=0 current=0
+    step program=3 segment=1 time=100 code=32778 potential=5 current=3.037202
+    step program=3 segment=1 time=150 code=32788 potential=10 current=4.889904
+    step program=3 segment=2 time=200 code=32778 potential=5 current=-0.046614
+    step program=3 segment=2 time=250 code=32768 potential=0 current=-3.045506
+    finished program=3
+    > sweep 100:5 0 12
+    refused segment=1 reason=off_height potential=12 nearest=10
+
+A height has to be above 0, and a whole number of converter steps. Every step lasts for the height
+over the rate, and each vertex has to be a whole number of heights from the first.
+
+Potentials and heights are in mV, times in ms, scan rates in mV/s and currents in µA, with up to six
+decimals. A vertex or a level may have any number of decimals, written out or by an exponent. It's
+judged by its exact value and never rounded. If it has a nonzero digit past the sixth decimal it's
+always refused, and `potential` repeats it just as it was sent.
 
 | Command | What it does |
 |-|-|
 | `hello NAME [KEY]` | Comes first. A name is up to 32 ASCII letters, digits, `-`, `_` and `.`, and a key is 8 to 64 of them |
-| `sweep RATE VERTEX VERTEX …` | Starts at the first vertex, scans to each of the others, and returns to the first. Segment n runs from the nth vertex to the next |
+| `sweep RATE[:HEIGHT] VERTEX VERTEX …` | Starts at the first vertex, scans to each of the others in steps of HEIGHT, and returns to the first. Segment n runs from the nth vertex to the next |
 | `pulses LEVEL:WIDTH …` | Holds each level for its width. Segment n is the nth pulse |
 | `queue` | Lists the queue. Place 0 is the program on the cell |
 | `abort PROGRAM` | Aborts a running or waiting program of yours |
@@ -69,7 +87,7 @@ between replies. A step's current is measured at the end of its dwell time.
 
 | Line | Its `reason` |
 |-|-|
-| `refused` | `off_grid`, `beyond_compliance`, `beyond_converter`, `too_fast` (a dwell under 0.1 ms) or `too_long` (a program over a week) |
+| `refused` | `off_grid`, `beyond_compliance`, `beyond_converter`, `off_height` (a vertex that the steps would pass over, with the `nearest` that they can land on), `too_fast` (a dwell under 0.1 ms) or `too_long` (a program over a week) |
 | `error` | `unknown_command`, `missing_argument`, `bad_argument` (with the `word`, counting from 1), `line_too_long` (over 64 KiB), `too_many_programs` (16 waiting or running for a student), `queue_full` (256 programs, or no memory), `store_full`, `no_such_program`, `not_yours` or `not_ended` |
 | `aborted` | `requested`, or `not_reading` if you have no key and fall 100,000 lines behind, or 2,000 when memory is short |
 | `bye` | `expected_hello`, `replaced`, `timed_out`, `server_full` or `shutting_down`. The connection then closes |
@@ -103,6 +121,9 @@ Ann disconnects here, with three steps saved. When she comes back, she's sent no
 
 - **Keys travel unencrypted, and can't be recovered.** Anyone who can watch the network can read
   yours, so don't use a password. If you lose it, nobody can collect or abort your programs.
+- **A script must keep its sending side open until its fetch ends.** Closing only that side, as
+  `shutdown(SHUT_WR)` or `nc -N` does, counts as disconnecting. One script that did so got 99 of its
+  16,001 steps. Read up to `finished` or `aborted` first. If you were cut off, fetch again.
 - Your name and key together identify you, and there's no registration. A mistyped key is somebody
   else, who has no results. If you're already connected, the older connection gets
   `bye reason=replaced`.
@@ -124,12 +145,15 @@ Compiling a program:
 - A command that's understood has the numbers in its words, in order, and those are what's compiled.
   A program only compiles if every one of them was read exactly.
 - A pulse train's steps are exactly its levels, each for its width. A sweep's are its first vertex
-  and then every potential on the grid on the way round, so it reaches each vertex in a whole number
-  of steps. Its dwell time is the step size over the rate, to the nearest nanosecond.
-- A program compiles if all of its potentials are allowed, no dwell is too short and it doesn't run
-  too long, and otherwise it's refused. A refusal names the first segment at fault, and gives a true
-  reason. The potential that it suggests is allowed, and no allowed one is closer. That holds for
-  any number of decimals, provided that a long decimal was read correctly, which is only tested.
+  and then one height at a time on the way round, so it reaches each vertex in a whole number of
+  steps. Its dwell time is the height over the rate, to the nearest nanosecond, so by its dwell times
+  it scans at the rate that was asked for, to within five parts in a million.
+- A sweep without a height is compiled with a height of one converter step, and is never `off_height`.
+- A program compiles if all of its potentials are allowed, its steps land on each vertex, no dwell is
+  too short and it doesn't run too long, and otherwise it's refused. A refusal names the first segment
+  at fault, and gives a true reason. The potential that it suggests is allowed, and no allowed one is
+  closer. For `off_height`, that's among those that the steps can land on. That holds for any number
+  of decimals, provided that a long decimal was read correctly, which is only tested.
 - A program's `duration`, in its `queued` reply and in the queue's listing, is the sum of its steps'
   dwell times.
 
@@ -193,6 +217,8 @@ Arithmetic that isn't proved to fit is checked at run time.
 - Reading a potential with a nonzero digit past the sixth decimal: its first six, and whether the rest
   come to under, just or over half of the sixth. Whole replies are compared with exact arithmetic,
   for up to 1,100 decimals.
+- Which word a `bad_argument` names, and which of two potentials an `off_height` suggests when they're
+  equally near both the vertex and 0 mV.
 - That steps keep to their dwell times on the clock, that the next program then starts, and the
   simulated currents themselves. The clock is only good to about 1 ms, and after the server has been
   held up, steps are shortened by up to 100 ms in all.
