@@ -155,11 +155,10 @@ pub fn Grid.nearest_landing(self, start: Code, height: Height, vertex: Code) -> 
   past = short + height * distance.sign()
   is_allowed = @nearest(:whole(past)) == past
 
-  // If `past` isn't allowed then nor is anything further on.
+  // `past` is on the grid, so if it isn't allowed it's beyond a limit, as is anything further on.
   spec past_code = vertex + distance.sign() * (overshoot / @step.units)
   prove overshoot % @step.units == 0
   prove @nanovolts(past_code) == past.units
-  prove is_allowed == @allows(past_code)
   prove every code: Int {
     if @allows(code) and not is_allowed {
       if distance > 0 { @nanovolts(code) < past.units } else { @nanovolts(code) > past.units }

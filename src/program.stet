@@ -15,6 +15,7 @@ const max_duration: Milliseconds = 7 * 24 * 60 * 60 * 1000
 // A run of codes that ends at `end`, each `stride` on from the last, and each held for `dwell`. The
 // stride is negative on the way down. A pulse is a run of one.
 pub data Segment { end: Code, stride: Int, step_count: Size, dwell: Milliseconds }
+  where 0 <= end - max(step_count - 1, 0) * stride < 1 << 32
 
 // The code that's this many steps back from the end.
 pub spec fn Segment.code_before(self, steps: Int) -> Int { @end - steps * @stride }
