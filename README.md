@@ -140,20 +140,26 @@ Ann disconnects here, with three steps saved. When she comes back, she's sent no
 
 ## What's proved
 
+Below, the *controller* is the part of the server that runs the queue and the cell, and the *store*
+is the part that holds kept programs' results. A connection's *outbox* has the lines that are waiting
+to be sent to it.
+
 Compiling a program:
 
 - A command that's understood has the numbers in its words, in order, and those are what's compiled.
   A program only compiles if every one of them was read exactly.
 - A pulse train's steps are exactly its levels, each for its width. A sweep's are its first vertex
   and then one height at a time on the way round, so it reaches each vertex in a whole number of
-  steps. Its dwell time is the height over the rate, to the nearest nanosecond, so by its dwell times
-  it scans at the rate that was asked for, to within five parts in a million.
+  steps.
+- A sweep's dwell time is the height over the rate, to the nearest nanosecond. That gives the rate
+  that was asked for, to within five parts in a million.
 - A sweep without a height is compiled with a height of one converter step, and is never `off_height`.
 - A program compiles if all of its potentials are allowed, its steps land on each vertex, no dwell is
-  too short and it doesn't run too long, and otherwise it's refused. A refusal names the first segment
-  at fault, and gives a true reason. The potential that it suggests is allowed, and no allowed one is
-  closer. For `off_height`, that's among those that the steps can land on. That holds for any number
-  of decimals, provided that a long decimal was read correctly, which is only tested.
+  too short and it doesn't run too long. Otherwise it's refused.
+- A refusal names the first segment at fault, and gives a true reason. It suggests the nearest
+  potential that's on the grid and within the limits. Only `off_height` also takes the height into
+  account, and suggests the nearest that the steps can land on. This holds for any number of decimals,
+  but reading more than six is only tested.
 - A program's `duration`, in its `queued` reply and in the queue's listing, is the sum of its steps'
   dwell times.
 
@@ -163,10 +169,10 @@ The cell:
   the cell is given is in the converter's range and within that compliance limit. This rests on one
   check at run time, described below.
 - A running program's steps are applied once each and in order, and each is measured once, with its
-  own dwell time, before the next. Its owner is told `finished` only after the last. It's cut short
-  only if its owner aborts it, if an owner without a key leaves or falls too far behind, or if the
-  server is stopping. Once such an owner is 2,000 lines behind, no step is taken unless the check for
-  memory has passed.
+  own dwell time, before the next. The controller reports it `finished` only after the last.
+- A program is cut short only if its owner aborts it, if an owner without a key leaves or falls too
+  far behind, or if the server is stopping. Once an owner without a key is 2,000 lines behind, memory
+  is checked before each step.
 - The cell is connected for one program at a time, is given codes only while it's connected, and is
   released before it's connected again, whether the program finished or was aborted.
 
@@ -178,31 +184,36 @@ The queue, and who is told what:
   is told that a student has left, it takes out all of their programs if they have no key, none if
   they have one, and nobody else's. A connection sends commands to the controller only as the student
   that it said hello as.
-- An `abort` or a `queue` that's understood, on a line of up to 1 KiB, is never turned away for lack
-  of memory. That there's enough left to answer it is only tested.
-- Each measurement goes once, in order and as it was measured, into the outbox of its owner's
-  connection that sent or fetched the program, if there is one, and into no other. An outbox keeps
-  its messages in order, a connection reads only its own, and a new connection's starts empty.
+- Once the server has read a valid `abort` or `queue`, on a line of up to 1 KiB, it never turns it
+  away for lack of memory. That there's enough left to answer it is only tested. **If you aren't
+  reading what you're sent, the server may not read your `abort`,** and your program runs on meanwhile.
+- Each measurement goes into one outbox at most: that of its owner's connection, if that connection
+  sent or fetched the program. It goes in once, in order and as it was measured.
+- An outbox keeps its lines in order, a connection is sent only its own, and a new one's starts empty.
 
 Kept programs:
 
 - A program that's queued for a student with a key is kept, and only after the checks for room and
   for memory have passed. Each step that it measures is added to its results, whether or not its owner
   is connected. Connecting, disconnecting and reading change no results.
-- `fetch` succeeds for any of your own kept programs, from any step so far, and for nothing else. It
-  puts exactly the later steps into your outbox, in order, and then the ending if there is one. Each
-  step after that is added once.
-- Results are only dropped once their program has ended, and then by their owner's `forget`, or when
-  a week has passed. Dropping them takes nothing out of an outbox.
+- You can fetch only your own kept programs, and the store serves any of them, from any step so far.
+  It puts exactly the later steps into your outbox, in order, and then each new step once. It adds
+  `finished` or `aborted` if it has the program down as ended.
+- While the server runs, results are only dropped once the store has their program down as ended, and
+  then by their owner's `forget`, or when a week has passed. Dropping them takes nothing out of an
+  outbox.
 - Nothing that's done under one name and key changes the results or the outbox of another.
 
 ## Where the proofs stop
 
-- **At the mailbox** between the connections and the controller. Each side is proved by itself, and
-  that a request arrives as it was sent is left to the library and the tests. So the controller checks
-  at run time that each program was compiled for the cell's limits, and stops the server if not.
-- **At the results.** The controller and the store of results are also proved apart. The store checks
-  at run time that a program's number is new, and that a step belongs to its program and has room.
+- **Between a connection and the controller.** Each side is proved by itself, and that a request
+  arrives as it was sent is left to the library and the tests. So the controller checks at run time
+  that each program was compiled for the cell's limits, and stops the server if not.
+- **Between the controller and the store.** These are also proved apart. It's only tested that every
+  `fetch` reaches the store, and that the store has a program down as ended just when it has ended. So
+  it isn't proved that a fetch never ends early, or that a running program's results can't be dropped.
+  The store checks at run time that a program's number is new, and that a step belongs to its program
+  and has room.
 - **At the socket.** They begin at a line's words, and end where messages leave an outbox.
 - **At the clock.** They say what happens and in which order, but not when, or that a waiting program
   ever starts.
@@ -223,7 +234,7 @@ Arithmetic that isn't proved to fit is checked at run time.
   simulated currents themselves. The clock is only good to about 1 ms, and after the server has been
   held up, steps are shortened by up to 100 ms in all.
 - That the checks for memory leave enough of it, so that nobody loses their connection to a large
-  program or to someone else's backlog.
+  program or to someone else's backlog. REVIEWS.md has a case in which students do lose theirs.
 - The listing in `results`, counting the room for kept programs, and which error comes first. That
   results are dropped soon after their week, and that their memory is really set aside and given back.
 - That a replaced connection is told and closed, that a fetch doesn't hold up the cell, and that
