@@ -146,8 +146,7 @@ to be sent to it.
 
 Compiling a program:
 
-- A command that's understood has the numbers in its words, in order, and those are what's compiled.
-  A program only compiles if every one of them was read exactly.
+- A program is compiled from just the numbers that you sent, in order. None of them is rounded.
 - A pulse train's steps are exactly its levels, each for its width. A sweep's are its first vertex
   and then one height at a time on the way round, so it reaches each vertex in a whole number of
   steps.
@@ -214,9 +213,10 @@ Kept programs:
   it isn't proved that a fetch never ends early, or that a running program's results can't be dropped.
   The store checks at run time that a program's number is new, and that a step belongs to its program
   and has room.
-- **At the socket.** They begin at a line's words, and end where messages leave an outbox.
-- **At the clock.** They say what happens and in which order, but not when, or that a waiting program
-  ever starts.
+- **At the socket.** The proofs begin once a line has been split into words, and end where a line
+  leaves an outbox.
+- **At the clock.** The proofs say what happens and in which order, but not when, or that a waiting
+  program ever starts.
 
 Arithmetic that isn't proved to fit is checked at run time.
 
