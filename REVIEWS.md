@@ -39,7 +39,7 @@ README.md or NOTES.md allows each of these, but each could hurt a student.
 - **Results don't show that the server was held up.** Stopped for 2 s during `pulses 2000:100 0:100`,
   it held 2000 mV for 2 s, and reported `time=100`, `time=200` and `finished`.
 - **A script with a key that sends its programs and closes without reading loses most of them.** Of ten
-  sweeps sent in one write, two were usually kept. The rest were never acknowledged, and aren't logged.
+  sweeps sent in one write, two were usually kept. The rest were never acknowledged.
 - **A resumed fetch can join two experiments after a restart,** since numbers start from 1 again. Ann
   ran `sweep 100 0 1`, and `sweep 100 0 -1` after a restart. `fetch 1 3` then gave the second's steps.
 - **A lost key leaves a program on the cell for up to a week.** Only a restart can stop it, and that
