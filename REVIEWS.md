@@ -1,5 +1,82 @@
 # Reviews
 
+## 2027-01-07, of 5cfe46a
+
+A second look at the same code, where the review below didn't look. It found two more bugs. The first
+takes a small memory limit and a crowd, and the second is slight. The bug in the review below is still
+open. Everything here was seen on the built server, except the expiry of results.
+
+### Bug: a crowd that asks for the queue gets students disconnected, even one who's only reading her sweep
+
+Start the server with `STET_MEMORY=32M` and the default options. Then, in this order:
+
+1. Ann sends `hello ann`, and `sweep 5000` followed by 25 times ` -1000 1000`. It runs for 20 s. She
+   reads each line as it comes, and sends nothing more.
+2. Bob sends `hello bob tulip-42x`, and `sweep 5000` followed by 84 times ` -1000 1000`, which is
+   queued. He stays connected.
+3. Nine students with keys, one after another, each queue `pulses 0:1` 16 times and disconnect.
+4. Sixty students connect without keys. Each sends `pulses 1000:3600000`, which is queued.
+5. Each of the sixty sends 100 `queue` lines in one write, and reads nothing for 4 s.
+
+**The right answer:** Ann gets all 200,001 steps and `finished`. Each of the sixty gets 100 listings,
+and keeps their place. Rule 8 in NOTES.md says that a student can see the queue however short memory
+is, and README.md that nobody loses their connection to someone else's backlog. Only 62 of the 64
+places are taken, and nobody has gone a minute without reading.
+
+**What it did:** in each of 20 runs, 9 to 11 of the sixty were disconnected, and their accepted
+programs were logged as `aborted` with `reason="disconnected"`. In 4 of the 20, **Ann's connection was
+reset too, and her running sweep was aborted** after 2,700 to 3,700 steps. She got no `aborted` or
+`bye` line. The log has `task stopped: Memory`.
+
+Unlike the bug below, this takes no long line from the crowd, and no pause in a line. With 1,000
+`queue` lines each it also happened when the sixty read their replies as they came. A similar crowd of
+120 lost 9 to 11 connections at 64M. It didn't happen with 10 `queue` lines each, with 40 students,
+without Bob's program, or at 1G.
+
+### Bug: `bad_argument` names a later word than the first bad one, if the command has a word too many
+
+| Input | The right answer | What it did |
+|-|-|-|
+| `abort program 1` | `error reason=bad_argument word=2` | `word=3` |
+| `forget program 1` | `error reason=bad_argument word=2` | `word=3` |
+| `fetch program 1 3` | `error reason=bad_argument word=2` | `word=4` |
+| `fetch 1 x y` | `error reason=bad_argument word=3` | `word=4` |
+
+NOTES.md says that a word that's no number is a `bad_argument`, and that the first such word is the
+one that's named. In the first three, the student is pointed to a number that's right.
+
+### For the owner to decide
+
+- **A script that reads slowly but steadily is disconnected,** as one that redraws a plot for each step
+  might be. NOTES.md only warns those who "read nothing for a minute". With `sweep 5000` and 5 times
+  ` -2000 2000`, readers of 5, 10 and 20 lines a second were dropped after 61 to 138 s, with a key or
+  without. At 20 lines a second and without a key, the student got under 2,500 of the 80,001 steps and
+  then a reset, and the rest can't be fetched. Readers of 30 and 50 lines a second lasted the 200 s
+  that were tried.
+- **A script with a key that aborts several programs and closes without reading aborts only the first.**
+  With three kept `pulses 2000:3600000`, it sent `hello` and three `abort`s in one write. In all 30
+  runs the second program then took the cell. The review below saw sweeps lost in the same way.
+- **A stray space costs a student without a key their programs,** if their client sends each keystroke.
+  It counts as the middle of a line, so a minute later they got `bye reason=timed_out` during a pulse.
+- **SIGHUP, which closing the server's terminal sends, ends it at once.** Students get no `bye`, and
+  no program is logged as aborted. SIGINT and SIGTERM do both.
+
+### Tried, with no bug found
+
+- The pace of a 50 V/s sweep while up to four scripts sent blank lines, junk, `queue`, refused programs
+  or the longest lines without waiting for replies, or queued and aborted kept sweeps of 4,800,001
+  steps. Also with 10,000 idle connections, and while they were reset.
+- Leaks: 120,000 connections of each of seven kinds at 32M, and 640 of the largest programs queued and
+  aborted on one connection, with a key and without.
+- Reconnecting, fetching and aborting with a key, while crowds had used up the memory at 16M to 128M.
+  No program without a key stayed in the queue after its connection was stopped for memory.
+- One `abort` followed at once by a close or a half-close, with steps unread. All 660 took effect.
+- Exponents of 4 to 19 digits, at the ends of 32 and 64 bits, and thousands of them on a line. A byte
+  order mark, a NUL, a bare CR, a Unicode minus and a decimal comma.
+- A log on a full device, and on a pipe that nobody reads. Neither held up the cell.
+- Expiry, in a scratch copy with the week cut to 6 s: 1,000 programs expired during a fast sweep and
+  three unread fetches. The sweep kept its pace, the fetches were whole, and the room came back.
+
 ## 2027-01-07, of bc989ea
 
 One bug, which takes a small memory limit and a crowd. Everything here was seen on the built server.
