@@ -486,6 +486,59 @@ test "a student who has fallen behind can abort, and misses no step before that"
   })
 }
 
+// Expects that these are the first steps of a sweep that goes back and forth from -2000 to 2000 mV.
+fn expect_full_range_steps(steps: [Text]) {
+  for i, line in steps {
+    expect line.contains(" code={36_768 - (i % 16_000 - 8000).abs()} ")
+  }
+}
+
+test "an abort frees the cell though its owner has no key and has stopped reading" {
+  (commands, replies) = each(
+    ("", ""),
+    (
+      "queue\nabort 7\n",
+      """
+        queue size=2
+        entry place=0 program=1 owner=ann yours=true duration=320001
+        entry place=1 program=2 owner=bob yours=false duration=1
+        error reason=no_such_program
+
+        """,
+    ),
+  )
+  with_server(() => {
+    join("ann")
+    join("bob")
+    var told = write_bytes("ann", "sweep 500{" -2000 2000".repeat(20)}\n", 1ms).bytes().utf8_lossy()
+    expect send("bob", "pulses 0:1\n") == "queued program=2 place=1 steps=1 duration=1\n"
+    wait(12s)
+    told.add(send_without_reading("ann", "{commands}abort 1\n"))
+    expect send("bob", "") == """
+      started program=2
+      step program=2 segment=1 time=1 code=32768 potential=0 current=0
+      finished program=2
+
+      """
+
+    told.add(send_until("ann", "", "aborted"))
+    ending = "aborted program=1 reason=requested\n"
+    expect told.ends_with(ending)
+    expect without_steps(told)
+      == "queued program=1 place=0 steps=320001 duration=320001\nstarted program=1\n"
+        + replies
+        + ending
+    steps = whole_steps(told)
+    expect steps.size > 12_000
+    expect_full_range_steps(steps)
+    expect send("ann", "queue\n") == "queue size=0\n"
+  })
+}
+
+fn without_steps(told: Str) -> Text {
+  told.lines().filter(line => not line.starts_with("step ")).map(line => "{line}\n").join("")
+}
+
 test "a student who reads nothing for a minute is disconnected, and gives up the cell" {
   with_server(() => {
     join("ann")
