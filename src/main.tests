@@ -861,6 +861,48 @@ test "commands wait once too many replies have piled up behind a fetch, and none
   })
 }
 
+// A command, and its reply while Ann's program 2 and Bo's program 3 are in the queue.
+table Aside | line: Str      | reply: Str {
+  listing   | "queue"        | "queue size=2"
+  stranger  | "abort 3"      | "error reason=not_yours"
+  unknown   | "fetch 9"      | "error reason=no_such_program"
+  refusal   | "pulses 0.2:1" | "refused segment=1 reason=off_grid potential=0.2 nearest=0"
+  typo      | "swoop"        | "error reason=unknown_command"
+}
+
+// Their replies come to fewer than 300 lines.
+type Asides = List<Aside> where it.size <= 90
+type Pause = Int where 0 <= it <= 40
+
+test "commands take effect and are answered in order, however many steps are unread" (
+  has_key: Bool,
+  is_memory_short: Bool,
+  pause_seconds: Pause,
+  asides: Asides,
+) {
+  set_time_limit(120s)
+  with_server(() => {
+    if has_key { join_as_ann() } else { join("ann") }
+    join("bo")
+    var told =
+      write_bytes("ann", "sweep 1000 -500 500\npulses 0:3600000\n", 1ms).bytes().utf8_lossy()
+    _ = send("bo", "pulses 0:3600000\n")
+    wait(3s + 1s * pause_seconds)
+    runtime.simulate_memory_shortage(is_memory_short)
+
+    commands = asides.map(aside => "{aside.line}\n").join("")
+    told.add(send_without_reading("ann", "{commands}abort 2\n"))
+    expect send("bo", "") == "started program=3\n"
+    expect not told.contains("finished")
+
+    told.add(send_until("ann", "", "aborted"))
+    (steps, replies) = told.cut_text("finished program=1\nstarted program=2\n")
+    expect whole_steps(steps).size == 4001
+    expect (replies else "").lines().filter(line => not line.starts_with("entry "))
+      == asides.map(aside => aside.reply) + ["aborted program=2 reason=requested"]
+  })
+}
+
 test "a student with a key who reads nothing for a minute is disconnected, and loses nothing" {
   with_server(() => {
     lines = run_large_sweep()
