@@ -18,7 +18,7 @@ import ./students { Student, StudentId }
 import ./units { Milliseconds }
 
 // A program that isn't kept is aborted, and doesn't skip measurements, once its owner is this many
-// messages behind.
+// steps behind. Unread replies don't count, since they only hold up commands.
 const max_backlog = 100_000
 
 // A smaller backlog than this fits in what every connection may hold. A larger one only grows while
@@ -104,7 +104,7 @@ spec fn is_played(compiled: Program) -> Bool {
 
 spec fn is_deaf(student: Student) -> Bool {
   not student.has_key()
-    and last Outboxes.backlog(student) returned backlog
+    and last Outboxes.unsent_steps(student) returned backlog
     and (backlog >= max_backlog
       or (backlog >= large_backlog and last memory.has_room_for returned false))
 }
@@ -133,7 +133,7 @@ fn run_job(edit queue: Lineup, job: Job) {
   // set aside when it was accepted.
   claim before Cell.apply(_) {
     job.owner.has_key()
-      or (last Outboxes.backlog(job.owner) returned backlog
+      or (last Outboxes.unsent_steps(job.owner) returned backlog
         and (backlog < large_backlog or last memory.has_room_for returned true))
   }
 
@@ -240,7 +240,7 @@ fn play(edit queue: Lineup, job: Job) -> Bool {
 }
 
 fn is_too_far_behind(student: Student) -> Bool {
-  backlog = Outboxes.backlog(student)
+  backlog = Outboxes.unsent_steps(student)
   backlog >= max_backlog
     or (backlog >= large_backlog and not memory.has_room_for(backlog * memory.per_message))
 }

@@ -122,7 +122,8 @@ test "a program whose owner isn't reading is aborted, and the next one runs" {
   tasks.cancel_when(() => {
     deaf = submit_pulses()
     next = submit_pulses()
-    while Outboxes.backlog(deaf) < max_backlog { Outboxes.post(deaf, :error(:line_too_long)) }
+    sample = Sample { program: 1, segment: 1, time: 1, code: 0, potential: 0, current: 0 }
+    for _ in 0..max_backlog { Outboxes.post(deaf, :step(sample)) }
     _ = tasks.sleep(1m)
 
     var last: Message? = none

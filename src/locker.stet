@@ -180,7 +180,13 @@ pub fn Locker.backlog(self) -> Int {
   @outbox.size
 }
 
-pub fn Locker.weight(self) -> Int { @outbox.weight }
+pub fn Locker.unsent_steps(self) -> Int {
+  claim result == @waiting().count(message => message is :step(_))
+
+  @outbox.step_count
+}
+
+pub fn Locker.reply_weight(self) -> Int { @outbox.reply_weight }
 
 // Takes the oldest messages, until they weigh `full_weight` or there are no more.
 pub fn Locker.take_batch(edit self, full_weight: Size) -> List<Message> {

@@ -903,6 +903,34 @@ test "commands take effect and are answered in order, however many steps are unr
   })
 }
 
+test "a student who is timed out while not reading gives up the cell before their goodbye" {
+  with_server(() => {
+    join("ann")
+    join("bo")
+    _ = send("ann", "pulses 0:50000\nsweep 500 -2000 2000\nabo")
+    _ = send("bo", "pulses 0:3600000\n")
+    wait(61s)
+    expect send("bo", "") == "started program=3\n"
+
+    told = send_until("ann", "", "bye ")
+    expect told.ends_with("\nbye reason=timed_out\n")
+  })
+}
+
+test "unread replies don't get a program aborted, even when memory is short" {
+  with_server(() => {
+    join("ann")
+    _ = send("ann", "pulses 0:20000 0:20000\n")
+    var told = send_without_reading("ann", "abort 9\n".repeat(8000))
+    wait(1s)
+    runtime.simulate_memory_shortage(true)
+    wait(45s)
+    told.add(send_until("ann", "", "finished"))
+    expect without_steps(told)
+      == "error reason=no_such_program\n".repeat(8000) + "finished program=1\n"
+  })
+}
+
 test "a student with a key who reads nothing for a minute is disconnected, and loses nothing" {
   with_server(() => {
     lines = run_large_sweep()

@@ -5,6 +5,8 @@ import ./messages { Message }
 // `index` counts from 0.
 pub type Line = message(Message) | kept_step(program: Int, index: Int)
 
+pub spec fn Line.is_step(self) -> Bool { self is :message(:step(_)) | :kept_step(_, _) }
+
 // The steps of a kept program from `first` to `last`, including both.
 pub data Run { program: Int, first: Size, last: Size } where first <= last
 
@@ -21,13 +23,16 @@ spec fn Item.lines(self) -> List<Line> {
   }
 }
 
-// `size` counts the lines. `weight` adds up the messages' weights, and leaves out the runs.
+// `size` counts the lines, and `step_count` those that are steps. `reply_weight` adds up the
+// weights of the others.
 pub type Outbox {
   items: Deque<Item> = Deque(),
   pub readonly size: Int = 0,
-  pub readonly weight: Int = 0,
+  pub readonly step_count: Int = 0,
+  pub readonly reply_weight: Int = 0,
 }
   claim @size == @lines().size
+  claim @step_count == @lines().count(line => line.is_step())
 
 pub spec fn Outbox.lines(self) -> List<Line> {
   @items.map(item => item).flat_map(item => item.lines())
@@ -43,7 +48,7 @@ pub fn Outbox.add(edit self, take message: Message) {
   claim @lines() == (old self).lines() + [:message(message)]
 
   @size += 1
-  @weight += message.weight()
+  if message is :step(_) { @step_count += 1 } else { @reply_weight += message.weight() }
   @items.push_back(:message(message))
 }
 
@@ -51,6 +56,7 @@ pub fn Outbox.add_run(edit self, run: Run) {
   claim @lines() == (old self).lines() + run.lines()
 
   @size += run.last - run.first + 1
+  @step_count += run.last - run.first + 1
   if @items.last() is some(:run(before))
       and before.program == run.program
       and before.last + 1 == run.first {
@@ -79,10 +85,11 @@ pub fn Outbox.take_line(edit self) -> Line? {
   @size -= 1
   line: Line = match take item {
     :message(message) => {
-      @weight -= message.weight()
+      if message is :step(_) { @step_count -= 1 } else { @reply_weight -= message.weight() }
       :message(message)
     }
     :run(run) => {
+      @step_count -= 1
       if run.first < run.last { @items.push_front(:run(Run { ..run, first: run.first + 1 })) }
       :kept_step(run.program, run.first)
     }

@@ -1,5 +1,7 @@
+import ./messages { Sample }
+
 type Small = Int where 0 <= it <= 2
-type Change = add | add_run(program: Small, first: Small, more: Small) | take_line
+type Change = add | add_step | add_run(program: Small, first: Small, more: Small) | take_line
 
 test "lines come out in order, as from a plain list" (changes: List<Change>) {
   var outbox = Outbox.new(), model = Deque<Line>()
@@ -9,6 +11,11 @@ test "lines come out in order, as from a plain list" (changes: List<Change>) {
         outbox.add(:started(i))
         model.push_back(:message(:started(i)))
       }
+      :add_step => {
+        sample = Sample { program: i, segment: 1, time: 1, code: 0, potential: 0, current: 0 }
+        outbox.add(:step(sample))
+        model.push_back(:message(:step(sample)))
+      }
       :add_run(program, first, more) => {
         outbox.add_run(Run { program, first, last: first + more })
         for index in first..=first + more { model.push_back(:kept_step(program, index)) }
@@ -17,7 +24,8 @@ test "lines come out in order, as from a plain list" (changes: List<Change>) {
     }
 
     expect outbox.size == model.size
-    expect outbox.weight == model.count(line => line is :message(_))
+    expect outbox.reply_weight == model.count(line => line is :message(:started(_)))
+    expect outbox.step_count == model.size - outbox.reply_weight
   }
 }
 

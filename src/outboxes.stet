@@ -22,7 +22,8 @@ pub shared port Outboxes = Store {
   is_current,
   post,
   backlog,
-  weight,
+  unsent_steps,
+  reply_weight,
   take_batch,
   can_keep,
   keep,
@@ -157,9 +158,16 @@ fn Store.backlog(self, student: Student) -> Int {
   if @is_current(student) { @lockers[student.id].backlog() } else { 0 }
 }
 
-// How much memory they take, in ordinary lines. A kept program's steps take none of their own.
-fn Store.weight(self, student: Student) -> Int {
-  if @is_current(student) { @lockers[student.id].weight() } else { 0 }
+// How many of them are steps.
+fn Store.unsent_steps(self, student: Student) -> Int {
+  claim result == @waiting(student).count(message => message is :step(_))
+
+  if @is_current(student) { @lockers[student.id].unsent_steps() } else { 0 }
+}
+
+// How much memory the others take, in ordinary lines.
+fn Store.reply_weight(self, student: Student) -> Int {
+  if @is_current(student) { @lockers[student.id].reply_weight() } else { 0 }
 }
 
 fn Store.take_batch(edit self, student: Student) -> List<Message> {

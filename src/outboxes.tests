@@ -18,8 +18,8 @@ test "a batch has fewer messages if they're long" {
   summary = Summary { program: 1, state: :waiting, measured: 0, step_count: 1 }
   for _ in 0..3 { Outboxes.post(ann, :results(List.filled(499, summary))) }
 
-  expect Outboxes.weight(ann) == 1500
-  expect Outboxes.take_batch(ann).size == 2 and Outboxes.weight(ann) == 500
+  expect Outboxes.reply_weight(ann) == 1500
+  expect Outboxes.take_batch(ann).size == 2 and Outboxes.reply_weight(ann) == 500
 }
 
 test "a newcomer doesn't get the messages of a student who has left" {

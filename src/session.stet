@@ -11,7 +11,7 @@ import ./memory
 import ./messages
 import ./outboxes { Outboxes }
 import ./program { Program, Refusal }
-import ./students { Student }
+import ./students { Name, Student, StudentKey }
 
 const max_hello_size = 256
 const max_line_size = 64 << 10
@@ -21,13 +21,15 @@ const max_line_size = 64 << 10
 const memory_per_byte = 64
 const max_short_line_size = 1 << 10
 
-// Replies pile up behind a fetch, so a student's commands wait once there are this many lines of
-// them. The smaller limit is for when memory is short, and has room for a listing of the queue.
+// Replies pile up while a student isn't reading, so their commands wait once there are this many
+// lines of them. The smaller limit is for when memory is short, and has room for a listing of the
+// queue.
 const max_reply_weight = 100_000
 const large_reply_weight = 300
 
-// How often a full connection is tried again, for a student with a key.
-const full_connection_pause = 10ms
+// How long a full connection may take to notice what its socket doesn't show: that it has been
+// replaced, that its time is up or that memory is no longer short.
+const full_connection_pause = 100ms
 
 pub const options: listener.Options = listener.Options {
   shutdown_timeout: 4s,
@@ -75,6 +77,33 @@ pub fn serve(edit connection: listener.Connection, grid: Grid) fails listener.En
   // Any other first line closes the connection, since the client may speak some other protocol.
   (name, key) = commands.parse_hello(connection.read_line(max_hello_size))
     else return connection.send("bye reason=expected_hello\n")
+
+  // The student has left before the goodbye, so waiting for them to read it can't hold the cell.
+  var unsent = List<u8>()
+  converse(edit connection, edit unsent, name, key, grid) catch reason {
+    // The goodbye mustn't begin in the middle of a line.
+    if reason is not :aborted {
+      connection.send(unsent)
+      connection.flush()
+      connection.mark_idle()
+    }
+
+    fail reason
+  }
+
+  connection.send(unsent)
+  connection.send("bye reason=replaced\n")
+}
+
+// Sends the student's lines and obeys their commands, until another connection replaces this one.
+// However that ends, `unsent` is left with the rest of the batch that was being sent.
+fn converse(
+  edit connection: listener.Connection,
+  edit unsent: List<u8>,
+  name: Name,
+  key: StudentKey?,
+  grid: Grid,
+) fails listener.EndReason {
   presence = Presence { student: Outboxes.open(name, key) }
   student = presence.student
   Outboxes.post(student, :welcome(name, grid))
@@ -84,15 +113,10 @@ pub fn serve(edit connection: listener.Connection, grid: Grid) fails listener.En
   connection.idle_timeout = forever
   var is_too_long = false
   loop {
-    batch = next_batch(student)
-    if student.has_key() {
-      send_while_obeying(edit connection, batch, edit is_too_long, student, grid)
-    } else {
-      connection.send(batch)
-    }
-
+    unsent = next_batch(student).into_bytes()
+    send_while_obeying(edit connection, edit unsent, edit is_too_long, student, grid)
     connection.mark_idle()
-    if not Outboxes.is_current(student) { return connection.send("bye reason=replaced\n") }
+    if not Outboxes.is_current(student) { return }
 
     _ = obey_next(edit connection, edit is_too_long, student, grid, () => {
       Outboxes.backlog(student) > 0 or not Outboxes.is_current(student)
@@ -102,10 +126,11 @@ pub fn serve(edit connection: listener.Connection, grid: Grid) fails listener.En
 
 fn next_batch(student: Student) -> Text { Outboxes.take_batch(student).map(messages.text).join("") }
 
-// A fetch can fill the connection at once, and `send` would then hold up the student's commands.
+// Sends all of `unsent`, unless the connection is replaced first. `send` would hold up the
+// student's commands whenever they aren't reading.
 fn send_while_obeying(
   edit connection: listener.Connection,
-  batch: [u8],
+  edit unsent: List<u8>,
   edit is_too_long: Bool,
   student: Student,
   grid: Grid,
@@ -113,31 +138,27 @@ fn send_while_obeying(
   // A fetch to a fast reader never has to wait, so it gives the cell and the others a turn here.
   _ = tasks.sleep(0s)
 
-  var sent = 0, progressed_at = Clock.monotonic()
-  while sent < batch.size {
-    :sent(count) = Net.write_some(connection.socket, batch[sent..]) else fail :aborted
+  var progressed_at = Clock.monotonic()
+  while not unsent.is_empty() and Outboxes.is_current(student) {
+    :sent(count) = Net.write_some(connection.socket, unsent) else fail :aborted
     if count > 0 {
-      sent += count
+      unsent = unsent.split_off(count)
       progressed_at = Clock.monotonic()
       continue
     }
 
     if Clock.monotonic() - progressed_at >= options.write_timeout { fail :aborted }
-    has_read = obey_next(
-      edit connection,
-      edit is_too_long,
-      student,
-      grid,
-      () => true,
-    ) catch reason {
-      // The goodbye mustn't begin in the middle of a line.
-      connection.send(batch[sent..])
-      connection.flush()
-      fail reason
+    if not obey_next(edit connection, edit is_too_long, student, grid, () => true) {
+      wait_for_socket(connection.socket, is_reading: not has_too_many_replies(student))
     }
-
-    if not has_read and tasks.sleep(full_connection_pause) is not :woke { fail :aborted }
   }
+}
+
+// Waits until the socket may have room or, if `is_reading`, input.
+fn wait_for_socket(socket: net.ConnId, is_reading: Bool) fails listener.EndReason {
+  to_read: List<net.ConnId> = if is_reading { [socket] } else { [] }
+  _ = tasks.limit_waits(full_connection_pause, () => Net.wait_for_any(to_read, [socket]))
+  if tasks.is_canceled() { fail :aborted }
 }
 
 // Waits for a line and obeys it. Returns false if `should_stop` is true before one has arrived.
@@ -149,7 +170,7 @@ fn obey_next(
   grid: Grid,
   should_stop: concurrent nonblocking fn() -> Bool,
 ) -> Bool fails listener.EndReason {
-  if student.has_key() and has_too_many_replies(student) { return false }
+  if has_too_many_replies(student) { return false }
 
   line = connection.read_line_or(
     max_line_size,
@@ -174,7 +195,7 @@ fn obey_next(
 }
 
 fn has_too_many_replies(student: Student) -> Bool {
-  weight = Outboxes.weight(student)
+  weight = Outboxes.reply_weight(student)
   weight >= max_reply_weight
     or (weight >= large_reply_weight and not memory.has_room_for(weight * memory.per_message))
 }
