@@ -554,6 +554,25 @@ test "a student who reads nothing for a minute is disconnected, and gives up the
   })
 }
 
+// It has 80,001 steps, and takes 8 seconds.
+const fast_sweep = "sweep 5000" + " -2000 2000".repeat(5) + "\n"
+
+// A slow reader looks like this too, since their system only reports progress in large steps.
+test "a student who reads nothing for nine minutes gets every step" {
+  set_time_limit(120s)
+  has_key = each(false, true)
+  with_server(() => {
+    if has_key { join_as_ann() } else { join("ann") }
+    var told = send_without_reading("ann", fast_sweep)
+    wait(9m)
+    told.add(send_until("ann", "", "finished"))
+    expect told.ends_with("finished program=1\n")
+    steps = whole_steps(told)
+    expect steps.size == 80_001
+    expect_full_range_steps(steps)
+  })
+}
+
 test "measurements keep coming while a command is half typed" {
   with_server(() => {
     join("ann")
