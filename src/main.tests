@@ -573,6 +573,42 @@ test "a student who reads nothing for nine minutes gets every step" {
   })
 }
 
+type Seconds = Int where 0 <= it <= 595
+type Gaps = List<Seconds> where it.size <= 4
+
+// Ann takes one connection's worth after each gap. Her commands may be held up all the while, and
+// the last of them arrives in two parts.
+test "a student misses nothing, if each sign of reading is within ten minutes of the last" (
+  has_key: Bool,
+  is_memory_short: Bool,
+  gaps: Gaps,
+) {
+  set_time_limit(120s)
+  with_server(() => {
+    if has_key { join_as_ann() } else { join("ann") }
+    var told = send_without_reading("ann", "sweep 1000 -1000 1000\n")
+    wait(4100ms)
+    runtime.simulate_memory_shortage(is_memory_short)
+    told.add(read_a_little("ann", "abort 9\n".repeat(600) + "resu"))
+    told.add(read_a_little("ann", "lts\n"))
+    for gap in gaps {
+      wait(1s * gap)
+      told.add(read_a_little("ann"))
+    }
+
+    expect not told.contains("finished")
+    told.add(send_until("ann", "", "results"))
+    steps = whole_steps(told)
+    expect steps.size == 8001
+    for i, line in steps { expect line.contains(" code={34_768 - (i - 4000).abs()} ") }
+    expect told.count("no_such_program") == 600 and told.contains("\nresults size=")
+  })
+}
+
+fn read_a_little(student: Str, text: Str = "") -> Text {
+  write_bytes_until(student, text, 0s, _ => true).bytes().utf8_lossy()
+}
+
 test "measurements keep coming while a command is half typed" {
   with_server(() => {
     join("ann")
