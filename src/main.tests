@@ -1,4 +1,5 @@
 // These tests run the real main on a simulated network and clock.
+import net
 import runtime
 import tasks
 import server/scenarios {
@@ -21,6 +22,31 @@ fn send_until(student: Str, text: Str, ending: Str) -> Text {
 
 fn join(student: Str) {
   expect send(student, "hello {student}\n").starts_with("welcome ")
+}
+
+// Ann's connection, for tests that depend on just how much she reads. The helpers above go on
+// reading for as long as the server refills the connection.
+type Script { socket: net.Conn, told: Text = "" }
+
+fn Script.join(has_key: Bool) -> Script {
+  var script = Script { socket: net.connect("127.0.0.1", 8090) catch e { panic("{e}") } }
+  script.write(if has_key { "hello ann tulip-42x\n" } else { "hello ann\n" })
+  script.read_until("welcome ")
+  script
+}
+
+fn Script.write(self, text: Str) { expect Net.write(@socket, text) is :sent }
+
+// Reads no more than the connection holds.
+fn Script.read_some(edit self) {
+  var received = List<u8>()
+  expect tasks.limit_waits(1m, () => Net.read(@socket, edit received, 64 << 10)) is :ok(_)
+  @told.add(received.utf8_lossy())
+}
+
+// Reads until the last line is whole, and contains `ending`.
+fn Script.read_until(edit self, ending: Str) {
+  while not (@told.ends_with("\n") and @told.last_bytes(300).contains(ending)) { @read_some() }
 }
 
 test "a student is welcomed with the cell's limits" {
@@ -508,12 +534,13 @@ test "an abort frees the cell though its owner has no key and has stopped readin
     ),
   )
   with_server(() => {
-    join("ann")
+    var ann = Script.join(has_key: false)
     join("bob")
-    var told = write_bytes("ann", "sweep 500{" -2000 2000".repeat(20)}\n", 1ms).bytes().utf8_lossy()
+    ann.write("sweep 500{" -2000 2000".repeat(20)}\n")
+    ann.read_some()
     expect send("bob", "pulses 0:1\n") == "queued program=2 place=1 steps=1 duration=1\n"
     wait(12s)
-    told.add(send_without_reading("ann", "{commands}abort 1\n"))
+    ann.write("{commands}abort 1\n")
     expect send("bob", "") == """
       started program=2
       step program=2 segment=1 time=1 code=32768 potential=0 current=0
@@ -521,17 +548,19 @@ test "an abort frees the cell though its owner has no key and has stopped readin
 
       """
 
-    told.add(send_until("ann", "", "aborted"))
     ending = "aborted program=1 reason=requested\n"
-    expect told.ends_with(ending)
-    expect without_steps(told)
-      == "queued program=1 place=0 steps=320001 duration=320001\nstarted program=1\n"
+    ann.read_until(ending)
+    expect ann.told.ends_with(ending)
+    expect without_steps(ann.told)
+      == "welcome name=ann compliance=2000 step=0.5 bits=16\n"
+        + "queued program=1 place=0 steps=320001 duration=320001\nstarted program=1\n"
         + replies
         + ending
-    steps = whole_steps(told)
+    steps = whole_steps(ann.told)
     expect steps.size > 12_000
     expect_full_range_steps(steps)
-    expect send("ann", "queue\n") == "queue size=0\n"
+    ann.write("queue\n")
+    ann.read_until("queue size=0")
   })
 }
 
@@ -539,18 +568,18 @@ fn without_steps(told: Str) -> Text {
   told.lines().filter(line => not line.starts_with("step ")).map(line => "{line}\n").join("")
 }
 
-test "a student who reads nothing for a minute is disconnected, and gives up the cell" {
+test "a student who reads nothing for ten minutes is disconnected, and gives up the cell" {
   with_server(() => {
     join("ann")
     join("bo")
-    _ = write_bytes("ann", "sweep 100 -2000 2000 -2000 2000\n", 1ms)
+    _ = write_bytes("ann", "sweep 100{" -2000 2000".repeat(2)}\npulses 0:3600000\n", 1ms)
     since = checkpoint()
-    expect send("bo", "pulses 0:1\n") == "queued program=2 place=1 steps=1 duration=1\n"
+    expect send("bo", "pulses 0:1\n") == "queued program=3 place=2 steps=1 duration=1\n"
 
-    // It takes a few seconds to fill Ann's connection, and her sweep would run for 160.
-    _ = write_bytes_until("bo", "", 2m, reply => reply.bytes().contains("finished program=2"))
-    expect 60_000 <= checkpoint().at - since.at < 75_000
-    expect since.was_logged(`aborted student="ann" program=1 reason="disconnected"`)
+    // It takes a few seconds to fill Ann's connection, and her pulse would last for an hour.
+    _ = write_bytes_until("bo", "", 11m, reply => reply.bytes().contains("finished program=3"))
+    expect 600_000 <= checkpoint().at - since.at < 615_000
+    expect since.was_logged(`aborted student="ann" program=2 reason="disconnected"`)
   })
 }
 
@@ -573,7 +602,7 @@ test "a student who reads nothing for nine minutes gets every step" {
   })
 }
 
-type Seconds = Int where 0 <= it <= 595
+type Seconds = Int where 0 <= it <= 590
 type Gaps = List<Seconds> where it.size <= 4
 
 // Ann takes one connection's worth after each gap. Her commands may be held up all the while, and
@@ -585,28 +614,25 @@ test "a student misses nothing, if each sign of reading is within ten minutes of
 ) {
   set_time_limit(120s)
   with_server(() => {
-    if has_key { join_as_ann() } else { join("ann") }
-    var told = send_without_reading("ann", "sweep 1000 -1000 1000\n")
+    var ann = Script.join(has_key)
+    ann.write("sweep 1000 -1000 1000\n")
     wait(4100ms)
     runtime.simulate_memory_shortage(is_memory_short)
-    told.add(read_a_little("ann", "abort 9\n".repeat(600) + "resu"))
-    told.add(read_a_little("ann", "lts\n"))
+    ann.write("abort 9\n".repeat(600) + "resu")
+    wait(100ms)
+    ann.write("lts\n")
     for gap in gaps {
       wait(1s * gap)
-      told.add(read_a_little("ann"))
+      ann.read_some()
     }
 
-    expect not told.contains("finished")
-    told.add(send_until("ann", "", "results"))
-    steps = whole_steps(told)
+    expect not ann.told.contains("finished")
+    ann.read_until("results size=")
+    steps = whole_steps(ann.told)
     expect steps.size == 8001
     for i, line in steps { expect line.contains(" code={34_768 - (i - 4000).abs()} ") }
-    expect told.count("no_such_program") == 600 and told.contains("\nresults size=")
+    expect ann.told.count("no_such_program") == 600
   })
-}
-
-fn read_a_little(student: Str, text: Str = "") -> Text {
-  write_bytes_until(student, text, 0s, _ => true).bytes().utf8_lossy()
 }
 
 test "measurements keep coming while a command is half typed" {
@@ -927,31 +953,28 @@ table Aside | line: Str      | reply: Str {
 
 // Their replies come to fewer than 300 lines.
 type Asides = List<Aside> where it.size <= 90
-type Pause = Int where 0 <= it <= 40
 
 test "commands take effect and are answered in order, however many steps are unread" (
   has_key: Bool,
   is_memory_short: Bool,
-  pause_seconds: Pause,
+  pause_seconds: Seconds,
   asides: Asides,
 ) {
   set_time_limit(120s)
   with_server(() => {
-    if has_key { join_as_ann() } else { join("ann") }
+    var ann = Script.join(has_key)
     join("bo")
-    var told =
-      write_bytes("ann", "sweep 1000 -500 500\npulses 0:3600000\n", 1ms).bytes().utf8_lossy()
+    ann.write("sweep 1000 -500 500\npulses 0:3600000\n")
+    wait(3s)
     _ = send("bo", "pulses 0:3600000\n")
-    wait(3s + 1s * pause_seconds)
+    wait(1s * pause_seconds)
     runtime.simulate_memory_shortage(is_memory_short)
 
-    commands = asides.map(aside => "{aside.line}\n").join("")
-    told.add(send_without_reading("ann", "{commands}abort 2\n"))
+    ann.write(asides.map(aside => "{aside.line}\n").join("") + "abort 2\n")
     expect send("bo", "") == "started program=3\n"
-    expect not told.contains("finished")
 
-    told.add(send_until("ann", "", "aborted"))
-    (steps, replies) = told.cut_text("finished program=1\nstarted program=2\n")
+    ann.read_until("aborted")
+    (steps, replies) = ann.told.cut_text("finished program=1\nstarted program=2\n")
     expect whole_steps(steps).size == 4001
     expect (replies else "").lines().filter(line => not line.starts_with("entry "))
       == asides.map(aside => aside.reply) + ["aborted program=2 reason=requested"]
@@ -986,16 +1009,16 @@ test "unread replies don't get a program aborted, even when memory is short" {
   })
 }
 
-test "a student with a key who reads nothing for a minute is disconnected, and loses nothing" {
+test "a student with a key who reads nothing for ten minutes is disconnected, and loses nothing" {
   with_server(() => {
     lines = run_large_sweep()
     var told = send_without_reading("ann", "fetch 1\n")
-    wait(55s)
+    wait(595s)
     told.add(send_until("ann", "", "finished"))
     expect told == "fetching program=1 after=0\n{lines}"
 
     _ = send_without_reading("ann", "fetch 1\n")
-    wait(65s)
+    wait(605s)
     expect not send("ann", "").contains("finished")
     reconnect_as_ann()
     expect send_until("ann", "fetch 1\n", "finished") == told
@@ -1014,6 +1037,19 @@ test "a connection that's replaced in the middle of a fetch is told so on a line
 
     told.add(send_until("ann", "", "bye "))
     expect told.ends_with("\nbye reason=replaced\n") and not told.contains("finished")
+  })
+}
+
+test "a connection that's replaced while it's full has a minute to read its goodbye" {
+  time_before = each(1s, 5m)
+  (time_after, is_told) = each((55s, true), (65s, false))
+  with_server(() => {
+    _ = run_large_sweep()
+    _ = send_without_reading("ann", "fetch 1\n")
+    wait(time_before)
+    join_as_ann("second")
+    wait(time_after)
+    expect send("ann", "").ends_with("\nbye reason=replaced\n") == is_told
   })
 }
 

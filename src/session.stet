@@ -27,6 +27,10 @@ const max_short_line_size = 1 << 10
 const max_reply_weight = 100_000
 const large_reply_weight = 300
 
+// How long a full connection may show no sign of being read. A slow reader's system only reports
+// progress every few hundred kilobytes. A goodbye has the listener's own limit, which is a minute.
+const max_time_unread = 10m
+
 // How long a full connection may take to notice what its socket doesn't show: that it has been
 // replaced, that its time is up or that memory is no longer short.
 const full_connection_pause = 100ms
@@ -147,7 +151,7 @@ fn send_while_obeying(
       continue
     }
 
-    if Clock.monotonic() - progressed_at >= options.write_timeout { fail :aborted }
+    if Clock.monotonic() - progressed_at >= max_time_unread { fail :aborted }
     if not obey_next(edit connection, edit is_too_long, student, grid, () => true) {
       wait_for_socket(connection.socket, is_reading: not has_too_many_replies(student))
     }
