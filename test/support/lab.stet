@@ -62,11 +62,23 @@ pub fn fill_queue(port: net.Port, program: Str) -> (List<net.Conn>, Int) {
   }
 }
 
+// It has 8,000 steps for each cycle, and one more.
+pub fn kept_sweep(cycles: Int) -> Text { "sweep 5000{" -1000 1000".repeat(cycles)}\n" }
+
+pub fn is_queued(student: net.Conn, program: Str) -> Bool {
+  reply = ask(student, program, "=")[0]
+  if reply == "error reason=queue_full" { return false }
+  if not reply.starts_with("queued ") { panic("a program got {reply}") }
+  true
+}
+
 pub fn steps_in(lines: [Text]) -> List<Text> { lines.filter(line => line.starts_with("step ")) }
 
-pub fn with_server<E>(memory: Setting, check: fn(net.Port) fails E) {
+// Servers that run at the same time each need a `number` of their own.
+pub fn with_server<E>(memory: Setting, number: Size = 0, check: fn(net.Port) fails E) {
   program = Env.get("PROGRAM") else panic("PROGRAM isn't set")
-  port = settings.port("PORT") else panic("PORT isn't set")
+  first_port = settings.port("PORT") else panic("PORT isn't set")
+  port = net.Port.of(first_port.number() + number) else panic("PORT is too high")
   command = exec.any_program(program, ["--listen", "127.0.0.1:{port}"])
   start = exec.Start {
     output: :pipe,
