@@ -1,5 +1,6 @@
 // The lines that one connection has yet to be sent, in order. A kept program's steps are only
 // referred to, and a run of them takes the room of one, however long it is.
+import ./chunked { Chunked }
 import ./messages { Message }
 
 // `index` counts from 0.
@@ -26,7 +27,7 @@ spec fn Item.lines(self) -> List<Line> {
 // `size` counts the lines, and `step_count` those that are steps. `reply_weight` adds up the
 // weights of the others.
 pub type Outbox {
-  items: Deque<Item> = Deque(),
+  items: Chunked<Item> = Chunked.new(),
   pub readonly size: Int = 0,
   pub readonly step_count: Int = 0,
   pub readonly reply_weight: Int = 0,
@@ -34,9 +35,7 @@ pub type Outbox {
   claim @size == @lines().size
   claim @step_count == @lines().count(line => line.is_step())
 
-pub spec fn Outbox.lines(self) -> List<Line> {
-  @items.map(item => item).flat_map(item => item.lines())
-}
+pub spec fn Outbox.lines(self) -> List<Line> { @items.items().flat_map(item => item.lines()) }
 
 pub fn Outbox.new() -> Outbox {
   claim result.lines().is_empty()
@@ -60,7 +59,7 @@ pub fn Outbox.add_run(edit self, run: Run) {
   if @items.last() is some(:run(before))
       and before.program == run.program
       and before.last + 1 == run.first {
-    @items.set(@items.size - 1, :run(Run { ..run, first: before.first }))
+    @items.set_last(:run(Run { ..run, first: before.first }))
   } else {
     @items.push_back(:run(run))
   }
@@ -81,21 +80,24 @@ pub fn Outbox.take_line(edit self) -> Line? {
     @lines().is_empty() and (old self).lines().is_empty()
   }
 
+  if @items.first() is some(:run(run)) and run.first < run.last {
+    @size -= 1
+    @step_count -= 1
+    line = Line.kept_step(run.program, run.first)
+    @items.set_first(:run(Run { ..run, first: run.first + 1 }))
+    return line
+  }
+
   item = try @items.pop_front()
   @size -= 1
-  line: Line = match take item {
+  match take item {
     :message(message) => {
       if message is :step(_) { @step_count -= 1 } else { @reply_weight -= message.weight() }
       :message(message)
     }
     :run(run) => {
       @step_count -= 1
-      if run.first < run.last { @items.push_front(:run(Run { ..run, first: run.first + 1 })) }
       :kept_step(run.program, run.first)
     }
   }
-
-  // The room that a backlog took would otherwise be held for as long as the student stays.
-  if @items.is_empty() { @items.shrink_to_fit() }
-  line
 }

@@ -35,5 +35,6 @@ test "steps that are added one at a time take the room of one" {
     outbox.add_run(Run { program: 1, first: index, last: index })
   }
 
-  expect outbox.items.size == 1 and outbox.size == 1000
+  expect outbox.items.first() == :run(Run { program: 1, first: 0, last: 999 })
+  expect outbox.size == 1000
 }
