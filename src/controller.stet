@@ -21,9 +21,12 @@ import ./units { Milliseconds }
 // steps behind. Unread replies don't count, since they only hold up commands.
 const max_backlog = 100_000
 
-// A smaller backlog than this fits in what every connection may hold. A larger one only grows while
-// there's room for its outbox to double.
+// A smaller backlog than this fits in `memory.per_student`. A larger one only grows while there's
+// room.
 const large_backlog = 2000
+
+// A student's programs fit in `memory.per_place`, if none has more steps or segments than this.
+const max_small_program_size = 8
 
 // How much lost time a program makes up. Any more would rush its steps and flood its owner.
 const max_catch_up = 100ms
@@ -377,7 +380,7 @@ fn submit(edit queue: Lineup, student: Student, program: Frozen<Program>) {
   }
 
   // Near the memory limit, the listener would otherwise end the student's connection.
-  if not config.has_memory_for_growth() { return turn_away(student, :queue_full) }
+  if not has_memory_to_queue(program) { return turn_away(student, :queue_full) }
 
   if student.has_key()
       and queue.quota_reached(student.id) is none
@@ -390,6 +393,15 @@ fn submit(edit queue: Lineup, student: Student, program: Frozen<Program>) {
   if student.has_key() { Outboxes.keep(student, id, program.step_count()) }
   log("queued", queue.jobs[place])
   Outboxes.post(student, :queued(id, place, program.step_count(), program.duration))
+}
+
+// The program's own memory is counted already, since it's Frozen.
+fn has_memory_to_queue(program: Program) -> Bool {
+  if max(program.step_count(), program.segments.size) <= max_small_program_size {
+    config.has_memory_for_growth()
+  } else {
+    memory.has_room_for(0)
+  }
 }
 
 // Why a program of this many steps can't be kept, if it can't.

@@ -180,7 +180,7 @@ test "a student who reads twice as fast as the sweep runs isn't blamed for a ser
     ann = submit_as_newcomer(program.compile_sweep(usual, 10_000, usual.step, cycle.repeat(15)))
     var told = 0, last: Message? = none
     while last is not some(:finished(_) | :aborted(_, _)) {
-      _ = tasks.sleep(50ms)
+      _ = tasks.sleep(5ms)
       batch = Outboxes.take_batch(ann)
       told += batch.size
       last = batch.last()

@@ -6,10 +6,8 @@ import ./locker { Ended, Locker }
 import ./messages { Event, Message, Problem, Sample, Summary }
 import ./students { ConnectionId, Name, Student, StudentId, StudentKey }
 
-// A session reads its student's commands between batches. Every connection may be stuck in a fetch
-// at once, and still has to leave memory for the next, so a student with a key gets smaller ones.
-const batch_weight = 1000
-const keyed_batch_weight = 100
+// Every connection may be stuck in a batch at once, so one has to fit in `memory.per_place`.
+const batch_weight = 100
 
 const max_kept_programs = 1000
 
@@ -179,7 +177,7 @@ fn Store.take_batch(edit self, student: Student) -> List<Message> {
   claim @is_current(student) or identical(self, old self)
 
   if not @is_current(student) { return [] }
-  @lockers[student.id].take_batch(if student.has_key() { keyed_batch_weight } else { batch_weight })
+  @lockers[student.id].take_batch(batch_weight)
 }
 
 // Whether one more program of this many steps fits in the room for kept ones.

@@ -5,21 +5,21 @@ fn numbered(n: Int) -> Message { :error(:syntax(:bad_argument(n))) }
 test "a student's messages come out in order, a batch at a time" {
   ann = Outboxes.open("ann", none)
   bo = Outboxes.open("bo", none)
-  for n in 0..1001 { Outboxes.post(ann, numbered(n)) }
+  for n in 0..101 { Outboxes.post(ann, numbered(n)) }
 
-  expect Outboxes.backlog(ann) == 1001 and Outboxes.backlog(bo) == 0
-  expect Outboxes.take_batch(ann) == List.filled_by(1000, n => numbered(n))
-  expect Outboxes.take_batch(ann) == [numbered(1000)]
+  expect Outboxes.backlog(ann) == 101 and Outboxes.backlog(bo) == 0
+  expect Outboxes.take_batch(ann) == List.filled_by(100, n => numbered(n))
+  expect Outboxes.take_batch(ann) == [numbered(100)]
   expect Outboxes.backlog(ann) == 0
 }
 
 test "a batch has fewer messages if they're long" {
   ann = Outboxes.open("ann", none)
   summary = Summary { program: 1, state: :waiting, measured: 0, step_count: 1 }
-  for _ in 0..3 { Outboxes.post(ann, :results(List.filled(499, summary))) }
+  for _ in 0..3 { Outboxes.post(ann, :results(List.filled(49, summary))) }
 
-  expect Outboxes.reply_weight(ann) == 1500
-  expect Outboxes.take_batch(ann).size == 2 and Outboxes.reply_weight(ann) == 500
+  expect Outboxes.reply_weight(ann) == 150
+  expect Outboxes.take_batch(ann).size == 2 and Outboxes.reply_weight(ann) == 50
 }
 
 test "a newcomer doesn't get the messages of a student who has left" {
@@ -50,7 +50,7 @@ test "students who have caught up hold no memory for what they were behind by" {
     for _ in 0..10 {
       student = store.open("ann", none)
       for n in 0..20_000 { store.post(student, numbered(n)) }
-      for _ in 0..20 { expect store.take_batch(student).size == 1000 }
+      for _ in 0..200 { expect store.take_batch(student).size == 100 }
     }
   })
 }

@@ -8,7 +8,7 @@ import ./commands { Command }
 import ./controller { Request, Requests }
 import ./grid { Grid }
 import ./memory
-import ./messages
+import ./messages { Message }
 import ./outboxes { Outboxes }
 import ./program { Program, Refusal }
 import ./students { Name, Student, StudentKey }
@@ -38,9 +38,19 @@ const full_connection_pause = 100ms
 pub const options: listener.Options = listener.Options {
   shutdown_timeout: 4s,
   files_per_connection: 0,
-  memory_per_connection: memory.per_connection,
+  memory_per_connection: 256 << 10,  // This gives a place for each 512 KiB of the memory limit.
   limits: tasks.Limits { cpu: :per_slice(10s), memory: 32 << 20 },
 }
+
+// The lines that a connection is being sent. They're Frozen so that the checks for memory count
+// them, since one refusal can repeat 64 KiB of what was sent.
+type Batch { text: Frozen<Text>, sent: Size = 0 }
+
+fn Batch.of(lines: [Message]) -> Batch {
+  Batch { text: Frozen.of(lines.map(messages.text).join("")) }
+}
+
+fn Batch.unsent(self) -> [u8] { @text.value.bytes[@sent..] }
 
 // However a connection ends, even in a panic, this is dropped, and that runs the cleanup.
 unique type Presence { student: Student } cleanup leave(student)
@@ -83,11 +93,11 @@ pub fn serve(edit connection: listener.Connection, grid: Grid) fails listener.En
     else return connection.send("bye reason=expected_hello\n")
 
   // The student has left before the goodbye, so waiting for them to read it can't hold the cell.
-  var unsent = List<u8>()
-  converse(edit connection, edit unsent, name, key, grid) catch reason {
+  var batch = Batch.of([])
+  converse(edit connection, edit batch, name, key, grid) catch reason {
     // The goodbye mustn't begin in the middle of a line.
     if reason is not :aborted {
-      connection.send(unsent)
+      connection.send(batch.unsent())
       connection.flush()
       connection.mark_idle()
     }
@@ -95,15 +105,15 @@ pub fn serve(edit connection: listener.Connection, grid: Grid) fails listener.En
     fail reason
   }
 
-  connection.send(unsent)
+  connection.send(batch.unsent())
   connection.send("bye reason=replaced\n")
 }
 
 // Sends the student's lines and obeys their commands, until another connection replaces this one.
-// However that ends, `unsent` is left with the rest of the batch that was being sent.
+// However that ends, `batch` is left with the lines that were being sent.
 fn converse(
   edit connection: listener.Connection,
-  edit unsent: List<u8>,
+  edit batch: Batch,
   name: Name,
   key: StudentKey?,
   grid: Grid,
@@ -117,8 +127,8 @@ fn converse(
   connection.idle_timeout = forever
   var is_too_long = false
   loop {
-    unsent = next_batch(student).into_bytes()
-    send_while_obeying(edit connection, edit unsent, edit is_too_long, student, grid)
+    batch = Batch.of(Outboxes.take_batch(student))
+    send_while_obeying(edit connection, edit batch, edit is_too_long, student, grid)
     connection.mark_idle()
     if not Outboxes.is_current(student) { return }
 
@@ -128,13 +138,11 @@ fn converse(
   }
 }
 
-fn next_batch(student: Student) -> Text { Outboxes.take_batch(student).map(messages.text).join("") }
-
-// Sends all of `unsent`, unless the connection is replaced first. `send` would hold up the
+// Sends all of the batch, unless the connection is replaced first. `send` would hold up the
 // student's commands whenever they aren't reading.
 fn send_while_obeying(
   edit connection: listener.Connection,
-  edit unsent: List<u8>,
+  edit batch: Batch,
   edit is_too_long: Bool,
   student: Student,
   grid: Grid,
@@ -143,10 +151,10 @@ fn send_while_obeying(
   _ = tasks.sleep(0s)
 
   var progressed_at = Clock.monotonic()
-  while not unsent.is_empty() and Outboxes.is_current(student) {
-    :sent(count) = Net.write_some(connection.socket, unsent) else fail :aborted
+  while not batch.unsent().is_empty() and Outboxes.is_current(student) {
+    :sent(count) = Net.write_some(connection.socket, batch.unsent()) else fail :aborted
     if count > 0 {
-      unsent = unsent.split_off(count)
+      batch.sent += count
       progressed_at = Clock.monotonic()
       continue
     }
@@ -240,6 +248,9 @@ fn obey(line: [u8], student: Student, grid: Grid) fails listener.EndReason {
     ])
     return Outboxes.post(student, :refused(refusal))
   }
+
+  // No check for memory counts the command, so it mustn't be held during the wait.
+  _ = take command
 
   // This only fails if the server is stopping, which cancels the session or the controller.
   mailbox.call(Requests, request) catch _ { fail :draining }
