@@ -2,7 +2,7 @@
 // each holds all that it can.
 import net
 import tasks
-import ./support/lab { ask, is_queued, join, kept_sweep, with_server }
+import ./support/lab { ask, is_queued, join, kept_sweep, longest_sweep, with_server }
 
 // What each student sends while they aren't reading, and how to recognize each line's reply.
 table Burden | lines: Size | reply: Str {
@@ -49,8 +49,7 @@ fn hang_up(student: net.Conn) {
 // The crowd comes before the memory is filled, or after. Each of them tries to queue a sweep that
 // they won't read, and the largest programs that fit on short lines.
 fn check_crowd(port: net.Port, places: Size, burden: Burden, is_early: Bool) {
-  ann = join(port, "ann")
-  _ = ask(ann, "pulses 0:3600000\n", "started")
+  ann = take_cell(port)
   if not is_early { fill_memory(port) }
   crowd = List.filled_by(places - 2, n => join_as(port, n))
   for student in crowd { _ = is_queued(student, "sweep 5000 -300 300\n") }
@@ -68,7 +67,48 @@ fn check_crowd(port: net.Port, places: Size, burden: Burden, is_early: Bool) {
   }
 }
 
+// A line that's sent without its newline, and the reply that it has to get.
+table Unfinished | text: Str                | reply: Str {
+  short          | "abort 0"                | "error reason=no_such_program"
+  after_burst    | after_blank_lines        | "error reason=no_such_program"
+  long           | longest_sweep.trim_end() | "error reason=queue_full"
+  too_long       | too_long_line            | "error reason=line_too_long"
+}
+
+const after_blank_lines = (" ".repeat(999) + "\n").repeat(200) + "abort 0"
+const too_long_line = "x".repeat(200_000)
+
+// Every student pauses in a line. The first `early_count` of them do so before the memory is
+// filled.
+fn check_paused_lines(port: net.Port, places: Size, line: Unfinished, early_count: Size) {
+  var crowd = List<net.Conn>()
+  for n in 0..places {
+    student = if n == 0 { take_cell(port) } else { join_as(port, n) }
+    student.add(line.text.bytes)
+    crowd.push(student)
+    if n + 1 == early_count { fill_memory(port) }
+  }
+
+  _ = tasks.sleep(2s)
+  for student in crowd {
+    told = ask(student, "\nresults\n", "results ")
+    if told != [line.reply, "results size=0"] { panic("a line that's {line} got {told}") }
+  }
+}
+
+fn take_cell(port: net.Port) -> net.Conn {
+  ann = join(port, "ann")
+  _ = ask(ann, "pulses 0:3600000\n", "started")
+  ann
+}
+
 fn main() {
+  for line in Unfinished.all {
+    _ = tasks.map_index(2, i => {
+      with_server("32M", i, port => check_paused_lines(port, 64, line, early_count: [1, 20][i]))
+    })
+  }
+
   _ = tasks.map_index(2 * Burden.all.size, i => {
     with_server("16M", i, port => check_crowd(port, 32, Burden.all[i / 2], is_early: i % 2 == 1))
   })
