@@ -391,6 +391,7 @@ test "a mistyped line gets an error, and the connection stays open" {
 
 test "a student may stay silent, but not before hello or in the middle of a line" {
   with_server(() => {
+    runtime.simulate_memory_shortage(each(false, true))
     join("ann")
     join("bo")
     expect send("bo", "sweep 100") == ""
@@ -679,6 +680,61 @@ test "a line that pauses anywhere holds up no measurement, and gets one reply" (
     _ = send("ann", "pulses 0:5000\n")
     expect send_until("ann", line[..cut], "finished").ends_with("finished program=1\n")
     expect send("ann", line[cut..] + "queue\n") == "error reason={reason}\nqueue size=0\n"
+  })
+}
+
+// A size that's close to a limit on a line, or to nothing.
+table Landmark | bytes: Int {
+  nothing      | 0
+  short        | 1024
+  long         | 65_536
+}
+
+data NearLimit { landmark: Landmark, offset: Offset }
+
+fn NearLimit.bytes(self) -> Int { max(@landmark.bytes + @offset, 0) }
+
+test "a line that pauses while memory is short is obeyed just if it's short" (
+  size: NearLimit,
+  pause_at: NearLimit,
+  has_crlf: Bool,
+  is_blank: Bool,
+) {
+  command = (if is_blank { "" } else { "abort 9" }).pad_start(size.bytes())
+  line = command + (if has_crlf { "\r\n" } else { "\n" })
+  cut = min(pause_at.bytes(), line.size - 1)
+  reply = if command.size > 65_536 {
+    "error reason=line_too_long\n"
+  } else if is_blank {
+    ""
+  } else if command.size > 1024 {
+    "error reason=queue_full\n"
+  } else {
+    "error reason=no_such_program\n"
+  }
+
+  with_server(() => {
+    join("ann")
+    _ = send("ann", "pulses 0:5000\n")
+    runtime.simulate_memory_shortage(true)
+    expect send_until("ann", line[..cut], "finished").ends_with("finished program=1\n")
+    expect send("ann", line[cut..] + "queue\n") == "{reply}queue size=0\n"
+  })
+}
+
+test "each byte of a line gives another minute, and steps that are sent meanwhile don't" {
+  with_server(() => {
+    join("ann")
+    _ = send("ann", "pulses{" 0:10000".repeat(100)}\n")
+    runtime.simulate_memory_shortage(each(false, true))
+    for piece in ["ab", "or", "t 9\nab"] {
+      expect not send("ann", piece).contains("bye ")
+      wait(55s)
+    }
+
+    expect without_steps(send("ann", "")) == ""
+    wait(10s)
+    expect without_steps(send("ann", "")) == "bye reason=timed_out\n"
   })
 }
 

@@ -7,6 +7,7 @@ import server/mailbox
 import ./commands { Command }
 import ./controller { Request, Requests }
 import ./grid { Grid }
+import ./incoming { LineReader, max_short_line_size }
 import ./memory
 import ./messages { Message }
 import ./outboxes { Outboxes }
@@ -14,12 +15,9 @@ import ./program { Program, Refusal }
 import ./students { Name, Student, StudentKey }
 
 const max_hello_size = 256
-const max_line_size = 64 << 10
 
-// Parsing and compiling take up to this much memory for each byte of a line. A short line's fits in
-// what every connection is allowed, so `abort` and `queue` work however little is left.
+// Parsing and compiling take up to this much memory for each byte of a line.
 const memory_per_byte = 64
-const max_short_line_size = 1 << 10
 
 // Replies pile up while a student isn't reading, so their commands wait once there are this many
 // lines of them. The smaller limit is for when memory is short, and has room for a listing of the
@@ -125,14 +123,14 @@ fn converse(
   // A student may only listen, for as long as the queue takes. TCP keepalive drops a dead one.
   connection.read_timeout = connection.idle_timeout
   connection.idle_timeout = forever
-  var is_too_long = false
+  var reader = LineReader.new()
   loop {
     batch = Batch.of(Outboxes.take_batch(student))
-    send_while_obeying(edit connection, edit batch, edit is_too_long, student, grid)
+    send_while_obeying(edit connection, edit batch, edit reader, student, grid)
     connection.mark_idle()
     if not Outboxes.is_current(student) { return }
 
-    _ = obey_next(edit connection, edit is_too_long, student, grid, () => {
+    _ = obey_next(edit connection, edit reader, student, grid, () => {
       Outboxes.backlog(student) > 0 or not Outboxes.is_current(student)
     })
   }
@@ -143,7 +141,7 @@ fn converse(
 fn send_while_obeying(
   edit connection: listener.Connection,
   edit batch: Batch,
-  edit is_too_long: Bool,
+  edit reader: LineReader,
   student: Student,
   grid: Grid,
 ) fails listener.EndReason {
@@ -160,7 +158,7 @@ fn send_while_obeying(
     }
 
     if Clock.monotonic() - progressed_at >= max_time_unread { fail :aborted }
-    if not obey_next(edit connection, edit is_too_long, student, grid, () => true) {
+    if not obey_next(edit connection, edit reader, student, grid, () => true) {
       wait_for_socket(connection.socket, is_reading: not has_too_many_replies(student))
     }
   }
@@ -173,34 +171,24 @@ fn wait_for_socket(socket: net.ConnId, is_reading: Bool) fails listener.EndReaso
   if tasks.is_canceled() { fail :aborted }
 }
 
-// Waits for a line and obeys it. Returns false if `should_stop` is true before one has arrived.
-// `is_too_long` says whether the start of the line has been dropped.
+// Waits for a line and obeys it. Returns false if none came, as when `should_stop` is true first.
 fn obey_next(
   edit connection: listener.Connection,
-  edit is_too_long: Bool,
+  edit reader: LineReader,
   student: Student,
   grid: Grid,
   should_stop: concurrent nonblocking fn() -> Bool,
 ) -> Bool fails listener.EndReason {
   if has_too_many_replies(student) { return false }
 
-  line = connection.read_line_or(
-    max_line_size,
-    outboxes.notifier(student.connection),
-    should_stop,
-  ) catch :too_long {
-    // The line is dropped a piece at a time, since `skip_line` would send nothing until its end.
-    connection.skip(max_line_size)
-    is_too_long = true
-    return true
-  }
+  line = reader.next(edit connection, outboxes.notifier(student.connection), should_stop)
+    else return false
+  if not Outboxes.is_current(student) { return true }
 
-  text = line else return false
-  if is_too_long {
-    Outboxes.post(student, :error(:line_too_long))
-    is_too_long = false
-  } else if Outboxes.is_current(student) and not text.trim().is_empty() {
-    obey(text, student, grid)
+  match line {
+    :whole(text) => if not text.trim().is_empty() { obey(text, student, grid) }
+    :too_long => Outboxes.post(student, :error(:line_too_long))
+    :dropped => controller.turn_away(student, :queue_full)
   }
 
   true
