@@ -7,7 +7,7 @@ import ./messages { Event, Message, Problem, Sample, Summary }
 import ./students { ConnectionId, Name, Student, StudentId, StudentKey }
 
 // Every connection may be stuck in a batch at once, so one has to fit in `memory.per_place`.
-const batch_weight = 100
+pub const batch_weight = 100
 
 const max_kept_programs = 1000
 

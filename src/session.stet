@@ -130,10 +130,15 @@ fn converse(
     connection.mark_idle()
     if not Outboxes.is_current(student) { return }
 
-    _ = obey_next(edit connection, edit reader, student, grid, () => {
-      Outboxes.backlog(student) > 0 or not Outboxes.is_current(student)
-    })
+    // Commands that arrived together are answered in one batch, which saves a write for each.
+    while obey_next(edit connection, edit reader, student, grid, () => has_news(student))
+      and connection.buffered().has('\n')
+      and Outboxes.backlog(student) < outboxes.batch_weight {}
   }
+}
+
+fn has_news(student: Student) -> Bool {
+  Outboxes.backlog(student) > 0 or not Outboxes.is_current(student)
 }
 
 // Sends all of the batch, unless the connection is replaced first. `send` would hold up the
