@@ -389,6 +389,23 @@ test "a mistyped line gets an error, and the connection stays open" {
   })
 }
 
+test "the first bad word is named, even in a command with a word too many" {
+  (line, reason) = each(
+    ("abort program 1", "bad_argument word=2"),
+    ("forget program 1", "bad_argument word=2"),
+    ("fetch program 1 3", "bad_argument word=2"),
+    ("fetch 1 x y", "bad_argument word=3"),
+    ("fetch 1 -1 2", "bad_argument word=3"),
+    ("abort 1 2", "bad_argument word=3"),
+    ("fetch 1 2 3", "bad_argument word=4"),
+    ("sweep x 0", "missing_argument"),
+  )
+  with_server(() => {
+    join("ann")
+    expect send("ann", "{line}\n") == "error reason={reason}\n"
+  })
+}
+
 test "a student may stay silent, but not before hello or in the middle of a line" {
   with_server(() => {
     runtime.simulate_memory_shortage(each(false, true))
