@@ -33,7 +33,30 @@ pub fn parse(line: [u8], grid: Grid) -> Command fails SyntaxError {
   parse_words(text.words().list(), grid)
 }
 
+// Whether this command may have this word at this position, which counts from 0.
+spec fn is_good_word(command: Str, position: Int, word: Str, grid: Grid) -> Bool {
+  match command {
+    "sweep" => if position == 1 {
+      read_scan(word, grid) is not none
+    } else {
+      potential.read(word) is not none
+    }
+    "pulses" => read_pulse(word) is not none
+    "abort" | "forget" => position == 1 and word.to_int() is not none
+    "fetch" => word.to_int() is some(number)
+      and (position == 1 or (position == 2 and Size.of(number) is not none))
+    else => false
+  }
+}
+
 fn parse_words(words: [Str], grid: Grid) -> Command fails SyntaxError {
+  // The word that's named is bad, and every argument before it is good.
+  claim if fails :bad_argument(named) {
+    2 <= named <= words.size
+      and not is_good_word(words[0], named - 1, words[named - 1], grid)
+      and every i in 1..named - 1 { is_good_word(words[0], i, words[i], grid) }
+  }
+
   // A command has the value of every number that was sent, in order, and nothing else.
   claim if succeeds {
     match result {
