@@ -87,18 +87,22 @@ fn parse_words(words: [Str], grid: Grid) -> Command fails SyntaxError {
       :sweep(rate, height, read_each(words, 2, potential.read))
     }
     ["pulses", _, ..] => :pulses(read_each(words, 1, read_pulse))
-    ["abort", id] => :abort(read_program(id))
-    ["forget", id] => :forget(read_program(id))
-    ["abort" | "forget", _, _, ..] => fail :bad_argument(3)
-    ["queue"] => :queue
-    ["results"] => :results
-    ["queue" | "results", ..] => fail :bad_argument(2)
+    ["abort", id, ..] => ending_at(words, 2, :abort(read_program(id)))
+    ["forget", id, ..] => ending_at(words, 2, :forget(read_program(id)))
+    ["queue", ..] => ending_at(words, 1, :queue)
+    ["results", ..] => ending_at(words, 1, :results)
     ["fetch", id] => :fetch(read_program(id), 0)
-    ["fetch", id, after] => :fetch(read_program(id), read_count(after) else fail :bad_argument(3))
-    ["fetch", _, _, _, ..] => fail :bad_argument(4)
+    ["fetch", id, after, ..] =>
+      ending_at(words, 3, :fetch(read_program(id), read_count(after) else fail :bad_argument(3)))
     ["sweep" | "pulses" | "abort" | "fetch" | "forget", ..] => fail :missing_argument
     else => fail :unknown_command
   }
+}
+
+// Returns a command that was read from the first `count` words, unless there's a word too many.
+fn ending_at(words: [Str], count: Size, take command: Command) -> Command fails SyntaxError {
+  if words.size > count { fail :bad_argument(count + 1) }
+  command
 }
 
 fn read_each<T>(words: [Str], first: Size, read_one: fn(Str) -> T?) -> List<T> fails SyntaxError {
