@@ -120,6 +120,23 @@ fn check_slow_readers(port: net.Port) {
   }
 }
 
+// Ann reads nothing, and her abort comes behind almost as many replies as may be unsent.
+fn check_abort_behind_replies(port: net.Port, hello: Str) {
+  ann = join(port, hello)
+  _ = ask(ann, "sweep 5000{" -2000 2000".repeat(20)}\n", "=")
+  bob = join(port, "bob")
+  _ = ask(bob, "pulses 0:1\n", "queued")
+  _ = tasks.sleep(2s)
+  ann.add(("abort 7\n".repeat(99_990) + "abort 1\n").bytes)
+  _ = ask(bob, "", "finished")
+
+  told = ask(ann, "", "aborted")
+  replies = told.count(line => line == "error reason=no_such_program")
+  if replies != 99_990 or told.last() != "aborted program=1 reason=requested" {
+    panic("Ann got {replies} replies, and then {told.last_items(1)}")
+  }
+}
+
 // With 32 MB, there's room for 64 connections. The next is turned away, and nobody is pushed out.
 fn check_full_server(port: net.Port) {
   var students = List<net.Conn>()
@@ -169,6 +186,10 @@ fn main() {
   with_server("1G", check_fastest_sweep)
   with_server("1G", check_longest_staircase)
   with_server("1G", check_full_queue)
+  for hello in ["ann", "ann tulip-42x"] {
+    with_server("1G", port => check_abort_behind_replies(port, hello))
+  }
+
   with_server("128M", check_short_memory)
 
   with_server("32M", check_short_memory)

@@ -75,7 +75,12 @@ pub fn is_queued(student: net.Conn, program: Str) -> Bool {
 pub fn steps_in(lines: [Text]) -> List<Text> { lines.filter(line => line.starts_with("step ")) }
 
 // Servers that run at the same time each need a `number` of their own.
-pub fn with_server<E>(memory: Setting, number: Size = 0, check: fn(net.Port) fails E) {
+pub fn with_server<E>(
+  memory: Setting,
+  number: Size = 0,
+  time_limit: Duration = 1m,
+  check: fn(net.Port) fails E,
+) {
   program = Env.get("PROGRAM") else panic("PROGRAM isn't set")
   first_port = settings.port("PORT") else panic("PORT isn't set")
   port = net.Port.of(first_port.number() + number) else panic("PORT is too high")
@@ -89,6 +94,6 @@ pub fn with_server<E>(memory: Setting, number: Size = 0, check: fn(net.Port) fai
   :started(server) = exec.start(command, start) else panic("the server didn't start")
   if Exec.stream(server, :output)?.next() is none { panic("the server didn't start") }
 
-  tasks.limit_waits(1m, () => check(port))
+  tasks.limit_waits(time_limit, () => check(port))
   if exec.stop(server, :term, 10s) is not :exited(0) { panic("the server didn't stop cleanly") }
 }
