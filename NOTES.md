@@ -2,13 +2,7 @@
 
 ## Open questions
 
-- **What should a vertex get that's on the converter's grid, but isn't a whole number of heights from
-  the one before, as in `sweep 100:5 0 12`?** For now it's refused, with the new reason `off_height`
-  and `nearest=10`. Turning early or late would break rule 1. A shorter last step would break rule 2,
-  and rule 11 too if it lasted as long as the others.
-- **Should the other refusals' `nearest` go by the height too?** For now it doesn't, since those
-  vertices are to be refused as before. So `sweep 100:5 0 12.2` is told `nearest=12`, and 12 is then
-  refused as `off_height`.
+None.
 
 ## Rules that must always hold
 
@@ -30,6 +24,11 @@
 10. Only someone with my name and key can get a kept program's measurements, abort it or forget it.
 11. A sweep with a height scans at the rate that I asked for.
 12. A sweep without a height gives just the same lines as one with a height of one DAC step.
+13. With a key or without, my abort frees the cell even if I'm not reading my steps.
+14. Once I've been welcomed, short memory never costs me my connection, whatever I or other students
+    send.
+15. I get every step that was measured for me, in order, if I keep reading at the pace that README.md
+    calls safe.
 
 ## Other rules
 
@@ -43,7 +42,8 @@
 - These are a `bad_argument`, which is reported ahead of any refusal: a word that's no number, a
   number too large to read (over about 9.2e12), a rate, height or width with a nonzero digit past the
   sixth decimal, a rate or height of 0 or less, and a height that's no whole number of DAC steps. The
-  first such word is the one that's named.
+  first such word is the one that's named, even if the command also has a word too many. A
+  `missing_argument` comes ahead of it.
 - A height has no limit of its own, and may be larger than the converter's range.
 - A potential's exponent may have any number of digits. That of a rate, height or width may have three.
 - A sweep's first step applies its first vertex. A vertex that repeats the one before it, or that
@@ -65,11 +65,15 @@
   After that, a newcomer gets `bye reason=server_full`, unless it can take the place of one that has
   sent nothing at all, or has spent over a minute on one line. That one's programs are aborted,
   unless they're kept. A student's second connection needs a place before it can replace the first.
-- When memory is short, a line of over 1 KiB gets `queue_full` without being checked.
+- Memory is short once there's only what the connections may need: 176 KiB for each place, taken or
+  not, and 160 KiB more for each student who's connected. So with few students about a third of the
+  limit is free for programs and results, and with every place taken about 4%.
+- When memory is short, a line of over 1 KiB gets `queue_full` without being checked, even if it was
+  only short while part of the line arrived. A program gets it too, unless it's sent without a key and
+  has at most 8 steps and 8 segments.
 - Closing only the sending side of a connection counts as disconnecting.
-- Once unread output has filled a student's connection, they are disconnected if they read nothing
-  for a minute. Without a key, their commands wait until they read again. With one, they only wait
-  once 100,000 lines of replies are unsent, or 300 when memory is short.
+- A connection that's full when it's replaced or timed out has a minute from then to go on reading, or
+  it's reset without its `bye`.
 - A connection that's silent for a minute before `hello`, or in the middle of a line, is closed.
   Otherwise it may be silent for any time. Blank lines are ignored after `hello`.
 - Nothing is saved. A shutdown aborts every program, kept or not, drops all results, and may drop

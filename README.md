@@ -21,6 +21,9 @@ results later.
 Compiled, refused, queued, finished, aborted and dropped programs are logged to standard error. Limit
 the log's size: every refusal is logged, and one script that kept retrying wrote nearly 3 MB a second.
 
+Stop the server with SIGTERM or SIGINT. **SIGHUP, which closing its terminal sends, ends it without a
+goodbye:** students get no `bye`, and no program is logged as aborted.
+
 ## The protocol
 
 Connect with any line client. Without a key, stay connected until your programs have ended. Here, `>`
@@ -64,7 +67,9 @@ A sweep moves by one converter step at a time, unless its rate carries a height.
     refused segment=1 reason=off_height potential=12 nearest=10
 
 A height has to be above 0, and a whole number of converter steps. Every step lasts for the height
-over the rate, and each vertex has to be a whole number of heights from the first.
+over the rate, and each vertex has to be a whole number of heights from the first. **With a height, a
+suggested potential may be refused in turn,** since only `off_height` takes the height into account.
+`sweep 100:5 0 12.2` is told `nearest=12`, and 12 is then `off_height`.
 
 Potentials and heights are in mV, times in ms, scan rates in mV/s and currents in µA, with up to six
 decimals. A vertex or a level may have any number of decimals, written out or by an exponent. It's
@@ -85,14 +90,30 @@ always refused, and `potential` repeats it just as it was sent.
 Each command gets one reply, in order. `started`, `step`, `finished` and `aborted` lines may arrive
 between replies. A step's current is measured at the end of its dwell time.
 
+**A command is only sure to count once its reply has come.** A script that sends three aborts and closes
+without reading may abort only the first, and its other programs then run.
+
 | Line | Its `reason` |
 |-|-|
 | `refused` | `off_grid`, `beyond_compliance`, `beyond_converter`, `off_height` (a vertex that the steps would pass over, with the `nearest` that they can land on), `too_fast` (a dwell under 0.1 ms) or `too_long` (a program over a week) |
-| `error` | `unknown_command`, `missing_argument`, `bad_argument` (with the `word`, counting from 1), `line_too_long` (over 64 KiB), `too_many_programs` (16 waiting or running for a student), `queue_full` (256 programs, or no memory), `store_full`, `no_such_program`, `not_yours` or `not_ended` |
-| `aborted` | `requested`, or `not_reading` if you have no key and fall 100,000 lines behind, or 2,000 when memory is short |
+| `error` | `unknown_command`, `missing_argument`, `bad_argument` (with the first bad `word`, counting from 1), `line_too_long` (over 64 KiB), `too_many_programs` (16 waiting or running for a student), `queue_full` (256 programs, or no memory), `store_full`, `no_such_program`, `not_yours` or `not_ended` |
+| `aborted` | `requested`, or `not_reading` if you have no key and fall 100,000 steps behind, or 2,000 when memory is short |
 | `bye` | `expected_hello`, `replaced`, `timed_out`, `server_full` or `shutting_down`. The connection then closes |
 
 The cell is a dummy cell: 1 kΩ in series with 99 kΩ and 100 µF in parallel.
+
+## Reading slowly
+
+- Your commands take effect whether or not you're reading, with a key or without, and their replies
+  come in order. They only wait once **100,000 lines of replies** are unsent, or **300** when memory is
+  short, and go on when you read. Steps don't count toward that, and each entry of a listing does.
+- Once unread lines have filled your connection, you're disconnected after **ten minutes** without any
+  sign of reading. Without a key, the steps that you hadn't been sent are lost.
+- **100 steps a second is a safe pace.** Your system only shows that you're reading each time you've
+  emptied about a sixteenth of its receive buffer. That buffer grows when you read fast, and this pace
+  allows for one of 32 MB. 20 steps a second is safe if you read that slowly from the start.
+- Without a key, a program that gets too far ahead of you is aborted as `not_reading`, at any pace.
+  You still get every step that it measured.
 
 ## Leaving and collecting
 
@@ -130,6 +151,8 @@ Ann disconnects here, with three steps saved. When she comes back, she's sent no
 - After a drop, fetch with the number of whole `step` lines that you have. Fetching a program that's
   already being sent starts over from the new reply. `started` only comes if the program starts after
   the fetch.
+- **Don't resume a fetch across a restart of the server.** Program numbers start from 1 again, so you
+  could join the steps of two different experiments.
 - Your commands take effect during a fetch, but their replies follow the steps already measured.
 - Results are dropped a week after their program ends, and never sooner to make room. A restart loses
   everything.
@@ -170,7 +193,7 @@ The cell:
 - A running program's steps are applied once each and in order, and each is measured once, with its
   own dwell time, before the next. The controller reports it `finished` only after the last.
 - A program is cut short only if its owner aborts it, if an owner without a key leaves or falls too
-  far behind, or if the server is stopping. Once an owner without a key is 2,000 lines behind, memory
+  far behind, or if the server is stopping. Once an owner without a key is 2,000 steps behind, memory
   is checked before each step.
 - The cell is connected for one program at a time, is given codes only while it's connected, and is
   released before it's connected again, whether the program finished or was aborted.
@@ -184,8 +207,10 @@ The queue, and who is told what:
   they have one, and nobody else's. A connection sends commands to the controller only as the student
   that it said hello as.
 - Once the server has read a valid `abort` or `queue`, on a line of up to 1 KiB, it never turns it
-  away for lack of memory. That there's enough left to answer it is only tested. **If you aren't
-  reading what you're sent, the server may not read your `abort`,** and your program runs on meanwhile.
+  away for lack of memory. That there's enough left to answer it is only tested, and so is that the
+  server reads it while you aren't reading.
+- When a command can't be read and gets `bad_argument`, the word that's named is bad or one too many,
+  and every argument before it is good.
 - Each measurement goes into one outbox at most: that of its owner's connection, if that connection
   sent or fetched the program. It goes in once, in order and as it was measured.
 - An outbox keeps its lines in order, a connection is sent only its own, and a new one's starts empty.
@@ -228,18 +253,18 @@ Arithmetic that isn't proved to fit is checked at run time.
 - Reading a potential with a nonzero digit past the sixth decimal: its first six, and whether the rest
   come to under, just or over half of the sixth. Whole replies are compared with exact arithmetic,
   for up to 1,100 decimals.
-- Which word a `bad_argument` names, and which of two potentials an `off_height` suggests when they're
-  equally near both the vertex and 0 mV.
+- Which words count as bad, that `missing_argument` comes first, and which of two potentials an
+  `off_height` suggests when they're equally near both the vertex and 0 mV.
 - That steps keep to their dwell times on the clock, that the next program then starts, and the
   simulated currents themselves. The clock is only good to about 1 ms, and after the server has been
   held up, steps are shortened by up to 100 ms in all.
 - That the checks for memory leave enough of it, so that nobody loses their connection to a large
-  program or to someone else's backlog. REVIEWS.md has a case in which students do lose theirs.
+  program, a backlog or an unfinished line, even with every place taken.
 - The listing in `results`, counting the room for kept programs, and which error comes first. That
   results are dropped soon after their week, and that their memory is really set aside and given back.
 - That a replaced connection is told and closed, that a fetch doesn't hold up the cell, and that
-  commands take effect during one. No key is in the log, and the compiler refuses code that would print
-  one once it has been read.
+  commands take effect while a connection is full. No key is in the log, and the compiler refuses code
+  that would print one once it has been read.
 - That nothing another student is told depends on a pulse train's levels.
 - That a connection without a key gives up its programs when it ends, and the handling of slow readers,
   a full server (where a silent connection gives way to a newcomer), shutdown and the log. The values
@@ -247,4 +272,6 @@ Arithmetic that isn't proved to fit is checked at run time.
 - All that five students are told, two of them with keys, is compared with a plain model. Students who
   submit, abort and leave at once are tested in simulation. The scripts in test/ run the fastest sweep,
   a full queue of the largest programs, a long sweep through dropped connections, and servers that are
-  short of memory or connections through the built program.
+  short of memory or connections through the built program. The one in slow/ runs the ten-minute limit
+  and a reader of 20 lines a second. The pace for a large receive buffer was only measured by hand, on
+  Linux.
