@@ -23,7 +23,6 @@ pub fn Chunked.first(self) -> read T? {
   chunk = try @chunks.first()
   spec all = @chunks.map(each => each)
   prove identical(all, [chunk] + all[1..])
-  proof flat_map_join([chunk], all[1..], each => each.map(item => item))
   chunk.first()
 }
 
