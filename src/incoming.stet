@@ -63,7 +63,9 @@ pub fn LineReader.next(
     return @take_buffered(edit connection)
   }
 
-  // While the listener has the line, it can give a very slow sender's place to a newcomer.
+  // While the listener has the line, it can give a very slow sender's place to a newcomer. It ends
+  // such waits for memory if that's half full and nearly every place is in one, but the room that's
+  // left for so many students keeps it under half.
   line = connection.read_line_or(max_line_size, key, should_stop) catch :too_long {
     return @take_buffered(edit connection)
   }
