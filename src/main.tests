@@ -1,9 +1,10 @@
 // These tests run the real main on a simulated network and clock.
-import net
 import runtime
 import tasks
-import server/scenarios {
-  checkpoint, close, run_command, send_sigterm, wait, write_bytes, write_bytes_until,
+import server/scenarios { checkpoint, close, run_command, send_sigterm, wait, write_bytes }
+import ./scenes/helpers {
+  Socket, ann_key, expect_full_range_steps, hello, join, reconnect, run_large_sweep, send,
+  send_until, send_without_reading, small_staircase, whole_steps, without_steps,
 }
 
 with scenarios
@@ -12,46 +13,10 @@ fn with_server(options: [Str] = [], scenario: fn()) {
   scenarios.run(main, settings: ["--listen", "127.0.0.1:8090"] + options, scenario)
 }
 
-// Sends text on the student's connection, which stays open, and returns what arrives in reply.
-fn send(student: Str, text: Str) -> Text { write_bytes(student, text, 1s).bytes().utf8_lossy() }
-
-// Like `send`, but goes on reading until a line that contains `ending` has arrived.
-fn send_until(student: Str, text: Str, ending: Str) -> Text {
-  write_bytes_until(student, text, 1m, reply => reply.bytes().contains(ending)).bytes().utf8_lossy()
-}
-
-fn join(student: Str) {
-  expect send(student, "hello {student}\n").starts_with("welcome ")
-}
-
-// Ann's connection, for tests that depend on just how much she reads. The helpers above go on
-// reading for as long as the server refills the connection.
-type Script { socket: net.Conn, told: Text = "" }
-
-fn Script.join(has_key: Bool) -> Script {
-  var script = Script { socket: net.connect("127.0.0.1", 8090) catch e { panic("{e}") } }
-  script.write(if has_key { "hello ann tulip-42x\n" } else { "hello ann\n" })
-  script.read_until("welcome ")
-  script
-}
-
-fn Script.write(self, text: Str) { expect Net.write(@socket, text) is :sent }
-
-// Reads no more than the connection holds.
-fn Script.read_some(edit self) {
-  var received = List<u8>()
-  expect tasks.limit_waits(1m, () => Net.read(@socket, edit received, 64 << 10)) is :ok(_)
-  @told.add(received.utf8_lossy())
-}
-
-// Reads until the last line is whole, and contains `ending`.
-fn Script.read_until(edit self, ending: Str) {
-  while not (@told.ends_with("\n") and @told.last_bytes(300).contains(ending)) { @read_some() }
-}
-
 test "a student is welcomed with the cell's limits" {
+  line = each("hello ann\r\n", hello("ann", ann_key))
   with_server(() => {
-    expect send("ann", "hello ann\r\n") == "welcome name=ann compliance=2000 step=0.5 bits=16\n"
+    expect send("ann", line) == "welcome name=ann compliance=2000 step=0.5 bits=16\n"
   })
 }
 
@@ -136,8 +101,8 @@ test "nothing that another student is told depends on a program's potentials" {
   with_server(() => {
     join("ann")
     _ = send("ann", "pulses {levels}\n")
-    told = send_until("bo", "hello ann\nqueue\nabort 1\npulses 0.2:1\npulses 100:99\n", "finished")
-    expect told == """
+    probes = "queue\nabort 1\npulses 0.2:1\npulses 100:99\n"
+    expect send_until("bo", hello("ann") + probes, "finished") == """
       welcome name=ann compliance=2000 step=0.5 bits=16
       queue size=1
       entry place=0 program=1 owner=ann yours=false duration=10000
@@ -155,10 +120,9 @@ test "nothing that another student is told depends on a program's potentials" {
 test "a student who reconnects gets nothing from the connection before" {
   with_server(() => {
     join("ann")
-    _ = write_bytes("ann", "sweep 100 0 2000\npulses 5:1\n", 100ms)
+    _ = send("ann", "sweep 100 0 2000\npulses 5:1\n", 100ms)
     wait(1s)
-    close("ann")
-    expect send("ann", "hello ann\n") == "welcome name=ann compliance=2000 step=0.5 bits=16\n"
+    reconnect("ann")
     wait(1m)
     expect send("ann", "queue\n") == "queue size=0\n"
   })
@@ -266,16 +230,6 @@ test "a long rate or width, or a number that's too large, is an error ahead of a
     expect send("ann", "pulses 1e30:1\n") == "error reason=bad_argument word=2\n"
   })
 }
-
-const small_staircase = """
-  step program=1 segment=1 time=50 code=32768 potential=0 current=0
-  step program=1 segment=1 time=100 code=32778 potential=5 current=3.037202
-  step program=1 segment=1 time=150 code=32788 potential=10 current=4.889904
-  step program=1 segment=2 time=200 code=32778 potential=5 current=-0.046614
-  step program=1 segment=2 time=250 code=32768 potential=0 current=-3.045506
-  finished program=1
-
-  """
 
 test "a sweep moves by the height that it's given" {
   with_server(() => {
@@ -461,7 +415,7 @@ test "nobody else can abort a program, even under its owner's name" {
   with_server(() => {
     join("ann")
     _ = send("ann", "pulses 0:5000\n")
-    _ = send("impostor", "hello ann\n")
+    join("ann", on: "impostor")
     expect send("impostor", "abort 1\n") == "error reason=not_yours\n"
     close("impostor")
     expect send_until("ann", "", "finished").ends_with("finished program=1\n")
@@ -519,7 +473,7 @@ test "students who submit at once each get a place of their own" {
 test "a student who has fallen behind can abort, and misses no step before that" {
   with_server(() => {
     join("ann")
-    var told = write_bytes("ann", "sweep 1000 -2000 2000\n", 100ms).bytes().utf8_lossy()
+    var told = send("ann", "sweep 1000 -2000 2000\n", 100ms)
     wait(2s)
     told.add(send_until("ann", "abort 1\n", "aborted"))
     expect told.ends_with("aborted program=1 reason=requested\n")
@@ -528,13 +482,6 @@ test "a student who has fallen behind can abort, and misses no step before that"
     expect steps.size > 4000
     for i, line in steps { expect line.contains(" code={28768 + i} ") }
   })
-}
-
-// Expects that these are the first steps of a sweep that goes back and forth from -2000 to 2000 mV.
-fn expect_full_range_steps(steps: [Text]) {
-  for i, line in steps {
-    expect line.contains(" code={36_768 - (i % 16_000 - 8000).abs()} ")
-  }
 }
 
 test "an abort frees the cell though its owner has no key and has stopped reading" {
@@ -552,7 +499,7 @@ test "an abort frees the cell though its owner has no key and has stopped readin
     ),
   )
   with_server(() => {
-    var ann = Script.join(has_key: false)
+    var ann = Socket.join("ann")
     join("bob")
     ann.write("sweep 500{" -2000 2000".repeat(20)}\n")
     ann.read_some()
@@ -582,20 +529,16 @@ test "an abort frees the cell though its owner has no key and has stopped readin
   })
 }
 
-fn without_steps(told: Str) -> Text {
-  told.lines().filter(line => not line.starts_with("step ")).map(line => "{line}\n").join("")
-}
-
 test "a student who reads nothing for ten minutes is disconnected, and gives up the cell" {
   with_server(() => {
     join("ann")
     join("bo")
-    _ = write_bytes("ann", "sweep 100{" -2000 2000".repeat(2)}\npulses 0:3600000\n", 1ms)
+    _ = send("ann", "sweep 100{" -2000 2000".repeat(2)}\npulses 0:3600000\n", 1ms)
     since = checkpoint()
     expect send("bo", "pulses 0:1\n") == "queued program=3 place=2 steps=1 duration=1\n"
 
     // It takes a few seconds to fill Ann's connection, and her pulse would last for an hour.
-    _ = write_bytes_until("bo", "", 11m, reply => reply.bytes().contains("finished program=3"))
+    _ = send_until("bo", "", "finished program=3", 11m)
     expect 600_000 <= checkpoint().at - since.at < 615_000
     expect since.was_logged(`aborted student="ann" program=2 reason="disconnected"`)
   })
@@ -607,9 +550,9 @@ const fast_sweep = "sweep 5000" + " -2000 2000".repeat(5) + "\n"
 // A slow reader looks like this too, since their system only reports progress in large steps.
 test "a student who reads nothing for nine minutes gets every step" {
   set_time_limit(120s)
-  has_key = each(false, true)
+  key: Str? = each(none, ann_key)
   with_server(() => {
-    if has_key { join_as_ann() } else { join("ann") }
+    join("ann", key)
     var told = send_without_reading("ann", fast_sweep)
     wait(9m)
     told.add(send_until("ann", "", "finished"))
@@ -632,7 +575,7 @@ test "a student misses nothing, if each sign of reading is within ten minutes of
 ) {
   set_time_limit(120s)
   with_server(() => {
-    var ann = Script.join(has_key)
+    var ann = Socket.join("ann", if has_key { ann_key } else { none })
     ann.write("sweep 1000 -1000 1000\n")
     wait(4100ms)
     runtime.simulate_memory_shortage(is_memory_short)
@@ -773,22 +716,11 @@ test "a shutdown aborts every program at once, and tells the students" {
   })
 }
 
-// Connects as the Ann whose key is tulip-42x.
-fn join_as_ann(connection: Str = "ann") {
-  expect send(connection, "hello ann tulip-42x\n")
-    == "welcome name=ann compliance=2000 step=0.5 bits=16\n"
-}
-
-fn reconnect_as_ann() {
-  close("ann")
-  join_as_ann()
-}
-
 test "a student's second connection replaces the first, and gets none of its lines" {
   with_server(() => {
-    join_as_ann("first")
+    join("ann", ann_key, on: "first")
     _ = send("first", "pulses 0:5000\n")
-    join_as_ann("second")
+    join("ann", ann_key, on: "second")
     goodbye = write_bytes("first", "", 1s)
     expect goodbye.bytes() == "bye reason=replaced\n" and goodbye.is_closed()
     expect send("second", "queue\n").starts_with("queue size=1\n")
@@ -797,15 +729,19 @@ test "a student's second connection replaces the first, and gets none of its lin
   })
 }
 
+// Students who have all but one part of Ann's name and key.
+const near_anns: List<(Text, Text?)> = [("ann", "tulip-42y"), ("bob", ann_key), ("ann", none)]
+
 test "a program that's sent with a key holds its place, and stays its owner's" {
   with_server(() => {
-    join_as_ann()
+    join("ann", ann_key)
     _ = send("ann", "pulses 0:3600000\n".repeat(16))
-    reconnect_as_ann()
+    reconnect("ann", ann_key)
     expect send("ann", "pulses 0:3600000\n") == "error reason=too_many_programs\n"
     expect send("ann", "queue\n").count(" yours=true ") == 16
 
-    _ = send("other", each("hello ann tulip-42y\n", "hello bob tulip-42x\n", "hello ann\n"))
+    (name, key) = each(near_anns)
+    join(name, key, on: "other")
     expect send("other", "queue\n").count(" yours=false ") == 16
     expect send("other", "abort 1\n") == "error reason=not_yours\n"
     expect send("ann", "abort 1\n") == "aborted program=1 reason=requested\n"
@@ -814,12 +750,12 @@ test "a program that's sent with a key holds its place, and stays its owner's" {
 
 test "a student's results list their kept programs, and nobody else's" {
   with_server(() => {
-    join_as_ann()
+    join("ann", ann_key)
     join("bo")
     expect send("ann", "results\n") == "results size=0\n"
     _ = send("ann", "sweep 100 0 1\npulses 0:1 0:3600000\npulses 0:1\npulses 0:1\n")
     _ = send("bo", "pulses 0:1\n")
-    reconnect_as_ann()
+    reconnect("ann", ann_key)
     expect send("ann", "abort 3\nresults\n") == """
       aborted program=3 reason=requested
       results size=4
@@ -835,9 +771,9 @@ test "a student's results list their kept programs, and nobody else's" {
 
 test "a kept program runs on, and its lines wait, while memory is short and its owner isn't reading" {
   with_server(() => {
-    join_as_ann()
+    join("ann", ann_key)
     join("bo")
-    var told = write_bytes("ann", "sweep 1000 -2000 2000\n", 100ms).bytes().utf8_lossy()
+    var told = send("ann", "sweep 1000 -2000 2000\n", 100ms)
     runtime.simulate_memory_shortage(true)
     wait(10s)
     told.add(send_until("ann", "", "finished"))
@@ -850,13 +786,12 @@ test "a kept program runs on, and its lines wait, while memory is short and its 
 
 test "a student can leave, and fetch the steps that they haven't got" {
   with_server(() => {
-    join_as_ann()
-    expect write_bytes_until("ann", "sweep 100 0 1\n", 1s, _ => true)
-      .bytes()
+    join("ann", ann_key)
+    expect send_until("ann", "sweep 100 0 1\n", "queued", 1s)
       .starts_with("queued program=1 place=0 steps=5 duration=25\n")
     close("ann")
     wait(1s)
-    join_as_ann()
+    join("ann", ann_key)
     expect send("ann", "results\nfetch 1 3\nfetch 1 5\nfetch 1 6\nabort 1\n") == """
       results size=1
       result program=1 state=finished measured=5 steps=5
@@ -877,14 +812,14 @@ test "a kept program can be fetched before it starts" {
   with_server(() => {
     join("bob")
     join("cy")
-    join_as_ann()
+    join("ann", ann_key)
     _ = send("bob", "pulses 0:3600000\n")
     expect send("ann", "pulses 250:100 0:100\n").starts_with("queued program=2 ")
     close("ann")
     expect send("cy", "pulses 1:1\nabort 2\n")
       == "queued program=3 place=2 steps=1 duration=1\nerror reason=not_yours\n"
 
-    join_as_ann()
+    join("ann", ann_key)
     expect send("ann", "queue\n")
       .contains("entry place=1 program=2 owner=ann yours=true duration=200\n")
     expect send("ann", "forget 2\n") == "error reason=not_ended\n"
@@ -903,9 +838,9 @@ test "a kept program can be fetched before it starts" {
 
 test "a program that's aborted while it's being fetched ends once, after its last step" {
   with_server(() => {
-    join_as_ann("first")
+    join("ann", ann_key, on: "first")
     _ = send_until("first", "pulses 500:10 0:3600000\n", "step ")
-    join_as_ann()
+    join("ann", ann_key)
     expect send("first", "") == "bye reason=replaced\n"
     expect send("ann", "results\nfetch 1\nabort 1\nresults\nfetch 1 1\n") == """
       results size=1
@@ -924,7 +859,7 @@ test "a program that's aborted while it's being fetched ends once, after its las
 
 test "fetching a program that's being sent starts over, and its later steps come once" {
   with_server(() => {
-    join_as_ann()
+    join("ann", ann_key)
     _ = send_until("ann", "pulses 0:10 0:5000\n", "step ")
     expect send_until("ann", "fetch 1\n", "finished") == """
       fetching program=1 after=0
@@ -939,15 +874,15 @@ test "fetching a program that's being sent starts over, and its later steps come
 test "only someone with the same name and key can see or forget results, and no key is logged" {
   with_server(() => {
     since = checkpoint()
-    join_as_ann()
+    join("ann", ann_key)
     _ = send_until("ann", "sweep 100 0 1\n", "finished")
-    for i, who in ["ann tulip-42y", "bob tulip-42x", "ann"] {
-      expect send("other-{i}", "hello {who}\n").starts_with("welcome ")
+    for i, (name, key) in near_anns {
+      join(name, key, on: "other-{i}")
       expect send("other-{i}", "results\nfetch 1\nfetch 1 6\nforget 1\n")
         == "results size=0\n" + "error reason=no_such_program\n".repeat(3)
     }
 
-    expect send("short", "hello ann tulip-4\n") == "bye reason=expected_hello\n"
+    expect send("short", hello("ann", "tulip-4")) == "bye reason=expected_hello\n"
     expect send("ann", "forget 1\nfetch 1\nforget 1\n")
       == "forgotten program=1\n" + "error reason=no_such_program\n".repeat(2)
     expect since.was_logged(`dropped student="ann" program=1 reason="forgotten"`)
@@ -957,26 +892,10 @@ test "only someone with the same name and key can see or forget results, and no 
 
 test "forgetting a program doesn't cut its fetch short" {
   with_server(() => {
-    join_as_ann()
-    live = send_until("ann", "sweep 1000 -1000 1000\n", "finished")
-    (_, steps) = live.cut_text("started program=1\n")
+    lines = run_large_sweep()
     expect send_until("ann", "fetch 1\nforget 1\nresults\n", "results")
-      == "fetching program=1 after=0\n{steps else ""}forgotten program=1\nresults size=0\n"
+      == "fetching program=1 after=0\n{lines}forgotten program=1\nresults size=0\n"
   })
-}
-
-// Has Ann run a sweep whose 8,001 steps are far more than a connection holds, and returns them with
-// its last line.
-fn run_large_sweep() -> Text {
-  join_as_ann()
-  (_, lines) =
-    send_until("ann", "sweep 1000 -1000 1000\n", "finished").cut_text("started program=1\n")
-  lines else panic("it didn't start")
-}
-
-// Sends text, and reads only the first of what comes back.
-fn send_without_reading(student: Str, text: Str) -> Text {
-  write_bytes(student, text, 0s).bytes().utf8_lossy()
 }
 
 test "commands take effect while a fetch has filled the connection" {
@@ -1035,7 +954,7 @@ test "commands take effect and are answered in order, however many steps are unr
 ) {
   set_time_limit(120s)
   with_server(() => {
-    var ann = Script.join(has_key)
+    var ann = Socket.join("ann", if has_key { ann_key } else { none })
     join("bo")
     ann.write("sweep 1000 -500 500\npulses 0:3600000\n")
     wait(3s)
@@ -1093,7 +1012,7 @@ test "a student with a key who reads nothing for ten minutes is disconnected, an
     _ = send_without_reading("ann", "fetch 1\n")
     wait(605s)
     expect not send("ann", "").contains("finished")
-    reconnect_as_ann()
+    reconnect("ann", ann_key)
     expect send_until("ann", "fetch 1\n", "finished") == told
   })
 }
@@ -1103,7 +1022,7 @@ test "a connection that's replaced in the middle of a fetch is told so on a line
     lines = run_large_sweep()
     var told = send_without_reading("ann", "fetch 1\n")
     wait(1s)
-    join_as_ann("second")
+    join("ann", ann_key, on: "second")
     told.add(send_without_reading("ann", "forget 1\n"))
     wait(1s)
     expect send_until("second", "fetch 1\n", "finished") == "fetching program=1 after=0\n{lines}"
@@ -1120,7 +1039,7 @@ test "a connection that's replaced while it's full has a minute to read its good
     _ = run_large_sweep()
     _ = send_without_reading("ann", "fetch 1\n")
     wait(time_before)
-    join_as_ann("second")
+    join("ann", ann_key, on: "second")
     wait(time_after)
     expect send("ann", "").ends_with("\nbye reason=replaced\n") == is_told
   })
@@ -1128,7 +1047,7 @@ test "a connection that's replaced while it's full has a minute to read its good
 
 test "a kept program counts in full until it's dropped, or by its measured steps once aborted" {
   with_server(["--keep-steps", "10"], () => {
-    join_as_ann()
+    join("ann", ann_key)
     join("bob")
     since = checkpoint()
     _ = send_until("ann", "sweep 100 0 1\n", "finished")
@@ -1150,16 +1069,17 @@ test "a kept program counts in full until it's dropped, or by its measured steps
 }
 
 test "a kept sweep with a height takes room for its own steps, and only its key fetches it" {
-  hello = "hello ann {"k".repeat(63)}"
+  key = "k".repeat(64)
   with_server(["--keep-steps", "10"], () => {
-    expect send("ann", "{hello}k\nsweep 100 0 10\n").ends_with("\nerror reason=store_full\n")
-    expect write_bytes_until("ann", "sweep 100:5 0 10\n", 1s, _ => true)
-      .bytes()
+    join("ann", key)
+    expect send("ann", "sweep 100 0 10\n") == "error reason=store_full\n"
+    expect send_until("ann", "sweep 100:5 0 10\n", "queued", 1s)
       .starts_with("queued program=1 place=0 steps=5 duration=250\n")
     close("ann")
     wait(1s)
-    expect send("other", "{hello}K\nfetch 1\n").ends_with("\nerror reason=no_such_program\n")
-    expect send("ann", "{hello}k\n").starts_with("welcome ")
+    join("ann", "{key[..63]}K", on: "other")
+    expect send("other", "fetch 1\n") == "error reason=no_such_program\n"
+    join("ann", key)
     expect send("ann", "fetch 1 3\n").lines()
       == ["fetching program=1 after=3"] + small_staircase.lines()[3..]
   })
@@ -1167,8 +1087,9 @@ test "a kept sweep with a height takes room for its own steps, and only its key 
 
 test "there's room for 5,000,000 steps, unless the operator says otherwise" {
   with_server(() => {
-    join_as_ann()
-    _ = send("bob", "hello bob\npulses 0:3600000\n")
+    join("ann", ann_key)
+    join("bob")
+    _ = send("bob", "pulses 0:3600000\n")
     expect send("ann", "sweep 100{" -1000 1000".repeat(625)}\n") == "error reason=store_full\n"
     expect send("ann", "sweep 100{" -1000 1000".repeat(624)} -1000 999.5\n")
       .starts_with("queued program=2 place=1 steps=4999999 ")
@@ -1179,8 +1100,9 @@ test "there's room for 5,000,000 steps, unless the operator says otherwise" {
 
 test "1,000 programs are kept, whoever's they are, and none is dropped to make room" {
   with_server(() => {
-    join_as_ann()
-    _ = send("other", "hello bo daisy-7-7\npulses 0:3600000\n")
+    join("ann", ann_key)
+    join("bo", "daisy-7-7")
+    _ = send("bo", "pulses 0:3600000\n")
     for id in 2..=1000 {
       expect send("ann", "pulses 0:1\nabort {id}\n").starts_with("queued program={id} ")
     }
@@ -1194,16 +1116,18 @@ test "1,000 programs are kept, whoever's they are, and none is dropped to make r
 
 test "a quota on the queue, or a lack of memory, comes ahead of store_full" {
   with_server(["--keep-steps", "16"], () => {
-    join_as_ann()
+    join("ann", ann_key)
     expect send("ann", "pulses 0:3600000\n".repeat(17)).ends_with("=too_many_programs\n")
-    expect send("bo", "hello bo daisy-7-7\npulses 0:1\n").ends_with("=store_full\n")
+    join("bo", "daisy-7-7")
+    expect send("bo", "pulses 0:1\n") == "error reason=store_full\n"
 
     runtime.simulate_memory_shortage(true)
     expect send("bo", "pulses 0:1\n") == "error reason=queue_full\n"
     runtime.simulate_memory_shortage(false)
 
     for i in 0..15 {
-      _ = send("guest-{i}", "hello guest\n" + "pulses 0:1\n".repeat(16))
+      join("guest-{i}")
+      _ = send("guest-{i}", "pulses 0:1\n".repeat(16))
     }
 
     expect send("bo", "pulses 0:1\n") == "error reason=queue_full\n"
@@ -1222,30 +1146,30 @@ fn finished_results(first: Int, last: Int) -> Text {
 
 test "results are dropped a week after their program ends" {
   with_server(() => {
-    join_as_ann()
+    join("ann", ann_key)
     since = checkpoint()
     _ = send("ann", "pulses 0:3600000\n".repeat(16))
-    reconnect_as_ann()
+    reconnect("ann", ann_key)
     expect send("ann", "pulses 0:3600000\n") == "error reason=too_many_programs\n"
     close("ann")
 
     // The clock moves in jumps, which have to be short for the first program to end on time.
     wait(2h, jumps: 1000)
     wait(7 * 24h - 90m)
-    join_as_ann()
+    join("ann", ann_key)
     expect send("ann", "results\n") == finished_results(1, 16)
     close("ann")
 
     wait(1h)
     expect since.was_logged(`dropped student="ann" program=1 reason="expired"`)
-    join_as_ann()
+    join("ann", ann_key)
     expect send("ann", "results\n") == finished_results(2, 16)
   })
 }
 
 test "an aborted program's week starts at its abort, and ends even during a long step" {
   with_server(() => {
-    join_as_ann()
+    join("ann", ann_key)
     _ = send("ann", "pulses 0:3600000\npulses 0:604800000\npulses 0:1\nabort 3\n")
     wait(7 * 24h - 1m)
     expect send("ann", "results\n").contains("result program=3 state=aborted ")
@@ -1256,7 +1180,7 @@ test "an aborted program's week starts at its abort, and ends even during a long
 
 test "a shutdown aborts kept programs too, whether or not their owner is connected" {
   with_server(() => {
-    join_as_ann()
+    join("ann", ann_key)
     _ = send("ann", "pulses 0:3600000\npulses 0:1\n")
     is_connected = each(true, false)
     if not is_connected { close("ann") }
@@ -1278,10 +1202,8 @@ type StayMs = Int where 0 <= it <= 900
 data Visit { stay_ms: StayMs, away_ms: StayMs, is_closed: Bool }
 type Visits = List<Visit> where it.size <= 6
 
-fn whole_steps(told: Str) -> List<Text> {
-  lines = told.split('\n').list()
-  lines[..lines.size - 1].filter(line => line.starts_with("step ")).map(line => Text(line))
-}
+// It doesn't wait for `welcome`, so a visit can end before even that has come.
+fn resume_after(steps: [Text]) -> Text { hello("ann", ann_key) + "fetch 1 {steps.size}\n" }
 
 test "a student gets each step once and in order, however often their connection drops" (
   visits: Visits,
@@ -1290,32 +1212,31 @@ test "a student gets each step once and in order, however often their connection
   set_time_limit(120s)
   sweep = "sweep 250 -200 200\n"
   with_server(() => {
-    join_as_ann("ann-0")
-    var steps = whole_steps(write_bytes("ann-0", sweep, 10ms).bytes().utf8_lossy())
+    join("ann", ann_key, on: "ann-0")
+    var steps = whole_steps(send("ann-0", sweep, 10ms))
     runtime.simulate_memory_shortage(is_memory_short)
     for i, visit in visits {
       if visit.is_closed { close("ann-{i}") }
       wait(1ms * visit.away_ms)
-      request = "hello ann tulip-42x\nfetch 1 {steps.size}\n"
-      steps += whole_steps(
-        write_bytes("ann-{i + 1}", request, 1ms * visit.stay_ms).bytes().utf8_lossy()
-      )
+      steps += whole_steps(send("ann-{i + 1}", resume_after(steps), 1ms * visit.stay_ms))
     }
 
-    rest = send_until("last", "hello ann tulip-42x\nfetch 1 {steps.size}\n", "finished")
+    rest = send_until("last", resume_after(steps), "finished")
     expect rest.ends_with("finished program=1\n")
     steps += whole_steps(rest)
 
     runtime.simulate_memory_shortage(false)
-    live = send_until("bob", "hello bob\n{sweep}", "finished").replace("program=2", "program=1")
+    join("bob")
+    live = send_until("bob", sweep, "finished").replace("program=2", "program=1")
     expect steps.size == 1601 and steps == whole_steps(live)
   })
 }
 
 test "of a student's connections that come at once, one stays, and none's program is lost" {
   with_server(() => {
-    _ = send("bob", "hello bob\npulses 0:3600000\n")
-    request = "hello ann tulip-42x\npulses 0:1\n"
+    join("bob")
+    _ = send("bob", "pulses 0:3600000\n")
+    request = hello("ann", ann_key) + "pulses 0:1\n"
     first = simulate(only: [], () => tasks.map_index(3, i => send("ann-{i}", request)))
     told = List.filled_by(3, i => first[i] + send("ann-{i}", ""))
     expect told.count(text => text.ends_with("bye reason=replaced\n")) == 2
