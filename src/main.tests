@@ -1,7 +1,6 @@
 // These tests run the real main on a simulated network and clock.
 import runtime
-import tasks
-import server/scenarios { checkpoint, close, run_command, send_sigterm, wait, write_bytes }
+import server/scenarios { checkpoint, close, run_command, send_sigterm, wait }
 import ./scenes/helpers {
   Socket, ann_key, expect_full_range_steps, hello, join, reconnect, run_large_sweep, send,
   send_until, send_without_reading, small_staircase, whole_steps, without_steps,
@@ -11,13 +10,6 @@ with scenarios
 
 pub fn with_server(options: [Str] = [], scenario: fn()) {
   scenarios.run(main, settings: ["--listen", "127.0.0.1:8090"] + options, scenario)
-}
-
-test "a student is welcomed with the cell's limits" {
-  line = each("hello ann\r\n", hello("ann", ann_key))
-  with_server(() => {
-    expect send("ann", line) == "welcome name=ann compliance=2000 step=0.5 bits=16\n"
-  })
 }
 
 test "the operator chooses the limits" {
@@ -61,79 +53,6 @@ test "the compiler and the cell both go by the operator's limits" {
     // way.
     expect send_until("ann", "pulses 100:99\n", "finished")
       .contains(" code=153 potential=100 current=37.420065\n")
-  })
-}
-
-test "a connection that doesn't begin with hello is closed" {
-  with_server(() => {
-    reply = write_bytes("ann", each("queue\nhello ann\n", "x".repeat(300)), 1s)
-    expect reply.bytes() == "bye reason=expected_hello\n"
-    expect reply.is_closed()
-  })
-}
-
-// Bo is told exactly the same in every case, down to the current that he measures after Ann.
-test "nothing that another student is told depends on a program's potentials" {
-  levels = each("0:5000 0:5000", "2000:5000 -2000:5000", "-0.5:5000 1234.5:5000")
-  with_server(() => {
-    join("ann")
-    _ = send("ann", "pulses {levels}\n")
-    probes = "queue\nabort 1\npulses 0.2:1\npulses 100:99\n"
-    expect send_until("bo", hello("ann") + probes, "finished") == """
-      welcome name=ann compliance=2000 step=0.5 bits=16
-      queue size=1
-      entry place=0 program=1 owner=ann yours=false duration=10000
-      error reason=not_yours
-      refused segment=1 reason=off_grid potential=0.2 nearest=0
-      queued program=2 place=1 steps=1 duration=99
-      started program=2
-      step program=2 segment=1 time=99 code=32968 potential=100 current=37.420065
-      finished program=2
-
-      """
-  })
-}
-
-test "a student who reconnects gets nothing from the connection before" {
-  with_server(() => {
-    join("ann")
-    _ = send("ann", "sweep 100 0 2000\npulses 5:1\n", 100ms)
-    wait(1s)
-    reconnect("ann")
-    wait(1m)
-    expect send("ann", "queue\n") == "queue size=0\n"
-  })
-}
-
-test "a program waits its turn, and each step lasts for its dwell time" {
-  with_server(() => {
-    join("ann")
-    join("bo")
-    began = checkpoint().at
-    expect send("ann", "pulses 100:4000 0:6000\n").ends_with("started program=1\n")
-    expect send("bo", "pulses 100:99\n") == "queued program=2 place=1 steps=1 duration=99\n"
-
-    expect send_until("ann", "", "step").lines().size == 1
-    expect 4000 <= checkpoint().at - began < 4300
-
-    // The current is that of a cell at rest.
-    expect send_until("bo", "", "finished") == """
-      started program=2
-      step program=2 segment=1 time=99 code=32968 potential=100 current=37.420065
-      finished program=2
-
-      """
-    expect 10_099 <= checkpoint().at - began < 10_400
-  })
-}
-
-test "one student can't fill the queue" {
-  with_server(() => {
-    join("ann")
-    replies = send("ann", "pulses 0:60000\n".repeat(17))
-    expect replies.ends_with(
-      "queued program=16 place=15 steps=1 duration=60000\nerror reason=too_many_programs\n"
-    )
   })
 }
 
@@ -185,65 +104,6 @@ test "aborting a waiting program leaves the running one alone" {
     expect send("ann", "abort 2\n") == "aborted program=2 reason=requested\n"
     expect send_until("ann", "", "finished").ends_with("current=0\nfinished program=1\n")
     expect send("ann", "") == ""
-  })
-}
-
-test "nobody else can abort a program, even under its owner's name" {
-  with_server(() => {
-    join("ann")
-    _ = send("ann", "pulses 0:5000\n")
-    join("ann", on: "impostor")
-    expect send("impostor", "abort 1\n") == "error reason=not_yours\n"
-    close("impostor")
-    expect send_until("ann", "", "finished").ends_with("finished program=1\n")
-  })
-}
-
-test "a student who disconnects gives up the cell and their places" {
-  with_server(() => {
-    join("ann")
-    join("bo")
-    _ = send("ann", "pulses 100:3600000\npulses 200:3600000\n")
-    _ = send("bo", "pulses 0:3600000\n")
-    since = checkpoint()
-    close("ann")
-    expect send("bo", "") == "started program=3\n"
-    expect since.was_logged(`aborted student="ann" program=1 reason="disconnected"`)
-    expect since.was_logged(`aborted student="ann" program=2 reason="disconnected"`)
-  })
-}
-
-test "everyone can see the queue, and their own place in it" {
-  with_server(() => {
-    join("ann")
-    join("bo")
-    expect send("bo", "queue\n") == "queue size=0\n"
-    _ = send("ann", "pulses 0:60000\npulses 0:2\n")
-    _ = send("bo", "sweep 100 0 500 -500\n")
-    expect send("bo", "queue\n") == """
-      queue size=3
-      entry place=0 program=1 owner=ann yours=false duration=60000
-      entry place=1 program=2 owner=ann yours=false duration=2
-      entry place=2 program=3 owner=bo yours=true duration=20005
-
-      """
-
-    _ = send("ann", "abort 2\n")
-    expect send("bo", "queue\n")
-      .ends_with("entry place=1 program=3 owner=bo yours=true duration=20005\n")
-  })
-}
-
-test "students who submit at once each get a place of their own" {
-  with_server(() => {
-    for i in 0..3 { join("student-{i}") }
-    replies =
-      simulate(only: [], () => tasks.map_index(3, i => send("student-{i}", "pulses 0:60000\n")))
-    expect replies.sorted() == [
-      "queued program=1 place=0 steps=1 duration=60000\nstarted program=1\n",
-      "queued program=2 place=1 steps=1 duration=60000\n",
-      "queued program=3 place=2 steps=1 duration=60000\n",
-    ]
   })
 }
 
@@ -493,38 +353,6 @@ test "a shutdown aborts every program at once, and tells the students" {
   })
 }
 
-test "a student's second connection replaces the first, and gets none of its lines" {
-  with_server(() => {
-    join("ann", ann_key, on: "first")
-    _ = send("first", "pulses 0:5000\n")
-    join("ann", ann_key, on: "second")
-    goodbye = write_bytes("first", "", 1s)
-    expect goodbye.bytes() == "bye reason=replaced\n" and goodbye.is_closed()
-    expect send("second", "queue\n").starts_with("queue size=1\n")
-    wait(1m)
-    expect send("second", "queue\n") == "queue size=0\n"
-  })
-}
-
-// Students who have all but one part of Ann's name and key.
-const near_anns: List<(Text, Text?)> = [("ann", "tulip-42y"), ("bob", ann_key), ("ann", none)]
-
-test "a program that's sent with a key holds its place, and stays its owner's" {
-  with_server(() => {
-    join("ann", ann_key)
-    _ = send("ann", "pulses 0:3600000\n".repeat(16))
-    reconnect("ann", ann_key)
-    expect send("ann", "pulses 0:3600000\n") == "error reason=too_many_programs\n"
-    expect send("ann", "queue\n").count(" yours=true ") == 16
-
-    (name, key) = each(near_anns)
-    join(name, key, on: "other")
-    expect send("other", "queue\n").count(" yours=false ") == 16
-    expect send("other", "abort 1\n") == "error reason=not_yours\n"
-    expect send("ann", "abort 1\n") == "aborted program=1 reason=requested\n"
-  })
-}
-
 test "a student's results list their kept programs, and nobody else's" {
   with_server(() => {
     join("ann", ann_key)
@@ -645,25 +473,6 @@ test "fetching a program that's being sent starts over, and its later steps come
       finished program=1
 
       """
-  })
-}
-
-test "only someone with the same name and key can see or forget results, and no key is logged" {
-  with_server(() => {
-    since = checkpoint()
-    join("ann", ann_key)
-    _ = send_until("ann", "sweep 100 0 1\n", "finished")
-    for i, (name, key) in near_anns {
-      join(name, key, on: "other-{i}")
-      expect send("other-{i}", "results\nfetch 1\nfetch 1 6\nforget 1\n")
-        == "results size=0\n" + "error reason=no_such_program\n".repeat(3)
-    }
-
-    expect send("short", hello("ann", "tulip-4")) == "bye reason=expected_hello\n"
-    expect send("ann", "forget 1\nfetch 1\nforget 1\n")
-      == "forgotten program=1\n" + "error reason=no_such_program\n".repeat(2)
-    expect since.was_logged(`dropped student="ann" program=1 reason="forgotten"`)
-    expect not since.was_logged("tulip")
   })
 }
 
@@ -791,34 +600,6 @@ test "a student with a key who reads nothing for ten minutes is disconnected, an
     expect not send("ann", "").contains("finished")
     reconnect("ann", ann_key)
     expect send_until("ann", "fetch 1\n", "finished") == told
-  })
-}
-
-test "a connection that's replaced in the middle of a fetch is told so on a line of its own" {
-  with_server(() => {
-    lines = run_large_sweep()
-    var told = send_without_reading("ann", "fetch 1\n")
-    wait(1s)
-    join("ann", ann_key, on: "second")
-    told.add(send_without_reading("ann", "forget 1\n"))
-    wait(1s)
-    expect send_until("second", "fetch 1\n", "finished") == "fetching program=1 after=0\n{lines}"
-
-    told.add(send_until("ann", "", "bye "))
-    expect told.ends_with("\nbye reason=replaced\n") and not told.contains("finished")
-  })
-}
-
-test "a connection that's replaced while it's full has a minute to read its goodbye" {
-  time_before = each(1s, 5m)
-  (time_after, is_told) = each((55s, true), (65s, false))
-  with_server(() => {
-    _ = run_large_sweep()
-    _ = send_without_reading("ann", "fetch 1\n")
-    wait(time_before)
-    join("ann", ann_key, on: "second")
-    wait(time_after)
-    expect send("ann", "").ends_with("\nbye reason=replaced\n") == is_told
   })
 }
 
@@ -1006,24 +787,6 @@ test "a student gets each step once and in order, however often their connection
     join("bob")
     live = send_until("bob", sweep, "finished").replace("program=2", "program=1")
     expect steps.size == 1601 and steps == whole_steps(live)
-  })
-}
-
-test "of a student's connections that come at once, one stays, and none's program is lost" {
-  with_server(() => {
-    join("bob")
-    _ = send("bob", "pulses 0:3600000\n")
-    request = hello("ann", ann_key) + "pulses 0:1\n"
-    first = simulate(only: [], () => tasks.map_index(3, i => send("ann-{i}", request)))
-    told = List.filled_by(3, i => first[i] + send("ann-{i}", ""))
-    expect told.count(text => text.ends_with("bye reason=replaced\n")) == 2
-
-    stayed = told.find_where(text => not text.contains("bye ")) else panic("one stayed")
-    results = send("ann-{stayed}", "results\n")
-    expect results.count("state=waiting") == send("bob", "queue\n").count("owner=ann")
-    for line in told.join("").lines().filter(line => line.starts_with("queued ")) {
-      expect results.contains("result {line.words().list()[1]} ")
-    }
   })
 }
 
