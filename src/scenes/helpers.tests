@@ -6,6 +6,9 @@ import server/scenarios { close, write_bytes, write_bytes_until }
 
 pub const ann_key = "tulip-42x"
 
+// A pause in reading that's within the limit of ten minutes.
+pub type Seconds = Int where 0 <= it <= 590
+
 pub fn hello(name: Str, key: Str? = none) -> Text {
   if key is some(given) { "hello {name} {given}\n" } else { "hello {name}\n" }
 }
