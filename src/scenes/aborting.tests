@@ -179,3 +179,26 @@ test "commands wait once too many replies have piled up behind a fetch, and none
     expect send("bo", "") == "started program=3\n"
   })
 }
+
+// Each listing has 18 lines, so the abort comes behind 216,000.
+test "commands wait behind 100,000 lines of replies, and go on when those are read" {
+  set_time_limit(120s)
+  with_server(() => {
+    var ann = Socket.join("ann")
+    join("bob")
+    join("eve")
+    _ = ann.ask("pulses 0:3600000\n", "started")
+    _ = send("bob", "pulses 0:1\n")
+    _ = ann.ask("pulses 0:3600000\n".repeat(15), "queued program=17 ")
+    listing = ann.ask("queue\n", "entry place=16 ")
+    expect listing.starts_with("queue size=17\n") and listing.count("\nentry ") == 17
+
+    ann.write("queue\n".repeat(12_000) + "abort 1\n")
+    wait(5s)
+    expect send("eve", "queue\n").starts_with("queue size=17\n")
+
+    ending = "aborted program=1 reason=requested\n"
+    expect ann.ask("", ending).starts_with(listing.repeat(12_000) + ending)
+    expect send_until("bob", "", "finished").ends_with("finished program=2\n")
+  })
+}

@@ -2,7 +2,9 @@
 import tasks
 import server/scenarios { checkpoint, close, wait, write_bytes }
 import /src/main { with_server }
-import ./helpers { ann_key, hello, join, run_large_sweep, send, send_until, send_without_reading }
+import ./helpers {
+  Socket, ann_key, hello, join, run_large_sweep, send, send_until, send_without_reading,
+}
 
 with scenarios
 
@@ -32,6 +34,23 @@ test "a student who disconnects gives up the cell and their places" {
     expect send("bo", "") == "started program=3\n"
     expect since.was_logged(`aborted student="ann" program=1 reason="disconnected"`)
     expect since.was_logged(`aborted student="ann" program=2 reason="disconnected"`)
+  })
+}
+
+test "closing only the sending side counts as disconnecting" {
+  key: Str? = each(none, ann_key)
+  with_server(() => {
+    var ann = Socket.join("ann", key)
+    join("bob")
+    expect ann.ask("pulses 0:3600000\n", "started")
+      == "queued program=1 place=0 steps=1 duration=3600000\nstarted program=1\n"
+    since = checkpoint()
+    ann.close_sending_side()
+    ann.expect_closed()
+
+    is_kept = key is not none
+    expect since.was_logged(`aborted student="ann" program=1 reason="disconnected"`) == not is_kept
+    expect send("bob", "queue\n").starts_with("queue size={if is_kept { 1 } else { 0 }}\n")
   })
 }
 

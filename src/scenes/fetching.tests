@@ -1,8 +1,10 @@
 // A student with a key can leave, and collect each step of their programs later.
 import runtime
-import server/scenarios { close, wait }
+import server/scenarios { checkpoint, close, wait }
 import /src/main { with_server }
-import ./helpers { ann_key, hello, join, reconnect, run_large_sweep, send, send_until, whole_steps }
+import ./helpers {
+  Socket, ann_key, hello, join, reconnect, run_large_sweep, send, send_until, whole_steps,
+}
 
 with scenarios
 
@@ -128,6 +130,24 @@ test "forgetting a program doesn't cut its fetch short" {
     lines = run_large_sweep()
     expect send_until("ann", "fetch 1\nforget 1\nresults\n", "results")
       == "fetching program=1 after=0\n{lines}forgotten program=1\nresults size=0\n"
+  })
+}
+
+test "the end of a program's week doesn't cut its fetch short" {
+  with_server(() => {
+    var ann = Socket.join("ann", ann_key)
+    (_, live) = ann.ask("sweep 1000 -1000 1000\n", "finished").cut_text("started program=1\n")
+    wait(7 * 24h - 4m)
+
+    since = checkpoint()
+    ann.write("fetch 1\n")
+    wait(8m)
+    expect since.was_logged(`dropped student="ann" program=1 reason="expired"`)
+
+    fetched = ann.ask("", "finished")
+    expect fetched == "fetching program=1 after=0\n{live else ""}"
+    expect whole_steps(fetched).size == 8001 and fetched.ends_with("finished program=1\n")
+    expect ann.ask("results\n", "results ") == "results size=0\n"
   })
 }
 

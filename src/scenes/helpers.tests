@@ -45,7 +45,7 @@ pub fn send_without_reading(connection: Str, text: Str) -> Text { send(connectio
 
 // A connection for the few tests that depend on just how much is read. The functions above all read
 // for at least 100 ms, however often the server refills the connection in that time.
-pub type Socket { pub conn: net.Conn, pub readonly told: Text = "" }
+pub type Socket { conn: net.Conn, pub readonly told: Text = "" }
 
 // The same as `join`.
 pub fn Socket.join(name: Str, key: Str? = none) -> Socket {
@@ -69,6 +69,19 @@ pub fn Socket.read_some(edit self) {
 pub fn Socket.read_until(edit self, ending: Str) {
   while not (@told.ends_with("\n") and @told.last_bytes(300).contains(ending)) { @read_some() }
 }
+
+// Sends text, reads up to `ending` as `read_until` does, and returns just what's new.
+pub fn Socket.ask(edit self, text: Str, ending: Str) -> Text {
+  @told.clear()
+  @write(text)
+  @read_until(ending)
+  @told
+}
+
+pub fn Socket.close_sending_side(self) { Net.shutdown(@conn) }
+
+// Expects that the server closes the connection without another byte.
+pub fn Socket.expect_closed(self) { expect tasks.limit_waits(1s, () => @conn.next()) is none }
 
 // The `step` lines, leaving out a last one that's cut off.
 pub fn whole_steps(told: Str) -> List<Text> {

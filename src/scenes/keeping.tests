@@ -69,6 +69,15 @@ test "there's room for 5,000,000 steps, unless the operator says otherwise" {
   })
 }
 
+test "with room for no steps, only programs without a key run" {
+  with_server(["--keep-steps", "0"], () => {
+    join("ann", ann_key)
+    join("bob")
+    expect send("ann", "pulses 0:1\n") == "error reason=store_full\n"
+    expect send("bob", "pulses 0:1\n").starts_with("queued program=1 place=0 steps=1 duration=1\n")
+  })
+}
+
 test "1,000 programs are kept, whoever's they are, and none is dropped to make room" {
   with_server(() => {
     join("ann", ann_key)

@@ -89,6 +89,26 @@ test "unread replies don't get a program aborted, even when memory is short" {
   })
 }
 
+test "a program without a key is aborted 100,000 steps ahead of its owner, who gets them all" {
+  set_time_limit(120s)
+  with_server(() => {
+    var ann = Socket.join("ann")
+    join("bob")
+    var told = ann.ask("sweep 5000{" -2000 2000".repeat(12)}\n", "queued")
+    expect send_until("bob", "pulses 0:1\n", "finished").ends_with("finished program=2\n")
+
+    told.add(ann.ask("", "aborted"))
+    ending = "aborted program=1 reason=not_reading\n"
+    expect told.ends_with(ending)
+    expect without_steps(told)
+      == "queued program=1 place=0 steps=192001 duration=19200.1\nstarted program=1\n" + ending
+    steps = whole_steps(told)
+    expect steps.size >= 100_000
+    expect_full_range_steps(steps)
+    expect ann.ask("queue\n", "queue ") == "queue size=0\n"
+  })
+}
+
 test "a student who reads nothing for ten minutes is disconnected, and gives up the cell" {
   with_server(() => {
     join("ann")
