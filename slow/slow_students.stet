@@ -4,11 +4,12 @@
 //     stet build && PROGRAM=tmp/main PORT=9000 stet run slow/slow_students.stet
 import net
 import tasks
-import /test/support/lab { ann_with_key, ask, join, steps_in, with_server }
+import /test/support/lab { ann_with_key, ask, join, lines_in, with_server }
+import /test/support/programs { check_full_range_steps, full_range_sweep, steps_in }
 
 fn start_sweep(port: net.Port, hello: Str) -> net.Conn {
   ann = join(port, hello)
-  ann.add("sweep 5000{" -2000 2000".repeat(5)}\n".bytes)
+  ann.add(full_range_sweep(5).bytes)
   ann
 }
 
@@ -18,13 +19,7 @@ fn check_rest(ann: net.Conn, take received: List<u8>) {
     received.extend(ann.next() else panic("Ann was disconnected"))
   }
 
-  steps = steps_in(received.utf8_lossy().lines().map(line => Text(line)))
-  if steps.size != 80_001 { panic("Ann got {steps.size} steps") }
-  for i, line in steps {
-    if not line.contains(" code={36_768 - (i % 16_000 - 8000).abs()} ") {
-      panic("step {i} is {line}")
-    }
-  }
+  check_full_range_steps(steps_in(lines_in(received)), cycles: 5)
 }
 
 // A line has over 80 bytes, so this is under 20 lines a second.

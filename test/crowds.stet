@@ -1,9 +1,10 @@
 // Checks that crowds cost nobody their connection, when the built server is short of memory.
 import net
 import tasks
-import ./support/lab {
-  ask, is_queued, join, kept_sweep, last_of_long_sweep, long_sweep, longest_sweep, steps_in,
-  with_server,
+import ./support/filling { fill_with_results }
+import ./support/lab { ask, bob_with_key, is_queued, join, reply_to, take_cell, with_server }
+import ./support/programs {
+  check_twenty_second_steps, full_line_sweep, half_range_sweep, steps_in, twenty_second_sweep,
 }
 
 // Connects students without keys, who each queue this program.
@@ -18,17 +19,14 @@ fn join_crowd(port: net.Port, size: Size, program: Str) -> List<net.Conn> {
 // Sixty students ask for the queue 100 times each, while Ann reads her sweep.
 fn check_listings(port: net.Port) {
   ann = join(port, "ann")
-  ann.add(long_sweep.bytes)
+  ann.add(twenty_second_sweep.bytes)
   (steps, _) = tasks.all(() => steps_in(ask(ann, "", "finished")), () => ask_for_listings(port))
-  if steps.size != 200_001 or steps.last() != last_of_long_sweep {
-    panic("Ann got {steps.size} steps")
-  }
+  check_twenty_second_steps(steps)
 }
 
 fn ask_for_listings(port: net.Port) {
-  bob = join(port, "bob tulip-42x")
-  var cycles = 84, queued = 2
-  while not is_queued(bob, kept_sweep(cycles)) { cycles -= 1 }
+  bob = join(port, bob_with_key)
+  var queued = 1 + fill_with_results(bob)
   for i in 0..9 {
     keeper = join(port, "k{i} daisy-42x")
     for _ in 0..16 {
@@ -51,39 +49,45 @@ fn ask_for_listings(port: net.Port) {
   _ = ask(bob, "results\n", "state=waiting")
 }
 
-// The newline of each student's long line comes late. If the crowd takes every other place, Bob
-// fills the memory more tightly, and he and Ann send such a line too.
-fn check_long_lines(port: net.Port, crowd_size: Size, pause: Duration) {
-  ann = join(port, "ann")
-  _ = ask(ann, "pulses 0:3600000\n", "started")
-  bob = join(port, "bob tulip-42x")
-  var queued = 1 + crowd_size
-  is_full = crowd_size == 62
-  for cycles in [20, 4, 1].first_items(if is_full { 3 } else { 2 }) {
-    while is_queued(bob, kept_sweep(cycles)) { queued += 1 }
-  }
-
-  var crowd = join_crowd(port, crowd_size, "pulses 0:1\n")
-  if is_full { crowd.append([ann, bob]) }
-  for student in crowd { student.add(longest_sweep.trim_end().bytes) }
+// Each student sends the longest line, whose newline comes late, and then asks for the queue.
+fn check_late_newlines(students: [net.Conn], pause: Duration, queue_size: Int) {
+  for student in students { student.add(full_line_sweep.trim_end().bytes) }
   _ = tasks.sleep(pause)
-  for student in crowd {
-    told = ask(student, "\nqueue\n", "entry place={queued - 1} ")
-    if told.first_items(2) != ["error reason=queue_full", "queue size={queued}"] {
+  for student in students {
+    told = ask(student, "\nqueue\n", "entry place={queue_size - 1} ")
+    if told.first_items(2) != ["error reason=queue_full", "queue size={queue_size}"] {
       panic("a long line and `queue` got {told.first_items(2)}")
     }
   }
 }
 
+// Bob leaves a little memory, and the twenty students who come after him make it short.
+fn check_long_lines_of_a_crowd(port: net.Port) {
+  _ann = take_cell(port)
+  bob = join(port, bob_with_key)
+  kept = fill_with_results(bob, cycle_counts: [20, 4])
+  crowd = join_crowd(port, 20, "pulses 0:1\n")
+  check_late_newlines(crowd, 200ms, queue_size: 1 + kept + 20)
+}
+
+fn check_long_lines_from_every_place(port: net.Port) {
+  ann = take_cell(port)
+  bob = join(port, bob_with_key)
+  kept = fill_with_results(bob)
+  var everyone = join_crowd(port, 62, "pulses 0:1\n")
+  everyone.append([ann, bob])
+  check_late_newlines(everyone, 3s, queue_size: 1 + kept + 62)
+}
+
 // The room that's left for a crowd doesn't shut out one student's long sweep.
 fn check_lone_sweep(port: net.Port) {
-  reply = ask(join(port, "bob tulip-42x"), kept_sweep(20), "=")[0]
+  reply = reply_to(join(port, bob_with_key), half_range_sweep(20))
   if reply != "queued program=1 place=0 steps=160001 duration=16000.1" { panic("Bob got {reply}") }
 }
 
 fn main() {
   with_server("32M", check_listings)
-  with_server("32M", port => check_long_lines(port, 20, 200ms))
-  with_server("32M", port => check_long_lines(port, 62, 3s))
+  with_server("32M", check_long_lines_of_a_crowd)
+  with_server("32M", check_long_lines_from_every_place)
   with_server("32M", check_lone_sweep)
 }

@@ -1,9 +1,8 @@
 // Checks that the built server loses no step of a long sweep to real dropped connections.
 import net
 import tasks
-import ./support/lab {
-  ann_with_key, ask, join, last_of_long_sweep, long_sweep, steps_in, with_server,
-}
+import ./support/lab { ann_with_key, ask, join, lines_in, with_server }
+import ./support/programs { check_twenty_second_steps, steps_in, twenty_second_sweep }
 
 // Returns the whole lines that arrive within this time, or up to `finished`.
 fn read_for(student: net.Conn, time: Duration) -> List<Text> {
@@ -14,12 +13,12 @@ fn read_for(student: net.Conn, time: Duration) -> List<Text> {
   })
 
   end = received.find_last('\n') else return []
-  received[..end].utf8_lossy().lines().map(line => Text(line))
+  lines_in(received[..end])
 }
 
 // Ann stays for two seconds at a time, and is away for one. Returns the steps that she collects.
 fn collect_between_drops(port: net.Port) -> List<Text> {
-  var steps = List<Text>(), request: Text = long_sweep
+  var steps = List<Text>(), request: Text = twenty_second_sweep
   for _ in 0..15 {
     ann = join(port, ann_with_key)
     ann.add(request.bytes)
@@ -38,11 +37,9 @@ fn collect_between_drops(port: net.Port) -> List<Text> {
 // She ends up with just what Bob gets without a key, and without leaving.
 fn check_dropped_connections(port: net.Port) {
   steps = collect_between_drops(port)
-  if steps.size != 200_001 or steps.last() != last_of_long_sweep {
-    panic("Ann collected {steps.size} steps")
-  }
+  check_twenty_second_steps(steps)
 
-  live = steps_in(ask(join(port, "bob"), long_sweep, "finished"))
+  live = steps_in(ask(join(port, "bob"), twenty_second_sweep, "finished"))
   if live.map(line => line.replace("program=2", "program=1")) != steps {
     panic("Bob's steps differ")
   }

@@ -1,23 +1,25 @@
 // Checks kept programs on the built server, when it's busy or short of memory.
 import net
 import tasks
+import ./support/filling { fill_with_programs }
 import ./support/lab {
-  ann_with_key, ask, check_fastest_sweep, fill_queue, join, last_of_long_sweep, long_sweep,
-  longest_sweep, steps_in, with_server,
+  ann_with_key, ask, check_fastest_sweep, is_queued, join, reply_to, take_cell, with_server,
+}
+import ./support/programs {
+  check_twenty_second_steps, full_line_sweep, half_range_sweep, steps_in, twenty_second_sweep,
 }
 
 // Ann reads nothing while her sweep runs and others use up the memory, and she loses nothing.
 fn check_kept_without_memory(port: net.Port) {
   ann = join(port, ann_with_key)
-  ann.add(long_sweep.bytes)
+  ann.add(twenty_second_sweep.bytes)
   _ = tasks.sleep(1s)
-  (senders, _) = fill_queue(port, longest_sweep)
+  (senders, _) = fill_with_programs(port, full_line_sweep)
   _ = tasks.sleep(24s)
 
   told = ask(ann, "", "finished")
-  if told.size != 200_004 or told[200_002] != last_of_long_sweep {
-    panic("Ann got {told.size} lines")
-  }
+  check_twenty_second_steps(steps_in(told))
+  if told.size != 200_004 { panic("Ann got {told.size} lines") }
 
   again = ask(ann, "fetch 1\nforget 1\n", "forgotten")
   if again != [Text("fetching program=1 after=0")] + told[2..] + [Text("forgotten program=1")] {
@@ -29,16 +31,15 @@ fn check_kept_without_memory(port: net.Port) {
 
 // The memory for a program's results is taken when it's accepted, and freed when it's aborted.
 fn check_memory_for_results(port: net.Port) {
-  bob = join(port, "bob")
-  _ = ask(bob, "pulses 0:3600000\n", "started")
+  bob = take_cell(port, "bob")
   ann = join(port, ann_with_key)
-  replies = List.filled_by(4, _ => ask(ann, long_sweep, "=")[0])
+  replies = List.filled_by(4, _ => reply_to(ann, twenty_second_sweep))
   if not replies[0].starts_with("queued ") or replies[3] != "error reason=queue_full" {
     panic("four long sweeps got {replies}")
   }
 
   _ = ask(ann, "abort 2\n", "aborted")
-  if not ask(ann, long_sweep, "=")[0].starts_with("queued ") { panic("an abort freed no memory") }
+  if not is_queued(ann, twenty_second_sweep) { panic("an abort freed no memory") }
   _ = ask(bob, "queue\n", "owner=ann")
 }
 
@@ -49,12 +50,11 @@ fn check_stuck_fetches(port: net.Port) {
     _ = ask(join(port, "student-{i} daisy-42x"), "sweep 5000 0 250\n", "finished")
   }
 
-  live = ask(join(port, ann_with_key), "sweep 5000 -1000 1000\n", "finished")
+  live = ask(join(port, ann_with_key), half_range_sweep(1), "finished")
 
-  bob = join(port, "bob")
-  _ = ask(bob, "pulses 0:3600000\n", "started")
-  (senders, _) = fill_queue(port, longest_sweep)
-  (more_senders, _) = fill_queue(port, "sweep 1{" 0 1".repeat(2000)}\n")
+  bob = take_cell(port, "bob")
+  (senders, _) = fill_with_programs(port, full_line_sweep)
+  (more_senders, _) = fill_with_programs(port, "sweep 1{" 0 1".repeat(2000)}\n")
   stuck = List.filled_by(40, i => join(port, "student-{i} daisy-42x"))
   for i, student in stuck {
     student.add(("fetch {i + 1}\n".repeat(80) + "queue\n".repeat(100) + "results\n").bytes)
@@ -73,7 +73,7 @@ fn check_stuck_fetches(port: net.Port) {
 // The fastest sweep keeps its pace while other students fetch as fast as they can.
 fn check_sweep_during_fetches(port: net.Port) {
   fetchers = List.filled_by(4, i => join(port, "student-{i} daisy-42x"))
-  for fetcher in fetchers { _ = ask(fetcher, "sweep 5000 -1000 1000\n", "finished") }
+  for fetcher in fetchers { _ = ask(fetcher, half_range_sweep(1), "finished") }
 
   tasks.cancel_when(
     () => check_fastest_sweep(port),

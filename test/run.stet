@@ -1,9 +1,11 @@
 // Checks the built server, for what a simulation can't show: real sockets, speed and memory.
 import net
 import tasks
+import ./support/filling { fill_with_programs }
 import ./support/lab {
-  ask, check_fastest_sweep, fill_queue, join, longest_sweep, longest_train, steps_in, with_server,
+  ann_with_key, ask, check_fastest_sweep, is_queued, join, take_cell, with_server,
 }
+import ./support/programs { full_line_sweep, full_line_train, full_range_sweep, steps_in }
 
 // The longest line of a sweep with a height runs at the shortest dwell time, and keeps its pace.
 fn check_longest_staircase(port: net.Port) {
@@ -21,16 +23,11 @@ fn check_longest_staircase(port: net.Port) {
 
 // Fills the queue with the largest programs, and then has their owners disconnect.
 fn check_full_queue(port: net.Port) {
-  var students = List<net.Conn>()
-  for i in 0..16 {
-    student = join(port, "student-{i}")
-    _ = ask(
-      student,
-      if i == 0 { "pulses 0:3600000\n" } else { longest_train },
-      if i == 0 { "started" } else { "queued" },
-    )
-    for _ in 1..16 { _ = ask(student, longest_sweep, "queued") }
-    students.push(student)
+  var students: List<net.Conn> = [take_cell(port)]
+  for i in 1..16 { students.push(join(port, "student-{i}")) }
+  for i, student in students {
+    if i > 0 { _ = ask(student, full_line_train, "queued") }
+    for _ in 1..16 { _ = ask(student, full_line_sweep, "queued") }
   }
 
   late = join(port, "late")
@@ -48,24 +45,21 @@ fn check_full_queue(port: net.Port) {
 
 // With little memory, the queue is full before it has 256 of the largest programs.
 fn check_short_memory(port: net.Port) {
-  var students = List<net.Conn>(), last_reply = ""
+  var students: List<net.Conn> = [take_cell(port)], is_last_queued = true
   for i in 0..8 {
-    student = join(port, "student-{i}")
-    if i == 0 { _ = ask(student, "pulses 0:3600000\n", "started") }
-    for _ in 1..16 { last_reply = ask(student, longest_sweep, "=").join("\n") }
-    students.push(student)
+    if i > 0 { students.push(join(port, "student-{i}")) }
+    for _ in 1..16 { is_last_queued = is_queued(students[i], full_line_sweep) }
   }
 
-  if last_reply != "error reason=queue_full" { panic("the last reply was {last_reply}") }
+  if is_last_queued { panic("the last program was queued") }
 }
 
 // Ann can see the queue and stop her program, though programs and connections have used up the
 // memory.
 fn check_abort_without_memory(port: net.Port) {
-  ann = join(port, "ann")
-  _ = ask(ann, "pulses 0:3600000\n", "started")
+  ann = take_cell(port)
 
-  (senders, queued) = fill_queue(port, longest_sweep)
+  (senders, queued) = fill_with_programs(port, full_line_sweep)
   var others = senders
   for i in 0..50 { others.push(join(port, "student-{i}")) }
 
@@ -82,13 +76,12 @@ fn check_abort_without_memory(port: net.Port) {
 // However little memory is left, each of the largest lines gets its reply, even if many come at
 // once. Nobody loses their connection, or a program that they had queued.
 fn check_rush(port: net.Port) {
-  first = join(port, "first")
-  _ = ask(first, "pulses 0:3600000\n", "started")
-  _ = ask(first, longest_sweep, "queued")
+  first = take_cell(port, "first")
+  _ = ask(first, full_line_sweep, "queued")
   students = List.filled_by(30, i => join(port, "student-{i}"))
   replies = tasks
     .map(students, student => {
-      lines = [longest_sweep, longest_train].repeat(4)
+      lines = [full_line_sweep, full_line_train].repeat(4)
       lines.flat_map(line => ask(student, line, "="))
     })
     .flat_map(told => told)
@@ -108,9 +101,7 @@ fn check_rush(port: net.Port) {
 // if there's no memory for 100,000 lines each.
 fn check_slow_readers(port: net.Port) {
   readers = List.filled_by(3, i => join(port, "reader-{i}"))
-  for reader in readers {
-    _ = ask(reader, "sweep 5000{" -2000 2000".repeat(25)}\n", "queued")
-  }
+  for reader in readers { _ = ask(reader, full_range_sweep(25), "queued") }
 
   next = join(port, "next")
   _ = ask(next, "pulses 0:1\n", "finished")
@@ -123,7 +114,7 @@ fn check_slow_readers(port: net.Port) {
 // Ann reads nothing, and her abort comes behind almost as many replies as may be unsent.
 fn check_abort_behind_replies(port: net.Port, hello: Str) {
   ann = join(port, hello)
-  _ = ask(ann, "sweep 5000{" -2000 2000".repeat(20)}\n", "=")
+  _ = ask(ann, full_range_sweep(20), "=")
   bob = join(port, "bob")
   _ = ask(bob, "pulses 0:1\n", "queued")
   _ = tasks.sleep(2s)
@@ -139,9 +130,8 @@ fn check_abort_behind_replies(port: net.Port, hello: Str) {
 
 // With 32 MB, there's room for 64 connections. The next is turned away, and nobody is pushed out.
 fn check_full_server(port: net.Port) {
-  var students = List<net.Conn>()
-  for i in 0..64 { students.push(join(port, "student-{i}")) }
-  _ = ask(students[0], "pulses 0:3600000\n", "started")
+  var students: List<net.Conn> = [take_cell(port)]
+  for i in 1..64 { students.push(join(port, "student-{i}")) }
 
   late = net.connect("127.0.0.1", port)
   reply = ask(late, "hello late\n", "=")
@@ -186,7 +176,7 @@ fn main() {
   with_server("1G", check_fastest_sweep)
   with_server("1G", check_longest_staircase)
   with_server("1G", check_full_queue)
-  for hello in ["ann", "ann tulip-42x"] {
+  for hello in ["ann", ann_with_key] {
     with_server("1G", port => check_abort_behind_replies(port, hello))
   }
 

@@ -2,7 +2,9 @@
 // each holds all that it can.
 import net
 import tasks
-import ./support/lab { ask, is_queued, join, kept_sweep, longest_sweep, with_server }
+import ./support/filling { fill_with_results }
+import ./support/lab { ask, is_queued, join, take_cell, with_server }
+import ./support/programs { full_line_sweep }
 
 // What each student sends while they aren't reading, and how to recognize each line's reply.
 table Burden | lines: Size | reply: Str {
@@ -22,8 +24,8 @@ fn join_as(port: net.Port, n: Int, key: Str = "") -> net.Conn {
   join(port, "{n.zero_pad(32)} {key}")
 }
 
-// Takes all the memory that the server will give to kept programs, and then adds short ones until
-// the queue has 190. Their owners leave.
+// Queues up to 176 short programs, for long listings, and then gives the rest of the memory to
+// results. The owners have keys, and leave so that their places are free.
 fn fill_memory(port: net.Port) {
   for n in 0..11 {
     keeper = join_as(port, n, "daisy-42x")
@@ -32,11 +34,7 @@ fn fill_memory(port: net.Port) {
   }
 
   keeper = join_as(port, 0, "tulip-42x")
-  var cycles = 64
-  while cycles > 0 {
-    if not is_queued(keeper, kept_sweep(cycles)) { cycles /= 2 }
-  }
-
+  _ = fill_with_results(keeper)
   hang_up(keeper)
 }
 
@@ -68,11 +66,11 @@ fn check_crowd(port: net.Port, places: Size, burden: Burden, is_early: Bool) {
 }
 
 // A line that's sent without its newline, and the reply that it has to get.
-table Unfinished | text: Str                | reply: Str {
-  short          | "abort 0"                | "error reason=no_such_program"
-  after_burst    | after_blank_lines        | "error reason=no_such_program"
-  long           | longest_sweep.trim_end() | "error reason=queue_full"
-  too_long       | too_long_line            | "error reason=line_too_long"
+table Unfinished | text: Str                  | reply: Str {
+  short          | "abort 0"                  | "error reason=no_such_program"
+  after_burst    | after_blank_lines          | "error reason=no_such_program"
+  long           | full_line_sweep.trim_end() | "error reason=queue_full"
+  too_long       | too_long_line              | "error reason=line_too_long"
 }
 
 const after_blank_lines = (" ".repeat(999) + "\n").repeat(200) + "abort 0"
@@ -94,12 +92,6 @@ fn check_paused_lines(port: net.Port, places: Size, line: Unfinished, early_coun
     told = ask(student, "\nresults\n", "results ")
     if told != [line.reply, "results size=0"] { panic("a line that's {line} got {told}") }
   }
-}
-
-fn take_cell(port: net.Port) -> net.Conn {
-  ann = join(port, "ann")
-  _ = ask(ann, "pulses 0:3600000\n", "started")
-  ann
 }
 
 fn main() {

@@ -1,20 +1,13 @@
-// What the scripts share. Each gets the program's path in PROGRAM and a free port in PORT.
+// Starts the built server, and talks to it as a student. Each script gets the program's path in
+// PROGRAM and a free port in PORT.
 import exec
 import net
 import settings
 import tasks
-
-// These are the longest lines that the server takes.
-pub const longest_sweep = "sweep 1" + " 0 1".repeat(16_382) + "\n"
-pub const longest_train = "pulses" + " 0:1".repeat(16_382) + "\n"
-
-// It has 200,001 steps, and takes 20 seconds.
-pub const long_sweep = "sweep 5000" + " -1000 1000".repeat(25) + "\n"
-
-pub const last_of_long_sweep =
-  "step program=1 segment=50 time=20000.1 code=30768 potential=-1000 current=-482.868803"
+import ./programs { check_full_range_steps, full_range_sweep, steps_in }
 
 pub const ann_with_key = "ann tulip-42x"
+pub const bob_with_key = "bob tulip-42x"
 
 // Sends text, and returns the lines that arrive, up to the one that contains `ending`.
 pub fn ask(student: net.Conn, text: Str, ending: Str) -> List<Text> {
@@ -23,56 +16,47 @@ pub fn ask(student: net.Conn, text: Str, ending: Str) -> List<Text> {
   loop {
     received.extend(student.next() else panic("the connection closed before `{ending}`"))
     if received.ends_with("\n") and received.last_items(300).contains(ending) {
-      return received.utf8_lossy().lines().map(line => Text(line))
+      return lines_in(received)
     }
   }
 }
 
-pub fn join(port: net.Port, name: Str) -> net.Conn {
+pub fn lines_in(bytes: [u8]) -> List<Text> { bytes.utf8_lossy().lines().map(line => Text(line)) }
+
+// Sends a command, and returns the next line that arrives.
+pub fn reply_to(student: net.Conn, command: Str) -> Text { ask(student, command, "=")[0] }
+
+// `who` is a name, and may be followed by a key.
+pub fn join(port: net.Port, who: Str) -> net.Conn {
   student = net.connect("127.0.0.1", port)
-  _ = ask(student, "hello {name}\n", "welcome")
+  _ = ask(student, "hello {who}\n", "welcome")
   student
+}
+
+// Ann starts a pulse of an hour, so that later programs wait. She has to stay connected.
+pub fn take_cell(port: net.Port, who: Str = "ann") -> net.Conn {
+  ann = join(port, who)
+  _ = ask(ann, "pulses 0:3600000\n", "started")
+  ann
 }
 
 // Scans the whole range four times, at the shortest dwell time.
 pub fn check_fastest_sweep(port: net.Port) {
   student = join(port, "fast")
   began = Clock.monotonic()
-  lines = ask(student, "sweep 5000 -2000 2000 -2000 2000\n", "finished")
+  lines = ask(student, full_range_sweep(2), "finished")
   elapsed = Clock.monotonic() - began
   if elapsed < 3.2s or elapsed > 10s { panic("a sweep of 3.2 s took {elapsed}") }
-
-  steps = lines.filter(line => line.starts_with("step "))
-  if steps.size != 32_001 { panic("got {steps.size} steps") }
-  for i, line in steps {
-    code = 36_768 - (i % 16_000 - 8000).abs()
-    if not line.contains(" code={code} ") { panic("step {i} is {line}") }
-  }
+  check_full_range_steps(steps_in(lines), cycles: 2)
 }
 
-// Queues this program until one is turned away. Returns the connections, and how many were queued.
-pub fn fill_queue(port: net.Port, program: Str) -> (List<net.Conn>, Int) {
-  var senders = List<net.Conn>(), queued = 0
-  loop {
-    if queued % 16 == 0 { senders.push(join(port, "sender-{senders.size}")) }
-    reply = ask(senders[senders.size - 1], program, "=")[0]
-    if reply == "error reason=queue_full" { return (senders, queued) }
-    if not reply.starts_with("queued ") { panic("a large program got {reply}") }
-    queued += 1
-  }
-}
-
-// It has 8,000 steps for each cycle, and one more.
-pub fn kept_sweep(cycles: Int) -> Text { "sweep 5000{" -1000 1000".repeat(cycles)}\n" }
-
+// Sends a program, which has to be queued or get `queue_full`.
 pub fn is_queued(student: net.Conn, program: Str) -> Bool {
-  reply = ask(student, program, "=")[0]
+  reply = reply_to(student, program)
   if reply == "error reason=queue_full" { return false }
   if not reply.starts_with("queued ") { panic("a program got {reply}") }
   true
 }
-
-pub fn steps_in(lines: [Text]) -> List<Text> { lines.filter(line => line.starts_with("step ")) }
 
 // Servers that run at the same time each need a `number` of their own.
 pub fn with_server<E>(

@@ -1,0 +1,27 @@
+// Uses up a server's memory, with either of the two things that it holds for long: compiled
+// programs, and the room for kept programs' results. The cell has to be busy, or they would run.
+import net
+import ./lab { is_queued, join }
+import ./programs { half_range_sweep }
+
+// Students without keys queue this program until one is turned away. Returns their connections,
+// which have to stay open, and how many were queued.
+pub fn fill_with_programs(port: net.Port, program: Str) -> (List<net.Conn>, Int) {
+  var senders = List<net.Conn>(), queued = 0
+  loop {
+    if queued % 16 == 0 { senders.push(join(port, "sender-{senders.size}")) }
+    if not is_queued(senders[senders.size - 1], program) { return (senders, queued) }
+    queued += 1
+  }
+}
+
+// A student with a key queues sweeps of each number of cycles in turn, until one is turned away.
+// Returns how many were queued.
+pub fn fill_with_results(keeper: net.Conn, cycle_counts: [Int] = [64, 32, 16, 8, 4, 2, 1]) -> Int {
+  var queued = 0
+  for cycles in cycle_counts {
+    while is_queued(keeper, half_range_sweep(cycles)) { queued += 1 }
+  }
+
+  queued
+}
