@@ -1,7 +1,7 @@
 // Uses up a server's memory, with either of the two things that it holds for long: compiled
 // programs, and the room for kept programs' results. The cell has to be busy, or they would run.
 import net
-import ./lab { is_queued, join }
+import ./lab { hang_up, is_queued, join, join_with_longest_name }
 import ./programs { half_range_sweep }
 
 // Students without keys queue this program until one is turned away. Returns their connections,
@@ -24,4 +24,18 @@ pub fn fill_with_results(keeper: net.Conn, cycle_counts: [Int] = [64, 32, 16, 8,
   }
 
   queued
+}
+
+// Queues up to 176 short programs, for long listings, and then gives the rest of the memory to
+// results. The owners have keys, and leave so that their places are free.
+pub fn fill_queue_and_memory(port: net.Port) {
+  for n in 0..11 {
+    keeper = join_with_longest_name(port, n, "daisy-42x")
+    for _ in 0..16 { _ = is_queued(keeper, "pulses 0:1\n") }
+    hang_up(keeper)
+  }
+
+  keeper = join_with_longest_name(port, 0, "tulip-42x")
+  _ = fill_with_results(keeper)
+  hang_up(keeper)
 }

@@ -4,7 +4,6 @@ import exec
 import net
 import settings
 import tasks
-import ./programs { check_full_range_steps, full_range_sweep, steps_in }
 
 pub const ann_with_key = "ann tulip-42x"
 pub const bob_with_key = "bob tulip-42x"
@@ -33,21 +32,22 @@ pub fn join(port: net.Port, who: Str) -> net.Conn {
   student
 }
 
+// The longest names make the longest listings.
+pub fn join_with_longest_name(port: net.Port, n: Int, key: Str = "") -> net.Conn {
+  join(port, "{n.zero_pad(32)} {key}")
+}
+
+// Returns once the server has closed its side.
+pub fn hang_up(student: net.Conn) {
+  Net.shutdown(student)
+  while student.next() is not none {}
+}
+
 // Ann starts a pulse of an hour, so that later programs wait. She has to stay connected.
 pub fn take_cell(port: net.Port, who: Str = "ann") -> net.Conn {
   ann = join(port, who)
   _ = ask(ann, "pulses 0:3600000\n", "started")
   ann
-}
-
-// Scans the whole range four times, at the shortest dwell time.
-pub fn check_fastest_sweep(port: net.Port) {
-  student = join(port, "fast")
-  began = Clock.monotonic()
-  lines = ask(student, full_range_sweep(2), "finished")
-  elapsed = Clock.monotonic() - began
-  if elapsed < 3.2s or elapsed > 10s { panic("a sweep of 3.2 s took {elapsed}") }
-  check_full_range_steps(steps_in(lines), cycles: 2)
 }
 
 // Sends a program, which has to be queued or get `queue_full`.
@@ -56,6 +56,15 @@ pub fn is_queued(student: net.Conn, program: Str) -> Bool {
   if reply == "error reason=queue_full" { return false }
   if not reply.starts_with("queued ") { panic("a program got {reply}") }
   true
+}
+
+// Connects students without keys, who each queue this program.
+pub fn join_crowd(port: net.Port, size: Size, program: Str) -> List<net.Conn> {
+  List.filled_by(size, i => {
+    student = join(port, "s{i}")
+    if not is_queued(student, program) { panic("student {i} was turned away") }
+    student
+  })
 }
 
 // Servers that run at the same time each need a `number` of their own.
