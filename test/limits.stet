@@ -64,6 +64,18 @@ fn check_full_server(port: net.Port) {
   _ = ask(join(port, "late"), "pulses 0:1\n", "finished")
 }
 
+// A student's second connection needs a place like any other, and doesn't disturb their first.
+fn check_second_connection_when_full(port: net.Port) {
+  ann = take_cell(port, ann_with_key)
+  _others = List.filled_by(63, i => join(port, "student-{i}"))
+
+  goodbye = ask(net.connect("127.0.0.1", port), "hello {ann_with_key}\n", "=")
+  if goodbye != ["bye reason=server_full"] { panic("Ann's second connection got {goodbye}") }
+
+  told = ask(ann, "abort 1\n", "=")
+  if told != ["aborted program=1 reason=requested"] { panic("her first got {told}") }
+}
+
 // A connection that has sent nothing for 5 s gives way to a newcomer. Students who have said hello
 // don't, though they've been silent for as long.
 fn check_silent_connection(port: net.Port) {
@@ -94,5 +106,6 @@ fn main() {
   }
 
   with_server("32M", check_full_server)
+  with_server("32M", check_second_connection_when_full)
   with_server("32M", check_silent_connection)
 }

@@ -2,7 +2,7 @@
 // memory.
 import net
 import tasks
-import ./support/filling { fill_queue_and_memory, fill_with_results }
+import ./support/filling { fill_queue_and_memory, fill_with_results, make_memory_short }
 import ./support/lab {
   ask, bob_with_key, join, join_crowd, join_with_longest_name, take_cell, with_server,
 }
@@ -67,7 +67,25 @@ fn check_paused_lines(port: net.Port, places: Size, line: Unfinished, early_coun
   }
 }
 
+// A long line is turned away if memory was short while part of it arrived, even if it no longer is.
+fn check_line_that_outlasts_a_shortage(port: net.Port) {
+  lab = make_memory_short(port)
+  line = "queue" + " ".repeat(2000)
+  lab.cy.add(line.bytes)
+  _ = tasks.sleep(300ms)
+  for id in 2..2 + lab.bobs_program_count { _ = ask(lab.bob, "abort {id}\n", "aborted") }
+
+  told = ask(lab.cy, "\n", "=")
+  if told != ["error reason=queue_full"] { panic("the line got {told}") }
+
+  again = ask(lab.cy, "{line}\n", "entry")
+  if again != ["queue size=1", "entry place=0 program=1 owner=ann yours=false duration=3600000"] {
+    panic("the same line then got {again}")
+  }
+}
+
 fn main() {
+  with_server("32M", check_line_that_outlasts_a_shortage)
   with_server("32M", check_long_lines_of_a_crowd)
   with_server("32M", check_long_lines_from_every_place)
   for line in Unfinished.all {

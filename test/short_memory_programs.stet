@@ -1,7 +1,7 @@
 // Checks which programs the built server takes when it's short of memory.
 import net
 import tasks
-import ./support/filling { fill_with_programs }
+import ./support/filling { fill_with_programs, make_memory_short }
 import ./support/lab {
   ann_with_key, ask, bob_with_key, is_queued, join, reply_to, take_cell, with_server,
 }
@@ -24,6 +24,15 @@ fn check_queue_fills_early(port: net.Port) {
   }
 
   if is_last_queued { panic("the last program was queued") }
+}
+
+// Only a program without a key, of at most 8 steps and 8 segments, is queued.
+fn check_small_programs(port: net.Port) {
+  lab = make_memory_short(port)
+  if not is_queued(lab.cy, "pulses{" 0:1".repeat(8)}\n") { panic("8 pulses were turned away") }
+  if is_queued(lab.cy, "pulses{" 0:1".repeat(9)}\n") { panic("9 pulses were queued") }
+  if is_queued(lab.cy, "sweep 100{" 0".repeat(9)}\n") { panic("9 segments were queued") }
+  if is_queued(lab.bob, "pulses 0:1\n") { panic("a kept program was queued") }
 }
 
 // The memory for a program's results is taken when it's accepted, and freed when it's aborted.
@@ -87,6 +96,7 @@ fn main() {
   with_server("32M", check_lone_sweep)
   with_server("32M", check_queue_fills_early)
   with_server("128M", check_queue_fills_early)
+  with_server("32M", check_small_programs)
   with_server("32M", check_memory_for_results)
   with_server("32M", check_abort_without_memory)
   with_server("16M", check_rush)

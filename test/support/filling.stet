@@ -1,7 +1,7 @@
 // Uses up a server's memory, with either of the two things that it holds for long: compiled
 // programs, and the room for kept programs' results. The cell has to be busy, or they would run.
 import net
-import ./lab { hang_up, is_queued, join, join_with_longest_name }
+import ./lab { bob_with_key, hang_up, is_queued, join, join_with_longest_name, take_cell }
 import ./programs { half_range_sweep }
 
 // Students without keys queue this program until one is turned away. Returns their connections,
@@ -38,4 +38,24 @@ pub fn fill_queue_and_memory(port: net.Port) {
   keeper = join_with_longest_name(port, 0, "tulip-42x")
   _ = fill_with_results(keeper)
   hang_up(keeper)
+}
+
+// The students on a server whose memory is short. Ann has the cell, Bob's kept programs are
+// numbered from 2, and Cy has sent nothing.
+pub data Shortage {
+  ann: net.Conn,
+  bob: net.Conn,
+  bobs_program_count: Int,
+  cy: net.Conn,
+  others: List<net.Conn>,
+}
+
+// Bob takes all the memory that's free, and five more students then need more than is left.
+pub fn make_memory_short(port: net.Port) -> Shortage {
+  ann = take_cell(port)
+  bob = join(port, bob_with_key)
+  bobs_program_count = fill_with_results(bob)
+  cy = join(port, "cy")
+  others = List.filled_by(4, i => join(port, "student-{i}"))
+  Shortage { ann, bob, bobs_program_count, cy, others }
 }
