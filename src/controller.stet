@@ -11,9 +11,9 @@ import ./grid { Grid }
 import ./lineup { Denial, Job, Lineup }
 import ./memory
 import ./messages { AbortReason, Entry, Sample }
-import ./outboxes { Outboxes }
 import ./program { Program }
 import ./recording
+import ./store { Store }
 import ./students { Student, StudentId }
 import ./units { Milliseconds }
 
@@ -62,7 +62,7 @@ pub fn run(grid: Grid) {
   claim before Cell.connect() { Cell.release.calls.size == Cell.connect.calls.size }
   claim never uses Cell except [run_job]
   claim never uses Lineup.remove except [run_job, answer]
-  claim never uses Outboxes.keep except [submit]
+  claim never uses Store.keep except [submit]
 
   // Whatever is sent to the controller, the cell only gets codes that this grid allows.
   claim before Cell.apply(code) { grid.allows(code) }
@@ -96,7 +96,7 @@ spec fn held() -> List<Int> { Cell.measure.calls.map(call => call.args.dwell.uni
 
 // How many measurements have been reported, to anyone.
 spec fn reported() -> Int {
-  Outboxes.report.calls.count(call => call.args.event is :step(_))
+  Store.report.calls.count(call => call.args.event is :step(_))
 }
 
 spec fn is_played(compiled: Program) -> Bool {
@@ -107,7 +107,7 @@ spec fn is_played(compiled: Program) -> Bool {
 
 spec fn is_deaf(student: Student) -> Bool {
   not student.has_key()
-    and last Outboxes.unsent_steps(student) returned backlog
+    and last Store.unsent_steps(student) returned backlog
     and (backlog >= max_backlog
       or (backlog >= large_backlog and last memory.has_room_for returned false))
 }
@@ -136,7 +136,7 @@ fn run_job(edit queue: Lineup, job: Job) {
   // set aside when it was accepted.
   claim before Cell.apply(_) {
     job.owner.has_key()
-      or (last Outboxes.unsent_steps(job.owner) returned backlog
+      or (last Store.unsent_steps(job.owner) returned backlog
         and (backlog < large_backlog or last memory.has_room_for returned true))
   }
 
@@ -152,16 +152,16 @@ fn run_job(edit queue: Lineup, job: Job) {
       and program.dwells_in(job.program.segments).get(Cell.measure.calls.size) == dwell.units
   }
 
-  claim before Outboxes.report(_, id, event) {
+  claim before Store.report(_, id, event) {
     if event is :finished { id == job.id and is_played(job.program) }
   }
 
   // A program that runs to its end is reported as finished.
-  claim not play returned true or Outboxes.report(job.owner, job.id, :finished) called
+  claim not play returned true or Store.report(job.owner, job.id, :finished) called
 
   // Each measurement is reported once, in order, as it was made, and only to the program's owner.
-  claim before Outboxes.post(_, message) { message is not :step(_) | :finished(_) }
-  claim before Outboxes.report(student, id, event) {
+  claim before Store.post(_, message) { message is not :step(_) | :finished(_) }
+  claim before Store.report(student, id, event) {
     if event is :step(sample) {
       student == job.owner
         and id == job.id
@@ -178,7 +178,7 @@ fn run_job(edit queue: Lineup, job: Job) {
   claim before Cell.apply(_) { reported() == Cell.measure.calls.size }
 
   Cell.connect()
-  Outboxes.report(job.owner, job.id, :started)
+  Store.report(job.owner, job.id, :started)
   is_complete = play(edit queue, job)
   Cell.release()
 
@@ -188,7 +188,7 @@ fn run_job(edit queue: Lineup, job: Job) {
     }
 
     log("finished", job)
-    Outboxes.report(job.owner, job.id, :finished)
+    Store.report(job.owner, job.id, :finished)
   }
 }
 
@@ -228,7 +228,7 @@ fn play(edit queue: Lineup, job: Job) -> Bool {
 
       potential = job.program.grid.potential(code)
       current = Cell.measure(segment.dwell)
-      Outboxes.report(job.owner, job.id, :step(Sample {
+      Store.report(job.owner, job.id, :step(Sample {
         program: job.id,
         segment: i + 1,
         time,
@@ -243,7 +243,7 @@ fn play(edit queue: Lineup, job: Job) -> Bool {
 }
 
 fn is_too_far_behind(student: Student) -> Bool {
-  backlog = Outboxes.unsent_steps(student)
+  backlog = Store.unsent_steps(student)
   backlog >= max_backlog
     or (backlog >= large_backlog and not memory.has_room_for(backlog * memory.per_message))
 }
@@ -295,8 +295,8 @@ spec fn withdraws(request: Request, student: StudentId, id: Int) -> Bool {
 
 // How many replies have been given. A fetch that succeeds gives its own.
 spec fn replies() -> Int {
-  fetches = if Outboxes.fetch returned _ { Outboxes.fetch.calls.size } else { 0 }
-  Outboxes.post.calls.size + Outboxes.report.calls.size + fetches
+  fetches = if Store.fetch returned _ { Store.fetch.calls.size } else { 0 }
+  Store.post.calls.size + Store.report.calls.size + fetches
 }
 
 fn answer(edit queue: Lineup, request: Request) {
@@ -316,26 +316,26 @@ fn answer(edit queue: Lineup, request: Request) {
   claim if request is :submit(student, compiled) {
     Lineup.add(owner: student, program: compiled) called
       or config.has_memory_for_growth returned false
-      or (student.has_key() and Outboxes.can_keep returned false)
+      or (student.has_key() and Store.can_keep returned false)
   }
 
   // Whoever asks for the listing gets it, however short memory is.
-  claim before Outboxes.post(_, message) {
+  claim before Store.post(_, message) {
     if request is :show_queue(_) { message is :queue(_) }
   }
 
   // The sender is answered and nobody else is told anything. No request makes up a result.
   claim request is :leave(_) or replies() == 1
-  claim before Outboxes.fetch(student, id, after) { request == :fetch(student, id, after) }
-  claim before Outboxes.forget(student, id) {
+  claim before Store.fetch(student, id, after) { request == :fetch(student, id, after) }
+  claim before Store.forget(student, id) {
     request is :forget(sender, named) and sender.id == student and named == id
   }
 
-  claim before Outboxes.post(student, message) {
+  claim before Store.post(student, message) {
     student == request.sender() and message is not :step(_) | :finished(_)
   }
 
-  claim before Outboxes.report(student, _, event) {
+  claim before Store.report(student, _, event) {
     student == request.sender() and event is :aborted(_)
   }
 
@@ -345,9 +345,9 @@ fn answer(edit queue: Lineup, request: Request) {
     :submit(student, program) => submit(edit queue, student, program)
     :abort(student, id) => abort(edit queue, student, id, :requested)
     :show_queue(student) => show_queue(queue, student)
-    :show_results(student) => Outboxes.post(student, :results(Outboxes.results(student.id)))
-    :fetch(student, id, after) => Outboxes.fetch(student, id, after) catch problem {
-      Outboxes.post(student, :error(problem))
+    :show_results(student) => Store.post(student, :results(Store.results(student.id)))
+    :fetch(student, id, after) => Store.fetch(student, id, after) catch problem {
+      Store.post(student, :error(problem))
     }
     :forget(student, id) => forget(student, id)
     :leave(student) if student.has_key() => {}
@@ -358,23 +358,23 @@ fn answer(edit queue: Lineup, request: Request) {
 }
 
 fn submit(edit queue: Lineup, student: Student, program: Frozen<Program>) {
-  claim before Outboxes.post(_, message) {
+  claim before Store.post(_, message) {
     if message is :queued(id, place, _, duration) {
       Lineup.add returned id and place == (old queue).jobs.size and duration == program.duration
     }
   }
 
   // A program is kept for its sender if they have a key, and only if there's room and memory.
-  claim before Outboxes.post(_, message) {
+  claim before Store.post(_, message) {
     if message is :queued(id, _, step_count, _) {
-      student.has_key() == (Outboxes.keep(student, id, step_count) called)
+      student.has_key() == (Store.keep(student, id, step_count) called)
     }
   }
 
-  claim before Outboxes.keep(owner, id, step_count) {
+  claim before Store.keep(owner, id, step_count) {
     owner == student
       and Lineup.add returned id
-      and Outboxes.can_keep(step_count) returned true
+      and Store.can_keep(step_count) returned true
       and last memory.has_room_for(bytes) returned true
       and bytes >= step_count * recording.bytes_per_step
   }
@@ -390,9 +390,9 @@ fn submit(edit queue: Lineup, student: Student, program: Frozen<Program>) {
 
   place = queue.jobs.size
   id = queue.add(student, program) catch denial { return turn_away(student, denial) }
-  if student.has_key() { Outboxes.keep(student, id, program.step_count()) }
+  if student.has_key() { Store.keep(student, id, program.step_count()) }
   log("queued", queue.jobs[place])
-  Outboxes.post(student, :queued(id, place, program.step_count(), program.duration))
+  Store.post(student, :queued(id, place, program.step_count(), program.duration))
 }
 
 // The program's own memory is counted already, since it's Frozen.
@@ -406,13 +406,13 @@ fn has_memory_to_queue(program: Program) -> Bool {
 
 // Why a program of this many steps can't be kept, if it can't.
 fn lack_of_room(step_count: Size) -> Denial? {
-  if not Outboxes.can_keep(step_count) { return :store_full }
+  if not Store.can_keep(step_count) { return :store_full }
   if memory.has_room_for(step_count * recording.bytes_per_step) { none } else { :queue_full }
 }
 
 pub fn turn_away(student: Student, denial: Denial) {
   logging.info("refused", [("student", "{student.name}"), ("reason", "{denial.name}")])
-  Outboxes.post(student, :error(:denied(denial)))
+  Store.post(student, :error(:denied(denial)))
 }
 
 // If the job is running, `hold` sees that it has gone, and the cell is released before the next
@@ -429,25 +429,23 @@ fn abort(edit queue: Lineup, student: Student, id: Int, reason: AbortReason) {
   }
 
   job = queue.remove(student.id, id) catch denial {
-    return Outboxes.post(student, :error(:denied(denial)))
+    return Store.post(student, :error(:denied(denial)))
   }
 
   log("aborted", job, [("reason", "{reason.name}")])
-  Outboxes.report(student, id, :aborted(reason))
+  Store.report(student, id, :aborted(reason))
 }
 
 fn forget(student: Student, id: Int) {
-  Outboxes.forget(student.id, id) catch denial {
-    return Outboxes.post(student, :error(:denied(denial)))
-  }
+  Store.forget(student.id, id) catch denial { return Store.post(student, :error(:denied(denial))) }
 
   expiry.log_drop(student.id, id, "forgotten")
-  Outboxes.post(student, :forgotten(id))
+  Store.post(student, :forgotten(id))
 }
 
 fn show_queue(queue: Lineup, student: Student) {
   // The listing is the whole queue in order, with each program's own duration.
-  claim before Outboxes.post(_, message) {
+  claim before Store.post(_, message) {
     message is :queue(listed)
       and listed.size == queue.jobs.size
       and every place, job in queue.jobs {
@@ -465,7 +463,7 @@ fn show_queue(queue: Lineup, student: Student) {
     duration: job.program.duration,
   })
 
-  Outboxes.post(student, :queue(entries))
+  Store.post(student, :queue(entries))
 }
 
 fn log(event: LogLine, job: Job, details: [(LogLine, LogLine)] = []) {

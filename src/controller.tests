@@ -33,7 +33,7 @@ WatchedCell is Cell {
   fn release(edit self) { @drivers -= 1 }
 }
 
-with Cell = WatchedCell {}, Outboxes = outboxes.new(1000), Requests = mailbox.new()
+with Cell = WatchedCell {}, Store = store.new(1000), Requests = mailbox.new()
 
 // Student 1's levels are 100, 101 and 102 mV, and so on, so a code shows whose program it's from.
 fn codes_of(student: Student) -> List<Code> {
@@ -43,7 +43,7 @@ fn codes_of(student: Student) -> List<Code> {
 fn student_of(code: Code) -> ConnectionId { ConnectionId((code - zero_code) / 100) }
 
 fn submit_pulses() -> Student {
-  student = Outboxes.open("ann", none)
+  student = Store.open("ann", none)
   pulses = List.filled_by(pulse_count, i => Pulse {
     level: :whole(Millivolts(100 * Int(student.connection) + i)),
     width: 10,
@@ -75,7 +75,7 @@ fn follow(plan: Plan) -> (Student, List<Message>) {
   }
 
   _ = tasks.sleep(1m)
-  (student, Outboxes.take_batch(student).filter(message => message is not :error(_)))
+  (student, Store.take_batch(student).filter(message => message is not :error(_)))
 }
 
 test "one program drives the cell at a time, whoever aborts or leaves" (plans: [Plan; 3]) {
@@ -123,11 +123,11 @@ test "a program whose owner isn't reading is aborted, and the next one runs" {
     deaf = submit_pulses()
     next = submit_pulses()
     sample = Sample { program: 1, segment: 1, time: 1, code: 0, potential: 0, current: 0 }
-    for _ in 0..max_backlog { Outboxes.post(deaf, :step(sample)) }
+    for _ in 0..max_backlog { Store.post(deaf, :step(sample)) }
     _ = tasks.sleep(1m)
 
     var last: Message? = none
-    while Outboxes.backlog(deaf) > 0 { last = Outboxes.take_batch(deaf).last() }
+    while Store.backlog(deaf) > 0 { last = Store.take_batch(deaf).last() }
     expect last == :aborted(1, :not_reading)
     expect Cell.turns == [codes_of(deaf)[..1], codes_of(next)]
   }, run_usual)
@@ -167,7 +167,7 @@ StallingCell is Cell {
 }
 
 fn submit_as_newcomer(take compiled: Program) -> Student {
-  student = Outboxes.open("ann", none)
+  student = Store.open("ann", none)
   mailbox.call(Requests, :submit(student, Frozen.of(compiled)))
   student
 }
@@ -181,7 +181,7 @@ test "a student who reads twice as fast as the sweep runs isn't blamed for a ser
     var told = 0, last: Message? = none
     while last is not some(:finished(_) | :aborted(_, _)) {
       _ = tasks.sleep(5ms)
-      batch = Outboxes.take_batch(ann)
+      batch = Store.take_batch(ann)
       told += batch.size
       last = batch.last()
     }

@@ -1,7 +1,7 @@
 // Drops each kept program's results a week after it has ended.
 import logging
 import tasks
-import ./outboxes { Outboxes }
+import ./store { Store }
 import ./students { StudentId }
 
 const time_kept = 7 * 24h
@@ -10,8 +10,8 @@ const time_kept = 7 * 24h
 pub fn run() {
   // No results are dropped before their week is up. It's written out, so that it can't be shortened
   // unnoticed.
-  claim before Outboxes.forget(student, id) {
-    last Outboxes.oldest_ended returned some((owner, ended))
+  claim before Store.forget(student, id) {
+    last Store.oldest_ended returned some((owner, ended))
       and owner == student
       and ended.program == id
       and last Clock.monotonic returned now
@@ -24,11 +24,11 @@ pub fn run() {
 // Returns how long it's safe to wait before the next call.
 fn drop_oldest_if_due() -> Duration {
   // A program that ends from now on has all of its week to go.
-  (owner, ended) = Outboxes.oldest_ended() else return time_kept
+  (owner, ended) = Store.oldest_ended() else return time_kept
   age = Clock.monotonic() - ended.at
   if age < time_kept { return time_kept - age }
 
-  Outboxes.forget(owner, ended.program) catch _ { panic("it's kept, and has ended") }
+  Store.forget(owner, ended.program) catch _ { panic("it's kept, and has ended") }
   log_drop(owner, ended.program, "expired")
   0s
 }

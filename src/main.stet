@@ -11,9 +11,9 @@ import ./cell { Cell, SimulatedCell }
 import ./controller { Requests }
 import ./expiry
 import ./grid { Bits, Compliance, Grid, StepSize }
-import ./outboxes { Outboxes }
 import ./program
 import ./session
+import ./store { Store }
 
 // Runs students' sweep and pulse programs on one simulated cell.
 data Options is cli.Cli {
@@ -27,12 +27,12 @@ data Options is cli.Cli {
 // The controller's claims about the cell hold for the whole server, since nothing else reaches it.
 claim never uses Cell except [controller.run]
 
-// Nor does anything reach the outboxes or the mailbox, but the functions whose claims say who is
+// Nor does anything reach the store or the mailbox, but the functions whose claims say who is
 // told what, and on whose behalf a request is made.
-claim never uses Outboxes except [controller.run, expiry.run, session.serve]
-claim never uses Outboxes.take_batch except [session.serve]
-claim never uses Outboxes.forget except [controller.answer, expiry.run]
-claim never uses Outboxes.report except [controller.run]
+claim never uses Store except [controller.run, expiry.run, session.serve]
+claim never uses Store.take_batch except [session.serve]
+claim never uses Store.forget except [controller.answer, expiry.run]
+claim never uses Store.report except [controller.run]
 claim never uses Requests except [controller.run, session.serve]
 
 spec fn is_operators(grid: Grid) -> Bool {
@@ -52,9 +52,7 @@ fn main() {
   Options { listen: address, compliance, step, bits, keep_steps } =
     cli.read<Options>("potentiostat")
   grid = Grid { compliance, step, bits }
-  with Outboxes = outboxes.new(keep_steps),
-      Requests = mailbox.new(),
-      Cell = SimulatedCell.new(grid) {
+  with Store = store.new(keep_steps), Requests = mailbox.new(), Cell = SimulatedCell.new(grid) {
     has_listened = listener.serve(
       address.host,
       address.port,

@@ -1,8 +1,8 @@
 // Whether there's memory to spare. Near its limit, the listener ends any connection that needs
 // more, so room is always left for all that the connections may hold without asking.
 import server/config
-import ./outboxes { Outboxes }
 import ./session
+import ./store { Store }
 
 // What any connection may hold: its task, 64 KiB of input, the batch that it's being sent, 300
 // lines of replies and small programs. A newcomer is welcomed however short memory is, so this is
@@ -21,5 +21,5 @@ pub const per_message = 200
 // is let in by this has to be one of those before its task next waits.
 pub fn has_room_for(bytes: Int) -> Bool {
   places = session.options.effective_max_connections()
-  config.has_memory_for_growth(bytes + places * per_place + Outboxes.count() * per_student)
+  config.has_memory_for_growth(bytes + places * per_place + Store.count() * per_student)
 }

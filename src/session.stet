@@ -10,8 +10,8 @@ import ./grid { Grid }
 import ./incoming { LineReader, max_short_line_size }
 import ./memory
 import ./messages { Message }
-import ./outboxes { Outboxes }
 import ./program { Program, Refusal }
+import ./store { Store }
 import ./students { Name, Student, StudentKey }
 
 const max_hello_size = 256
@@ -56,7 +56,7 @@ unique type Presence { student: Student } cleanup leave(student)
 fn leave(student: Student) {
   claim before mailbox.call<Request, ()>(_, sent, _) { sent == :leave(student) }
 
-  Outboxes.close(student)
+  Store.close(student)
 
   // This only fails if the server is stopping, and then no program goes on running.
   mailbox.call(Requests, :leave(student)) catch _ {}
@@ -64,21 +64,21 @@ fn leave(student: Student) {
 
 pub fn serve(edit connection: listener.Connection, grid: Grid) fails listener.EndReason {
   // A connection reads no outbox but the one that it opened, and posts no results.
-  claim Outboxes.open.calls.size <= 1
-  claim before Outboxes.take_batch(student) { Outboxes.open returned student }
-  claim before Outboxes.post(student, message) {
-    Outboxes.open returned student and message is not :step(_) | :finished(_)
+  claim Store.open.calls.size <= 1
+  claim before Store.take_batch(student) { Store.open returned student }
+  claim before Store.post(student, message) {
+    Store.open returned student and message is not :step(_) | :finished(_)
   }
 
   // It can only change what's kept by asking the controller.
-  claim Outboxes.keep never called and Outboxes.report never called
-  claim Outboxes.fetch never called and Outboxes.forget never called
+  claim Store.keep never called and Store.report never called
+  claim Store.fetch never called and Store.forget never called
 
   // It's the student whose name and key it gave.
-  claim before Outboxes.open(name, key) { commands.parse_hello returned some((name, key)) }
+  claim before Store.open(name, key) { commands.parse_hello returned some((name, key)) }
 
   // Its commands are obeyed on nobody's behalf but its own.
-  claim before obey(_, student, _) { Outboxes.open returned student }
+  claim before obey(_, student, _) { Store.open returned student }
   claim never uses Requests except [obey, leave]
 
   // Its programs are compiled for the grid that it was given.
@@ -116,29 +116,29 @@ fn converse(
   key: StudentKey?,
   grid: Grid,
 ) fails listener.EndReason {
-  presence = Presence { student: Outboxes.open(name, key) }
+  presence = Presence { student: Store.open(name, key) }
   student = presence.student
-  Outboxes.post(student, :welcome(name, grid))
+  Store.post(student, :welcome(name, grid))
 
   // A student may only listen, for as long as the queue takes. TCP keepalive drops a dead one.
   connection.read_timeout = connection.idle_timeout
   connection.idle_timeout = forever
   var reader = LineReader.new()
   loop {
-    batch = Batch.of(Outboxes.take_batch(student))
+    batch = Batch.of(Store.take_batch(student))
     send_while_obeying(edit connection, edit batch, edit reader, student, grid)
     connection.mark_idle()
-    if not Outboxes.is_current(student) { return }
+    if not Store.is_current(student) { return }
 
     // Commands that arrived together are answered in one batch, which saves a write for each.
     while obey_next(edit connection, edit reader, student, grid, () => has_news(student))
       and connection.buffered().has('\n')
-      and Outboxes.backlog(student) < outboxes.batch_weight {}
+      and Store.backlog(student) < store.batch_weight {}
   }
 }
 
 fn has_news(student: Student) -> Bool {
-  Outboxes.backlog(student) > 0 or not Outboxes.is_current(student)
+  Store.backlog(student) > 0 or not Store.is_current(student)
 }
 
 // Sends all of the batch, unless the connection is replaced first. `send` would hold up the
@@ -154,7 +154,7 @@ fn send_while_obeying(
   _ = tasks.sleep(0s)
 
   var progressed_at = Clock.monotonic()
-  while not batch.unsent().is_empty() and Outboxes.is_current(student) {
+  while not batch.unsent().is_empty() and Store.is_current(student) {
     :sent(count) = Net.write_some(connection.socket, batch.unsent()) else fail :aborted
     if count > 0 {
       batch.sent += count
@@ -186,13 +186,13 @@ fn obey_next(
 ) -> Bool fails listener.EndReason {
   if has_too_many_replies(student) { return false }
 
-  line = reader.next(edit connection, outboxes.notifier(student.connection), should_stop)
-    else return false
-  if not Outboxes.is_current(student) { return true }
+  line =
+    reader.next(edit connection, store.notifier(student.connection), should_stop) else return false
+  if not Store.is_current(student) { return true }
 
   match line {
     :whole(text) => if not text.trim().is_empty() { obey(text, student, grid) }
-    :too_long => Outboxes.post(student, :error(:line_too_long))
+    :too_long => Store.post(student, :error(:line_too_long))
     :dropped => controller.turn_away(student, :queue_full)
   }
 
@@ -200,7 +200,7 @@ fn obey_next(
 }
 
 fn has_too_many_replies(student: Student) -> Bool {
-  weight = Outboxes.reply_weight(student)
+  weight = Store.reply_weight(student)
   weight >= max_reply_weight
     or (weight >= large_reply_weight and not memory.has_room_for(weight * memory.per_message))
 }
@@ -212,7 +212,7 @@ fn obey(line: [u8], student: Student, grid: Grid) fails listener.EndReason {
     request_for returned sent and sent.sender() == student
   }
 
-  claim before Outboxes.post(_, message) {
+  claim before Store.post(_, message) {
     if message is :refused(told) { request_for failed told }
   }
 
@@ -223,14 +223,14 @@ fn obey(line: [u8], student: Student, grid: Grid) fails listener.EndReason {
     or request_for failed _
     or mailbox.call called
     or (line.size > 1024 and memory.has_room_for returned false)
-  claim if succeeds { Outboxes.post.calls.size + mailbox.call.calls.size == 1 }
+  claim if succeeds { Store.post.calls.size + mailbox.call.calls.size == 1 }
 
   if line.size > max_short_line_size and not memory.has_room_for(memory_per_byte * line.size) {
     return controller.turn_away(student, :queue_full)
   }
 
   command = commands.parse(line, grid) catch problem {
-    return Outboxes.post(student, :error(:syntax(problem)))
+    return Store.post(student, :error(:syntax(problem)))
   }
 
   request = request_for(command, student, grid) catch refusal {
@@ -239,7 +239,7 @@ fn obey(line: [u8], student: Student, grid: Grid) fails listener.EndReason {
       ("segment", "{refusal.segment}"),
       ("reason", "{refusal.reason.name()}"),
     ])
-    return Outboxes.post(student, :refused(refusal))
+    return Store.post(student, :refused(refusal))
   }
 
   // No check for memory counts the command, so it mustn't be held during the wait.

@@ -1,5 +1,6 @@
-// Every student's locker. Replies and measurements all come through here, which keeps them in
-// order, and means that the cell never waits for a student's socket.
+// The store has every student's locker, with their outbox and their kept programs. Replies and
+// measurements all come through here, which keeps them in order, and means that the cell never
+// waits for a student's socket.
 import tasks
 import ./lineup { Denial }
 import ./locker { Ended, Locker }
@@ -13,7 +14,7 @@ const max_kept_programs = 1000
 
 const outbox_changed = tasks.Notify.new()
 
-pub shared port Outboxes = Store {
+pub shared port Store = Lockers {
   open,
   close,
   count,
@@ -32,40 +33,40 @@ pub shared port Outboxes = Store {
   oldest_ended,
 }
 
-pub type Store {
+pub type Lockers {
   max_kept_steps: Size,
-  lockers: Map<StudentId, Locker> = Map(),
+  by_student: Map<StudentId, Locker> = Map(),
   next_id: ConnectionId = 1,
   connection_count: Int = 0,
 }
-  claim every student, _ in @lockers {
+  claim every student, _ in @by_student {
     if student is :guest(id) { id < @next_id }
   }
   // An id is never given out again, so a newcomer can't inherit a program or its measurements.
   claim every method { @next_id >= old @next_id }
 
 // The messages that are waiting for this connection of a student's, oldest first.
-spec fn Store.waiting(self, student: Student) -> List<Message> {
-  if @is_current(student) { @lockers[student.id].waiting() } else { [] }
+spec fn Lockers.waiting(self, student: Student) -> List<Message> {
+  if @is_current(student) { @by_student[student.id].waiting() } else { [] }
 }
 
 // The steps that one of a student's programs has measured, or none if they have no such kept one.
-spec fn Store.measured(self, student: StudentId, id: Int) -> List<Sample>? {
-  locker = try @lockers.get(student)
+spec fn Lockers.measured(self, student: StudentId, id: Int) -> List<Sample>? {
+  locker = try @by_student.get(student)
   if locker.keeps(id) { locker.measured(id) } else { none }
 }
 
-spec fn Store.ended_at(self, student: StudentId, id: Int) -> MonotonicTime? {
-  (try @lockers.get(student)).ended_at(id)
+spec fn Lockers.ended_at(self, student: StudentId, id: Int) -> MonotonicTime? {
+  (try @by_student.get(student)).ended_at(id)
 }
 
 // Whether the student's connection is sent this kept program's lines as they come.
-spec fn Store.follows(self, student: StudentId, id: Int) -> Bool {
-  @lockers.get(student)?.follows(id) else false
+spec fn Lockers.follows(self, student: StudentId, id: Int) -> Bool {
+  @by_student.get(student)?.follows(id) else false
 }
 
 // Whether the student's kept programs are as they were, leaving out any that's given.
-spec fn Store.keeps_the_same(self, before: Store, student: StudentId, but: Int?) -> Bool {
+spec fn Lockers.keeps_the_same(self, before: Lockers, student: StudentId, but: Int?) -> Bool {
   every id: Int {
     id == but
       or (@measured(student, id) == before.measured(student, id)
@@ -74,26 +75,26 @@ spec fn Store.keeps_the_same(self, before: Store, student: StudentId, but: Int?)
 }
 
 // Whether the student still follows the same programs, leaving out any that's given.
-spec fn Store.follows_the_same(self, before: Store, student: StudentId, but: Int?) -> Bool {
+spec fn Lockers.follows_the_same(self, before: Lockers, student: StudentId, but: Int?) -> Bool {
   every id: Int {
     id == but or @follows(student, id) == before.follows(student, id)
   }
 }
 
 // Whether everyone else's locker is just as it was.
-spec fn Store.differs_only_for(self, before: Store, student: StudentId) -> Bool {
+spec fn Lockers.differs_only_for(self, before: Lockers, student: StudentId) -> Bool {
   every other: StudentId {
-    other == student or identical(@lockers.get(other), before.lockers.get(other))
+    other == student or identical(@by_student.get(other), before.by_student.get(other))
   }
 }
 
-pub fn new(max_kept_steps: Size) -> Store { Store { max_kept_steps } }
+pub fn new(max_kept_steps: Size) -> Lockers { Lockers { max_kept_steps } }
 
 // This is woken when the connection's outbox gets a message, or another connection takes it over.
 pub fn notifier(connection: ConnectionId) -> tasks.Notify { outbox_changed.derive(Int(connection)) }
 
 // Gives a new connection an empty outbox. It replaces any that has the same name and key.
-fn Store.open(edit self, name: Name, key: StudentKey?) -> Student {
+fn Lockers.open(edit self, name: Name, key: StudentKey?) -> Student {
   claim old @next_id <= result.connection < @next_id and result.name == name
   claim result.id
     == if key is some(given) { :keyed(name, given) } else { :guest(result.connection) }
@@ -105,35 +106,35 @@ fn Store.open(edit self, name: Name, key: StudentKey?) -> Student {
   @next_id += 1
   @connection_count += 1
   id: StudentId = if key is some(given) { :keyed(name, given) } else { :guest(connection) }
-  edit locker = @lockers.get_or_insert(id, Locker.new())
+  edit locker = @by_student.get_or_insert(id, Locker.new())
   if locker.connection is some(replaced) { notifier(replaced).wake_all() }
   locker.hand_to(connection)
   Student { id, name, connection }
 }
 
-fn Store.close(edit self, student: Student) {
+fn Lockers.close(edit self, student: Student) {
   claim not @is_current(student) and @differs_only_for(old self, student.id)
   claim @keeps_the_same(old self, student.id, none)
 
   // The end of a connection that was replaced doesn't disturb the new one.
-  claim (old self).is_current(student) or identical(@lockers, old @lockers)
+  claim (old self).is_current(student) or identical(@by_student, old @by_student)
 
   @connection_count -= 1
   if not @is_current(student) { return }
-  @lockers[student.id].hand_to(none)
-  if @lockers[student.id].is_unused() { @lockers.swap_remove(student.id) }
+  @by_student[student.id].hand_to(none)
+  if @by_student[student.id].is_unused() { @by_student.swap_remove(student.id) }
 }
 
 // How many connections have said hello and are still open, including any that have been replaced.
-fn Store.count(self) -> Int { @connection_count }
+fn Lockers.count(self) -> Int { @connection_count }
 
 // Whether this connection is still open, and hasn't been replaced.
-fn Store.is_current(self, student: Student) -> Bool {
-  @lockers.get(student.id) is some(locker) and locker.connection == student.connection
+fn Lockers.is_current(self, student: Student) -> Bool {
+  @by_student.get(student.id) is some(locker) and locker.connection == student.connection
 }
 
 // A message for a connection that has ended or been replaced is dropped.
-fn Store.post(edit self, student: Student, take message: Message) {
+fn Lockers.post(edit self, student: Student, take message: Message) {
   claim @is_current(student) == (old self).is_current(student)
   claim @differs_only_for(old self, student.id)
   claim @keeps_the_same(old self, student.id, none)
@@ -145,30 +146,30 @@ fn Store.post(edit self, student: Student, take message: Message) {
   }
 
   if not @is_current(student) { return }
-  @lockers[student.id].post(message)
+  @by_student[student.id].post(message)
   notifier(student.connection).wake_all()
 }
 
 // How many messages are waiting to be sent.
-fn Store.backlog(self, student: Student) -> Int {
+fn Lockers.backlog(self, student: Student) -> Int {
   claim result == @waiting(student).size
 
-  if @is_current(student) { @lockers[student.id].backlog() } else { 0 }
+  if @is_current(student) { @by_student[student.id].backlog() } else { 0 }
 }
 
 // How many of them are steps.
-fn Store.unsent_steps(self, student: Student) -> Int {
+fn Lockers.unsent_steps(self, student: Student) -> Int {
   claim result == @waiting(student).count(message => message is :step(_))
 
-  if @is_current(student) { @lockers[student.id].unsent_steps() } else { 0 }
+  if @is_current(student) { @by_student[student.id].unsent_steps() } else { 0 }
 }
 
 // How much memory the others take, in ordinary lines.
-fn Store.reply_weight(self, student: Student) -> Int {
-  if @is_current(student) { @lockers[student.id].reply_weight() } else { 0 }
+fn Lockers.reply_weight(self, student: Student) -> Int {
+  if @is_current(student) { @by_student[student.id].reply_weight() } else { 0 }
 }
 
-fn Store.take_batch(edit self, student: Student) -> List<Message> {
+fn Lockers.take_batch(edit self, student: Student) -> List<Message> {
   claim @is_current(student) == (old self).is_current(student)
   claim @differs_only_for(old self, student.id)
   claim @keeps_the_same(old self, student.id, none)
@@ -177,13 +178,13 @@ fn Store.take_batch(edit self, student: Student) -> List<Message> {
   claim @is_current(student) or identical(self, old self)
 
   if not @is_current(student) { return [] }
-  @lockers[student.id].take_batch(batch_weight)
+  @by_student[student.id].take_batch(batch_weight)
 }
 
 // Whether one more program of this many steps fits in the room for kept ones.
-fn Store.can_keep(self, step_count: Size) -> Bool {
+fn Lockers.can_keep(self, step_count: Size) -> Bool {
   var programs = 1, steps: Int = step_count
-  for _, locker in @lockers {
+  for _, locker in @by_student {
     programs += locker.kept_programs()
     steps += locker.kept_steps()
   }
@@ -192,18 +193,18 @@ fn Store.can_keep(self, step_count: Size) -> Bool {
 }
 
 // Keeps a program that has just been accepted, even if its student has left in the meantime.
-fn Store.keep(edit self, student: Student, id: Int, step_count: Size) {
+fn Lockers.keep(edit self, student: Student, id: Int, step_count: Size) {
   require student.has_key()
   claim @differs_only_for(old self, student.id) and @waiting(student) == (old self).waiting(student)
   claim @keeps_the_same(old self, student.id, id) and @follows_the_same(old self, student.id, id)
   claim @measured(student.id, id) is some(steps) and steps.is_empty()
   claim @ended_at(student.id, id) is none and @follows(student.id, id) == @is_current(student)
 
-  @lockers.get_or_insert(student.id, Locker.new()).keep(student.connection, id, step_count)
+  @by_student.get_or_insert(student.id, Locker.new()).keep(student.connection, id, step_count)
 }
 
 // Tells a student what has happened to one of their programs, and records it if that's kept.
-fn Store.report(edit self, student: Student, id: Int, event: Event) {
+fn Lockers.report(edit self, student: Student, id: Int, event: Event) {
   claim @differs_only_for(old self, student.id)
   claim @keeps_the_same(old self, student.id, id) and @follows_the_same(old self, student.id, none)
 
@@ -230,17 +231,17 @@ fn Store.report(edit self, student: Student, id: Int, event: Event) {
     }
   }
 
-  edit locker = @lockers.get(student.id) else return
+  edit locker = @by_student.get(student.id) else return
   locker.report(student.connection, id, event, Clock.monotonic())
   if locker.connection is some(connection) { notifier(connection).wake_all() }
 }
 
-fn Store.results(self, student: StudentId) -> List<Summary> {
-  @lockers.get(student)?.results() else []
+fn Lockers.results(self, student: StudentId) -> List<Summary> {
+  @by_student.get(student)?.results() else []
 }
 
 // A connection that has been replaced can't have lines sent to the new one.
-fn Store.fetch(edit self, student: Student, id: Int, after: Size) fails Problem {
+fn Lockers.fetch(edit self, student: Student, id: Int, after: Size) fails Problem {
   claim @differs_only_for(old self, student.id)
   claim @keeps_the_same(old self, student.id, none) and @follows_the_same(old self, student.id, id)
 
@@ -258,17 +259,17 @@ fn Store.fetch(edit self, student: Student, id: Int, after: Size) fails Problem 
         == (old self).waiting(student)
           + [:fetching(id, after)]
           + steps[after..].map(sample => Message.step(sample))
-          + @lockers[student.id].ending(id)
+          + @by_student[student.id].ending(id)
   } else {
     identical(self, old self)
   }
 
   if not @is_current(student) { return }
-  @lockers[student.id].fetch(id, after)
+  @by_student[student.id].fetch(id, after)
   notifier(student.connection).wake_all()
 }
 
-fn Store.forget(edit self, student: StudentId, id: Int) fails Denial {
+fn Lockers.forget(edit self, student: StudentId, id: Int) fails Denial {
   claim @differs_only_for(old self, student)
   claim @keeps_the_same(old self, student, id) and @follows_the_same(old self, student, id)
 
@@ -277,16 +278,16 @@ fn Store.forget(edit self, student: StudentId, id: Int) fails Denial {
   claim if succeeds { @measured(student, id) is none } else { identical(self, old self) }
   claim every reader: Student { @waiting(reader) == (old self).waiting(reader) }
 
-  edit locker = @lockers.get(student) else fail :no_such_program
+  edit locker = @by_student.get(student) else fail :no_such_program
   locker.forget(id)
-  if locker.is_unused() { @lockers.swap_remove(student) }
+  if locker.is_unused() { @by_student.swap_remove(student) }
 }
 
 // The kept program that ended first, and its owner.
-fn Store.oldest_ended(self) -> (StudentId, Ended)? {
+fn Lockers.oldest_ended(self) -> (StudentId, Ended)? {
   claim if result is some((student, ended)) { @ended_at(student, ended.program) == ended.at }
 
-  @lockers
+  @by_student
     .filter_map((student, locker) => (student, try locker.oldest_ended()))
     .min_by(((_, ended)) => ended.at)
 }
