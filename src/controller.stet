@@ -19,11 +19,10 @@ import ./units { Milliseconds }
 
 // A program that isn't kept is aborted, and doesn't skip measurements, once its owner is this many
 // steps behind. Unread replies don't count, since they only hold up commands.
-const max_backlog = 100_000
+const max_unsent_steps = 100_000
 
-// A smaller backlog than this fits in `memory.per_student`. A larger one only grows while there's
-// room.
-const large_backlog = 2000
+// Fewer unsent steps than this fit in `memory.per_student`. More are only added while there's room.
+const many_unsent_steps = 2000
 
 // A student's programs fit in `memory.per_place`, if none has more steps or segments than this.
 const max_small_program_size = 8
@@ -107,9 +106,9 @@ spec fn is_played(compiled: Program) -> Bool {
 
 spec fn is_deaf(student: Student) -> Bool {
   not student.has_key()
-    and last Store.unsent_steps(student) returned backlog
-    and (backlog >= max_backlog
-      or (backlog >= large_backlog and last memory.has_room_for returned false))
+    and last Store.unsent_steps(student) returned behind
+    and (behind >= max_unsent_steps
+      or (behind >= many_unsent_steps and last memory.has_room_for returned false))
 }
 
 fn run_job(edit queue: Lineup, job: Job) {
@@ -136,8 +135,8 @@ fn run_job(edit queue: Lineup, job: Job) {
   // set aside when it was accepted.
   claim before Cell.apply(_) {
     job.owner.has_key()
-      or (last Store.unsent_steps(job.owner) returned backlog
-        and (backlog < large_backlog or last memory.has_room_for returned true))
+      or (last Store.unsent_steps(job.owner) returned behind
+        and (behind < many_unsent_steps or last memory.has_room_for returned true))
   }
 
   // The cell is given the program's steps once each and in order, and measures each of them for its
@@ -243,9 +242,9 @@ fn play(edit queue: Lineup, job: Job) -> Bool {
 }
 
 fn is_too_far_behind(student: Student) -> Bool {
-  backlog = Store.unsent_steps(student)
-  backlog >= max_backlog
-    or (backlog >= large_backlog and not memory.has_room_for(backlog * memory.per_message))
+  behind = Store.unsent_steps(student)
+  behind >= max_unsent_steps
+    or (behind >= many_unsent_steps and not memory.has_room_for(behind * memory.per_message))
 }
 
 fn on_clock(time: Milliseconds) -> Duration { 1us * time.units.ceil_div(1000) }

@@ -123,11 +123,11 @@ test "a program whose owner isn't reading is aborted, and the next one runs" {
     deaf = submit_pulses()
     next = submit_pulses()
     sample = Sample { program: 1, segment: 1, time: 1, code: 0, potential: 0, current: 0 }
-    for _ in 0..max_backlog { Store.post(deaf, :step(sample)) }
+    for _ in 0..max_unsent_steps { Store.post(deaf, :step(sample)) }
     _ = tasks.sleep(1m)
 
     var last: Message? = none
-    while Store.backlog(deaf) > 0 { last = Store.take_batch(deaf).last() }
+    while Store.unsent_messages(deaf) > 0 { last = Store.take_batch(deaf).last() }
     expect last == :aborted(1, :not_reading)
     expect Cell.turns == [codes_of(deaf)[..1], codes_of(next)]
   }, run_usual)

@@ -2,7 +2,7 @@
 // connection has yet to be sent.
 import ./lineup { Denial }
 import ./messages { Event, Message, Problem, Sample, State, Summary }
-import ./outbox { Line, Outbox, Run }
+import ./outbox { Pending, Outbox, Run }
 import ./recording { Recording }
 import ./students { ConnectionId }
 
@@ -61,8 +61,8 @@ pub type Locker {
   dropped: Map<Int, Recording> = Map(),
 }
   // Every step that's waiting to be sent is still held.
-  claim every line in @outbox.lines() {
-    if line is :kept_step(id, index) { 0 <= index < held(@kept, @dropped, id).size }
+  claim every pending in @outbox.pending() {
+    if pending is :kept_step(id, index) { 0 <= index < held(@kept, @dropped, id).size }
   }
 
 // All the steps of a program that are held, whether it's kept or dropped.
@@ -71,8 +71,8 @@ spec fn held(kept: Map<Int, Kept>, dropped: Map<Int, Recording>, id: Int) -> Lis
   dropped.get(id)?.samples(id) else []
 }
 
-spec fn meaning(line: Line, kept: Map<Int, Kept>, dropped: Map<Int, Recording>) -> Message {
-  match line {
+spec fn meaning(pending: Pending, kept: Map<Int, Kept>, dropped: Map<Int, Recording>) -> Message {
+  match pending {
     :message(message) => message
     :kept_step(id, index) => if held(kept, dropped, id).get(index) is some(sample) {
       :step(sample)
@@ -84,7 +84,7 @@ spec fn meaning(line: Line, kept: Map<Int, Kept>, dropped: Map<Int, Recording>) 
 
 // The messages that are waiting to be sent, oldest first.
 pub spec fn Locker.waiting(self) -> List<Message> {
-  @outbox.lines().map(line => meaning(line, @kept, @dropped))
+  @outbox.pending().map(pending => meaning(pending, @kept, @dropped))
 }
 
 pub spec fn Locker.keeps(self, id: Int) -> Bool { @kept.has(id) }
@@ -129,10 +129,14 @@ pub fn Locker.new() -> Locker {
   Locker {}
 }
 
-fn message_for(take line: Line, kept: Map<Int, Kept>, dropped: Map<Int, Recording>) -> Message {
-  claim result == meaning(line, kept, dropped)
+fn message_for(
+  take pending: Pending,
+  kept: Map<Int, Kept>,
+  dropped: Map<Int, Recording>,
+) -> Message {
+  claim result == meaning(pending, kept, dropped)
 
-  match take line {
+  match take pending {
     :message(message) => message
     :kept_step(id, index) => match kept.get(id) {
       some(program) => :step(program.recording.sample(id, index))
@@ -174,7 +178,7 @@ pub fn Locker.post(edit self, take message: Message) {
   @outbox.add(message)
 }
 
-pub fn Locker.backlog(self) -> Int {
+pub fn Locker.unsent_messages(self) -> Int {
   claim result == @waiting().size
 
   @outbox.size
@@ -195,8 +199,8 @@ pub fn Locker.take_batch(edit self, full_weight: Size) -> List<Message> {
   claim @waiting().is_empty() or result.sum(message => message.weight()) >= full_weight
 
   var batch = List<Message>(), weight = 0
-  while weight < full_weight and @outbox.take_line() is some(line) {
-    message = message_for(line, @kept, @dropped)
+  while weight < full_weight and @outbox.take_oldest() is some(pending) {
+    message = message_for(pending, @kept, @dropped)
     weight += message.weight()
     batch.push(message)
   }

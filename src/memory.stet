@@ -13,8 +13,8 @@ const per_place = 176 << 10
 // a newcomer has to find room before they can queue more than a small program.
 const per_student = 160 << 10
 
-// The room that a backlog needs for each of its lines, in order to grow. That's more than a line
-// takes, so one student's backlog leaves most of the memory to the others.
+// The room that an outbox needs for each of its lines, in order to grow. That's more than a line
+// takes, so one student's outbox leaves most of the memory to the others.
 pub const per_message = 200
 
 // Whether this much more can be held. The library only counts shared and Frozen values, so whatever

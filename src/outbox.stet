@@ -1,30 +1,30 @@
-// The lines that one connection has yet to be sent, in order. A kept program's steps are only
+// The messages that one connection has yet to be sent, in order. A kept program's steps are only
 // referred to, and a run of them takes the room of one, however long it is.
 import ./chunked { Chunked }
 import ./messages { Message }
 
-// `index` counts from 0.
-pub type Line = message(Message) | kept_step(program: Int, index: Int)
+// A message that's waiting, or a reference to the step that it will give. `index` counts from 0.
+pub type Pending = message(Message) | kept_step(program: Int, index: Int)
 
-pub spec fn Line.is_step(self) -> Bool { self is :message(:step(_)) | :kept_step(_, _) }
+pub spec fn Pending.is_step(self) -> Bool { self is :message(:step(_)) | :kept_step(_, _) }
 
 // The steps of a kept program from `first` to `last`, including both.
 pub data Run { program: Int, first: Size, last: Size } where first <= last
 
-pub spec fn Run.lines(self) -> List<Line> {
-  List.filled_by(@last - @first + 1, n => Line.kept_step(@program, @first + n))
+pub spec fn Run.pending(self) -> List<Pending> {
+  List.filled_by(@last - @first + 1, n => Pending.kept_step(@program, @first + n))
 }
 
 type Item = message(Message) | run(Run)
 
-spec fn Item.lines(self) -> List<Line> {
+spec fn Item.pending(self) -> List<Pending> {
   match self {
     :message(message) => [:message(message)]
-    :run(run) => run.lines()
+    :run(run) => run.pending()
   }
 }
 
-// `size` counts the lines, and `step_count` those that are steps. `reply_weight` adds up the
+// `size` counts the messages, and `step_count` those that are steps. `reply_weight` adds up the
 // weights of the others.
 pub type Outbox {
   items: Chunked<Item> = Chunked.new(),
@@ -32,19 +32,21 @@ pub type Outbox {
   pub readonly step_count: Int = 0,
   pub readonly reply_weight: Int = 0,
 }
-  claim @size == @lines().size
-  claim @step_count == @lines().count(line => line.is_step())
+  claim @size == @pending().size
+  claim @step_count == @pending().count(waiting => waiting.is_step())
 
-pub spec fn Outbox.lines(self) -> List<Line> { @items.items().flat_map(item => item.lines()) }
+pub spec fn Outbox.pending(self) -> List<Pending> {
+  @items.items().flat_map(item => item.pending())
+}
 
 pub fn Outbox.new() -> Outbox {
-  claim result.lines().is_empty()
+  claim result.pending().is_empty()
 
   Outbox {}
 }
 
 pub fn Outbox.add(edit self, take message: Message) {
-  claim @lines() == (old self).lines() + [:message(message)]
+  claim @pending() == (old self).pending() + [:message(message)]
 
   @size += 1
   if message is :step(_) { @step_count += 1 } else { @reply_weight += message.weight() }
@@ -52,7 +54,7 @@ pub fn Outbox.add(edit self, take message: Message) {
 }
 
 pub fn Outbox.add_run(edit self, run: Run) {
-  claim @lines() == (old self).lines() + run.lines()
+  claim @pending() == (old self).pending() + run.pending()
 
   @size += run.last - run.first + 1
   @step_count += run.last - run.first + 1
@@ -66,26 +68,26 @@ pub fn Outbox.add_run(edit self, run: Run) {
 }
 
 pub fn Outbox.has_steps_of(self, program: Int) -> Bool {
-  claim result or every line in @lines() {
-    if line is :kept_step(id, _) { id != program }
+  claim result or every waiting in @pending() {
+    if waiting is :kept_step(id, _) { id != program }
   }
 
   @items.any(item => item is :run(run) and run.program == program)
 }
 
-pub fn Outbox.take_line(edit self) -> Line? {
-  claim if result is some(line) {
-    [line] + @lines() == (old self).lines()
+pub fn Outbox.take_oldest(edit self) -> Pending? {
+  claim if result is some(oldest) {
+    [oldest] + @pending() == (old self).pending()
   } else {
-    @lines().is_empty() and (old self).lines().is_empty()
+    @pending().is_empty() and (old self).pending().is_empty()
   }
 
   if @items.first() is some(:run(run)) and run.first < run.last {
     @size -= 1
     @step_count -= 1
-    line = Line.kept_step(run.program, run.first)
+    oldest = Pending.kept_step(run.program, run.first)
     @items.set_first(:run(Run { ..run, first: run.first + 1 }))
-    return line
+    return oldest
   }
 
   item = try @items.pop_front()

@@ -1,11 +1,11 @@
 import ./messages { Sample }
 
 type Small = Int where 0 <= it <= 2
-type Change = add | add_step | add_run(program: Small, first: Small, more: Small) | take_line
+type Change = add | add_step | add_run(program: Small, first: Small, more: Small) | take_oldest
 
 test "lines come out in order, as from a plain list" (changes: List<Change>) {
-  var outbox = Outbox.new(), model = Deque<Line>()
-  for i, change in changes + List.filled(3 * changes.size, Change.take_line) {
+  var outbox = Outbox.new(), model = Deque<Pending>()
+  for i, change in changes + List.filled(3 * changes.size, Change.take_oldest) {
     match change {
       :add => {
         outbox.add(:started(i))
@@ -20,11 +20,11 @@ test "lines come out in order, as from a plain list" (changes: List<Change>) {
         outbox.add_run(Run { program, first, last: first + more })
         for index in first..=first + more { model.push_back(:kept_step(program, index)) }
       }
-      :take_line => expect outbox.take_line() == model.pop_front()
+      :take_oldest => expect outbox.take_oldest() == model.pop_front()
     }
 
     expect outbox.size == model.size
-    expect outbox.reply_weight == model.count(line => line is :message(:started(_)))
+    expect outbox.reply_weight == model.count(pending => pending is :message(:started(_)))
     expect outbox.step_count == model.size - outbox.reply_weight
   }
 }

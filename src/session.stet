@@ -133,12 +133,12 @@ fn converse(
     // Commands that arrived together are answered in one batch, which saves a write for each.
     while obey_next(edit connection, edit reader, student, grid, () => has_news(student))
       and connection.buffered().has('\n')
-      and Store.backlog(student) < store.batch_weight {}
+      and Store.unsent_messages(student) < store.batch_weight {}
   }
 }
 
 fn has_news(student: Student) -> Bool {
-  Store.backlog(student) > 0 or not Store.is_current(student)
+  Store.unsent_messages(student) > 0 or not Store.is_current(student)
 }
 
 // Sends all of the batch, unless the connection is replaced first. `send` would hold up the

@@ -20,7 +20,7 @@ pub shared port Store = Lockers {
   count,
   is_current,
   post,
-  backlog,
+  unsent_messages,
   unsent_steps,
   reply_weight,
   take_batch,
@@ -151,10 +151,10 @@ fn Lockers.post(edit self, student: Student, take message: Message) {
 }
 
 // How many messages are waiting to be sent.
-fn Lockers.backlog(self, student: Student) -> Int {
+fn Lockers.unsent_messages(self, student: Student) -> Int {
   claim result == @waiting(student).size
 
-  if @is_current(student) { @by_student[student.id].backlog() } else { 0 }
+  if @is_current(student) { @by_student[student.id].unsent_messages() } else { 0 }
 }
 
 // How many of them are steps.

@@ -7,10 +7,10 @@ test "a student's messages come out in order, a batch at a time" {
   bo = Store.open("bo", none)
   for n in 0..101 { Store.post(ann, numbered(n)) }
 
-  expect Store.backlog(ann) == 101 and Store.backlog(bo) == 0
+  expect Store.unsent_messages(ann) == 101 and Store.unsent_messages(bo) == 0
   expect Store.take_batch(ann) == List.filled_by(100, n => numbered(n))
   expect Store.take_batch(ann) == [numbered(100)]
-  expect Store.backlog(ann) == 0
+  expect Store.unsent_messages(ann) == 0
 }
 
 test "a batch has fewer messages if they're long" {
@@ -27,7 +27,7 @@ test "a newcomer doesn't get the messages of a student who has left" {
   Store.close(ann)
   bo = Store.open("bo", none)
   Store.post(ann, numbered(1))
-  expect Store.backlog(ann) == 0 and Store.backlog(bo) == 0
+  expect Store.unsent_messages(ann) == 0 and Store.unsent_messages(bo) == 0
   expect Store.take_batch(ann).is_empty() and Store.take_batch(bo).is_empty()
 }
 
@@ -43,7 +43,7 @@ test "a connection that's replaced gets no more, and its end doesn't disturb the
   expect Store.take_batch(newer) == [numbered(3)] and Store.count() == 1
 }
 
-// Each backlog takes about 2 MB, so the limit has room for one of them and not for all.
+// Each full outbox takes about 2 MB, so the limit has room for one of them and not for all.
 test "students who have caught up hold no memory for what they were behind by" {
   tasks.isolated(limits: tasks.Limits { memory: 8 << 20 }, () => {
     var store = new(1000)
