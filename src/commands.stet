@@ -26,6 +26,9 @@ pub type Command =
 // `word` counts from 1, which is the command's own name.
 pub type SyntaxError = unknown_command | missing_argument | bad_argument(word: Int)
 
+// The N of `fetch PROGRAM N` is bad. Only the store can tell if it's too large.
+pub const bad_fetch_count: SyntaxError = :bad_argument(3)
+
 pub fn parse(line: [u8], grid: Grid) -> Command fails SyntaxError {
   claim if succeeds { parse_words(_, grid) returned result }
 
@@ -93,7 +96,7 @@ fn parse_words(words: [Str], grid: Grid) -> Command fails SyntaxError {
     ["results", ..] => ending_at(words, 1, :results)
     ["fetch", id] => :fetch(read_program(id), 0)
     ["fetch", id, after, ..] =>
-      ending_at(words, 3, :fetch(read_program(id), read_count(after) else fail :bad_argument(3)))
+      ending_at(words, 3, :fetch(read_program(id), read_count(after) else fail bad_fetch_count))
     ["sweep" | "pulses" | "abort" | "fetch" | "forget", ..] => fail :missing_argument
     else => fail :unknown_command
   }

@@ -6,9 +6,11 @@ import server/config
 import server/listener
 import server/mailbox
 import ./cell { Cell }
+import ./commands
+import ./denials { Denial }
 import ./expiry
 import ./grid { Grid }
-import ./lineup { Denial, Job, Lineup }
+import ./lineup { Job, Lineup }
 import ./memory
 import ./messages { AbortReason, Entry, Sample }
 import ./program { Program }
@@ -345,9 +347,7 @@ fn answer(edit queue: Lineup, request: Request) {
     :abort(student, id) => abort(edit queue, student, id, :requested)
     :show_queue(student) => show_queue(queue, student)
     :show_results(student) => Store.post(student, :results(Store.results(student.id)))
-    :fetch(student, id, after) => Store.fetch(student, id, after) catch problem {
-      Store.post(student, :error(problem))
-    }
+    :fetch(student, id, after) => fetch(student, id, after)
     :forget(student, id) => forget(student, id)
     :leave(student) if student.has_key() => {}
     :leave(student) => for job in queue.jobs.filter(job => job.owner.id == student.id) {
@@ -433,6 +433,20 @@ fn abort(edit queue: Lineup, student: Student, id: Int, reason: AbortReason) {
 
   log("aborted", job, [("reason", "{reason.name}")])
   Store.report(student, id, :aborted(reason))
+}
+
+fn fetch(student: Student, id: Int, after: Size) {
+  // The reply doesn't show whether somebody else has such a program.
+  claim before Store.post(_, message) {
+    if Store.fetch failed :no_such_program { message == :error(:denied(:no_such_program)) }
+  }
+
+  Store.fetch(student, id, after) catch problem {
+    Store.post(student, :error(match problem {
+      :no_such_program => :denied(:no_such_program)
+      :past_last_step => :syntax(commands.bad_fetch_count)
+    }))
+  }
 }
 
 fn forget(student: Student, id: Int) {

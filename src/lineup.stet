@@ -1,4 +1,5 @@
 // The cell's queue. A job stays in it until it ends, so the first one is the one on the cell.
+import ./denials { Denial }
 import ./program { Program }
 import ./students { Student, StudentId }
 
@@ -7,14 +8,6 @@ const max_jobs_per_student = 16
 
 // `owner` has the connection that sent the program, which may have ended since.
 pub data Job { id: Int, owner: Student, program: Frozen<Program> }
-
-pub type Denial =
-  | queue_full
-  | too_many_programs
-  | store_full
-  | no_such_program
-  | not_yours
-  | not_ended
 
 pub type Lineup { pub readonly jobs: List<Job> = [], next_id: Int = 1 }
   // Ids are given out in order, so nobody is ever ahead of a job that was accepted before theirs.

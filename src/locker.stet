@@ -1,7 +1,7 @@
 // All that the server holds for one student: their kept programs, and the messages that their
 // connection has yet to be sent.
-import ./lineup { Denial }
-import ./messages { Event, Message, Problem, Sample, State, Summary }
+import ./denials { Denial }
+import ./messages { Event, Message, Sample, State, Summary }
 import ./outbox { Pending, Outbox, Run }
 import ./recording { Recording }
 import ./students { ConnectionId }
@@ -50,6 +50,9 @@ fn Kept.ending(self, id: Int) -> Message? {
 fn Kept.counted_steps(self) -> Size {
   if @state is :aborted { @recording.size } else { @step_count }
 }
+
+// A fetch is `past_last_step` if it leaves out more steps than have been measured.
+pub type FetchError = no_such_program | past_last_step
 
 pub data Ended { program: Int, at: MonotonicTime }
 
@@ -280,10 +283,10 @@ pub fn Locker.results(self) -> List<Summary> {
 }
 
 // Sends a kept program's steps after the first `after`, and then follows it to its end.
-pub fn Locker.fetch(edit self, id: Int, after: Size) fails Problem {
+pub fn Locker.fetch(edit self, id: Int, after: Size) fails FetchError {
   claim succeeds == ((old self).keeps(id) and after <= (old self).measured(id).size)
   claim if fails problem {
-    identical(self, old self) and (@keeps(id) or problem == :denied(:no_such_program))
+    identical(self, old self) and (@keeps(id) or problem == :no_such_program)
   }
 
   claim @differs_only_for(old self, id) and @has_same(old self, id)
@@ -293,9 +296,9 @@ pub fn Locker.fetch(edit self, id: Int, after: Size) fails Problem {
       and @waiting() == (old self).waiting() + [:fetching(id, after)] + steps + @ending(id)
   }
 
-  edit kept = @kept.get(id) else fail :denied(:no_such_program)
+  edit kept = @kept.get(id) else fail :no_such_program
   measured = kept.recording.size
-  if after > measured { fail :syntax(:bad_argument(3)) }
+  if after > measured { fail :past_last_step }
 
   kept.is_followed = true
   @outbox.add(:fetching(id, after))

@@ -1,7 +1,7 @@
 // Everything that a student can be told after `hello`, and how it's written.
 import ./commands { SyntaxError }
+import ./denials { Denial }
 import ./grid { Code, Grid }
-import ./lineup { Denial }
 import ./program { Refusal }
 import ./students { Name }
 import ./units { Microamps, Milliseconds, Millivolts }

@@ -2,9 +2,9 @@
 // measurements all come through here, which keeps them in order, and means that the cell never
 // waits for a student's socket.
 import tasks
-import ./lineup { Denial }
-import ./locker { Ended, Locker }
-import ./messages { Event, Message, Problem, Sample, Summary }
+import ./denials { Denial }
+import ./locker { Ended, FetchError, Locker }
+import ./messages { Event, Message, Sample, Summary }
 import ./students { ConnectionId, Name, Student, StudentId, StudentKey }
 
 // Every connection may be stuck in a batch at once, so one has to fit in `memory.per_place`.
@@ -241,7 +241,7 @@ fn Lockers.results(self, student: StudentId) -> List<Summary> {
 }
 
 // A connection that has been replaced can't have lines sent to the new one.
-fn Lockers.fetch(edit self, student: Student, id: Int, after: Size) fails Problem {
+fn Lockers.fetch(edit self, student: Student, id: Int, after: Size) fails FetchError {
   claim @differs_only_for(old self, student.id)
   claim @keeps_the_same(old self, student.id, none) and @follows_the_same(old self, student.id, id)
 
@@ -251,7 +251,7 @@ fn Lockers.fetch(edit self, student: Student, id: Int, after: Size) fails Proble
     succeeds == (own is some(steps) and after <= steps.size)
   }
 
-  claim if fails problem { own is not none or problem == :denied(:no_such_program) }
+  claim if fails problem { own is not none or problem == :no_such_program }
   claim if succeeds and (old self).is_current(student) {
     own is some(steps)
       and @follows(student.id, id)
