@@ -1,16 +1,16 @@
 // The one task that owns the cell, its queue and the running program. It answers requests while it
 // waits out each dwell time.
-import logging
 import tasks
 import server/config
 import server/listener
 import server/mailbox
+import ./admission
 import ./cell { Cell }
 import ./commands
 import ./denials { Denial }
-import ./expiry
 import ./grid { Grid }
 import ./lineup { Job, Lineup }
+import ./logs
 import ./memory
 import ./messages { AbortReason, Entry, Sample }
 import ./program { Program }
@@ -81,9 +81,7 @@ pub fn run(grid: Grid) {
   }
 
   // Kept programs are still queued when their students have gone.
-  for job in queue.jobs.filter(job => job.owner.has_key()) {
-    log("aborted", job, [("reason", "{AbortReason.shutting_down.name}")])
-  }
+  for job in queue.jobs.filter(job => job.owner.has_key()) { logs.aborted(job, :shutting_down) }
 
   Requests.close()
 }
@@ -188,7 +186,7 @@ fn run_job(edit queue: Lineup, job: Job) {
       panic("a job that wasn't aborted is still queued")
     }
 
-    log("finished", job)
+    logs.finished(job)
     Store.report(job.owner, job.id, :finished)
   }
 }
@@ -379,18 +377,18 @@ fn submit(edit queue: Lineup, student: Student, program: Frozen<Program>) {
   }
 
   // Near the memory limit, the listener would otherwise end the student's connection.
-  if not has_memory_to_queue(program) { return turn_away(student, :queue_full) }
+  if not has_memory_to_queue(program) { return admission.turn_away(student, :queue_full) }
 
   if student.has_key()
       and queue.quota_reached(student.id) is none
       and lack_of_room(program.step_count()) is some(denial) {
-    return turn_away(student, denial)
+    return admission.turn_away(student, denial)
   }
 
   place = queue.jobs.size
-  id = queue.add(student, program) catch denial { return turn_away(student, denial) }
+  id = queue.add(student, program) catch denial { return admission.turn_away(student, denial) }
   if student.has_key() { Store.keep(student, id, program.step_count()) }
-  log("queued", queue.jobs[place])
+  logs.queued(queue.jobs[place])
   Store.post(student, :queued(id, place, program.step_count(), program.duration))
 }
 
@@ -407,11 +405,6 @@ fn has_memory_to_queue(program: Program) -> Bool {
 fn lack_of_room(step_count: Size) -> Denial? {
   if not Store.can_keep(step_count) { return :store_full }
   if memory.has_room_for(step_count * recording.bytes_per_step) { none } else { :queue_full }
-}
-
-pub fn turn_away(student: Student, denial: Denial) {
-  logging.info("refused", [("student", "{student.name}"), ("reason", "{denial.name}")])
-  Store.post(student, :error(:denied(denial)))
 }
 
 // If the job is running, `hold` sees that it has gone, and the cell is released before the next
@@ -431,7 +424,7 @@ fn abort(edit queue: Lineup, student: Student, id: Int, reason: AbortReason) {
     return Store.post(student, :error(:denied(denial)))
   }
 
-  log("aborted", job, [("reason", "{reason.name}")])
+  logs.aborted(job, reason)
   Store.report(student, id, :aborted(reason))
 }
 
@@ -452,7 +445,7 @@ fn fetch(student: Student, id: Int, after: Size) {
 fn forget(student: Student, id: Int) {
   Store.forget(student.id, id) catch denial { return Store.post(student, :error(:denied(denial))) }
 
-  expiry.log_drop(student.id, id, "forgotten")
+  logs.dropped(student.id, id, :forgotten)
   Store.post(student, :forgotten(id))
 }
 
@@ -477,9 +470,4 @@ fn show_queue(queue: Lineup, student: Student) {
   })
 
   Store.post(student, :queue(entries))
-}
-
-fn log(event: LogLine, job: Job, details: [(LogLine, LogLine)] = []) {
-  fields: List<(LogLine, LogLine)> = [("student", "{job.owner.name}"), ("program", "{job.id}")]
-  logging.info(event, fields + details)
 }

@@ -1,8 +1,7 @@
 // Drops each kept program's results a week after it has ended.
-import logging
 import tasks
+import ./logs
 import ./store { Store }
-import ./students { StudentId }
 
 const time_kept = 7 * 24h
 
@@ -29,11 +28,6 @@ fn drop_oldest_if_due() -> Duration {
   if age < time_kept { return time_kept - age }
 
   Store.forget(owner, ended.program) catch _ { panic("it's kept, and has ended") }
-  log_drop(owner, ended.program, "expired")
+  logs.dropped(owner, ended.program, :expired)
   0s
-}
-
-pub fn log_drop(owner: StudentId, id: Int, reason: Str) {
-  :keyed(name, _) = owner else panic("only a student with a key has kept programs")
-  logging.info("dropped", [("student", "{name}"), ("program", "{id}"), ("reason", "{reason}")])
 }

@@ -1,13 +1,14 @@
 // Serves one student's connection.
-import logging
 import net
 import tasks
 import server/listener
 import server/mailbox
+import ./admission
 import ./commands { Command }
 import ./controller { Request, Requests }
 import ./grid { Grid }
 import ./incoming { LineReader, max_short_line_size }
+import ./logs
 import ./memory
 import ./messages { Message }
 import ./program { Program, Refusal }
@@ -193,7 +194,7 @@ fn obey_next(
   match line {
     :whole(text) => if not text.trim().is_empty() { obey(text, student, grid) }
     :too_long => Store.post(student, :error(:line_too_long))
-    :dropped => controller.turn_away(student, :queue_full)
+    :dropped => admission.turn_away(student, :queue_full)
   }
 
   true
@@ -226,7 +227,7 @@ fn obey(line: [u8], student: Student, grid: Grid) fails listener.EndReason {
   claim if succeeds { Store.post.calls.size + mailbox.call.calls.size == 1 }
 
   if line.size > max_short_line_size and not memory.has_room_for(memory_per_byte * line.size) {
-    return controller.turn_away(student, :queue_full)
+    return admission.turn_away(student, :queue_full)
   }
 
   command = commands.parse(line, grid) catch problem {
@@ -234,11 +235,7 @@ fn obey(line: [u8], student: Student, grid: Grid) fails listener.EndReason {
   }
 
   request = request_for(command, student, grid) catch refusal {
-    logging.info("refused", [
-      ("student", "{student.name}"),
-      ("segment", "{refusal.segment}"),
-      ("reason", "{refusal.reason.name()}"),
-    ])
+    logs.refused(student, refusal)
     return Store.post(student, :refused(refusal))
   }
 
@@ -296,7 +293,7 @@ fn request_for(command: Command, student: Student, grid: Grid) -> Request fails 
 }
 
 fn submission(student: Student, take compiled: Program) -> Request {
-  logging.info("compiled", [("student", "{student.name}"), ("steps", "{compiled.step_count()}")])
+  logs.compiled(student, compiled)
   :submit(student, Frozen.of(compiled))
 }
 
