@@ -7,7 +7,6 @@ import server/mailbox
 import ./admission
 import ./cell { Cell }
 import ./commands
-import ./denials { Denial }
 import ./grid { Grid }
 import ./lineup { Job, Lineup }
 import ./logs
@@ -18,16 +17,6 @@ import ./recording
 import ./store { Store }
 import ./students { Student, StudentId }
 import ./units { Milliseconds }
-
-// A program that isn't kept is aborted, and doesn't skip measurements, once its owner is this many
-// steps behind. Unread replies don't count, since they only hold up commands.
-const max_unsent_steps = 100_000
-
-// Fewer unsent steps than this fit in `memory.per_student`. More are only added while there's room.
-const many_unsent_steps = 2000
-
-// A student's programs fit in `memory.per_place`, if none has more steps or segments than this.
-const max_small_program_size = 8
 
 // How much lost time a program makes up. Any more would rush its steps and flood its owner.
 const max_catch_up = 100ms
@@ -107,8 +96,8 @@ spec fn is_played(compiled: Program) -> Bool {
 spec fn is_deaf(student: Student) -> Bool {
   not student.has_key()
     and last Store.unsent_steps(student) returned behind
-    and (behind >= max_unsent_steps
-      or (behind >= many_unsent_steps and last memory.has_room_for returned false))
+    and (behind >= memory.unsent_steps.most
+      or (behind >= memory.unsent_steps.assured and last memory.has_room_for returned false))
 }
 
 fn run_job(edit queue: Lineup, job: Job) {
@@ -136,7 +125,7 @@ fn run_job(edit queue: Lineup, job: Job) {
   claim before Cell.apply(_) {
     job.owner.has_key()
       or (last Store.unsent_steps(job.owner) returned behind
-        and (behind < many_unsent_steps or last memory.has_room_for returned true))
+        and (behind < memory.unsent_steps.assured or last memory.has_room_for returned true))
   }
 
   // The cell is given the program's steps once each and in order, and measures each of them for its
@@ -241,10 +230,9 @@ fn play(edit queue: Lineup, job: Job) -> Bool {
   true
 }
 
+// Unread replies don't count, since they only hold up commands.
 fn is_too_far_behind(student: Student) -> Bool {
-  behind = Store.unsent_steps(student)
-  behind >= max_unsent_steps
-    or (behind >= many_unsent_steps and not memory.has_room_for(behind * memory.per_message))
+  memory.unsent_steps.is_used_up_by(Store.unsent_steps(student))
 }
 
 fn on_clock(time: Milliseconds) -> Duration { 1us * time.units.ceil_div(1000) }
@@ -376,12 +364,7 @@ fn submit(edit queue: Lineup, student: Student, program: Frozen<Program>) {
       and bytes >= step_count * recording.bytes_per_step
   }
 
-  // Near the memory limit, the listener would otherwise end the student's connection.
-  if not has_memory_to_queue(program) { return admission.turn_away(student, :queue_full) }
-
-  if student.has_key()
-      and queue.quota_reached(student.id) is none
-      and lack_of_room(program.step_count()) is some(denial) {
+  if admission.lack_of_room(queue, student, program) is some(denial) {
     return admission.turn_away(student, denial)
   }
 
@@ -390,21 +373,6 @@ fn submit(edit queue: Lineup, student: Student, program: Frozen<Program>) {
   if student.has_key() { Store.keep(student, id, program.step_count()) }
   logs.queued(queue.jobs[place])
   Store.post(student, :queued(id, place, program.step_count(), program.duration))
-}
-
-// The program's own memory is counted already, since it's Frozen.
-fn has_memory_to_queue(program: Program) -> Bool {
-  if max(program.step_count(), program.segments.size) <= max_small_program_size {
-    config.has_memory_for_growth()
-  } else {
-    memory.has_room_for(0)
-  }
-}
-
-// Why a program of this many steps can't be kept, if it can't.
-fn lack_of_room(step_count: Size) -> Denial? {
-  if not Store.can_keep(step_count) { return :store_full }
-  if memory.has_room_for(step_count * recording.bytes_per_step) { none } else { :queue_full }
 }
 
 // If the job is running, `hold` sees that it has gone, and the cell is released before the next

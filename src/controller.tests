@@ -75,7 +75,10 @@ fn follow(plan: Plan) -> (Student, List<Message>) {
   }
 
   _ = tasks.sleep(1m)
-  (student, Store.take_batch(student).filter(message => message is not :error(_)))
+  (
+    student,
+    Store.take_batch(student, memory.batch_weight).filter(message => message is not :error(_)),
+  )
 }
 
 test "one program drives the cell at a time, whoever aborts or leaves" (plans: [Plan; 3]) {
@@ -123,11 +126,14 @@ test "a program whose owner isn't reading is aborted, and the next one runs" {
     deaf = submit_pulses()
     next = submit_pulses()
     sample = Sample { program: 1, segment: 1, time: 1, code: 0, potential: 0, current: 0 }
-    for _ in 0..max_unsent_steps { Store.post(deaf, :step(sample)) }
+    for _ in 0..memory.unsent_steps.most { Store.post(deaf, :step(sample)) }
     _ = tasks.sleep(1m)
 
     var last: Message? = none
-    while Store.unsent_messages(deaf) > 0 { last = Store.take_batch(deaf).last() }
+    while Store.unsent_messages(deaf) > 0 {
+      last = Store.take_batch(deaf, memory.batch_weight).last()
+    }
+
     expect last == :aborted(1, :not_reading)
     expect Cell.turns == [codes_of(deaf)[..1], codes_of(next)]
   }, run_usual)
@@ -181,7 +187,7 @@ test "a student who reads twice as fast as the sweep runs isn't blamed for a ser
     var told = 0, last: Message? = none
     while last is not some(:finished(_) | :aborted(_, _)) {
       _ = tasks.sleep(5ms)
-      batch = Store.take_batch(ann)
+      batch = Store.take_batch(ann, memory.batch_weight)
       told += batch.size
       last = batch.last()
     }

@@ -3,13 +3,7 @@
 // of its hands, and only a short one is kept.
 import tasks
 import server/listener
-import ./memory
-
-pub const max_line_size = 64 << 10
-
-// A short line fits in what every connection is allowed, so `abort` and `queue` work however little
-// memory is left.
-pub const max_short_line_size = 1 << 10
+import ./memory { max_line_size, max_short_line_size }
 
 // A line that's `dropped` was long, and arrived while memory was short.
 pub type Line = whole(List<u8>) | too_long | dropped
@@ -59,7 +53,7 @@ pub fn LineReader.next(
     return none
   }
 
-  if @unfinished is not none or not (connection.buffered().has('\n') or memory.has_room_for(0)) {
+  if @unfinished is not none or (not connection.buffered().has('\n') and memory.is_short()) {
     return @take_buffered(edit connection)
   }
 

@@ -3,8 +3,8 @@ import ./denials { Denial }
 import ./program { Program }
 import ./students { Student, StudentId }
 
-const max_jobs = 256
-const max_jobs_per_student = 16
+pub const max_jobs = 256
+pub const max_jobs_per_student = 16
 
 // `owner` has the connection that sent the program, which may have ended since.
 pub data Job { id: Int, owner: Student, program: Frozen<Program> }

@@ -7,7 +7,7 @@ import ./admission
 import ./commands { Command }
 import ./controller { Request, Requests }
 import ./grid { Grid }
-import ./incoming { LineReader, max_short_line_size }
+import ./incoming { LineReader }
 import ./logs
 import ./memory
 import ./messages { Message }
@@ -16,15 +16,6 @@ import ./store { Store }
 import ./students { Name, Student, StudentKey }
 
 const max_hello_size = 256
-
-// Parsing and compiling take up to this much memory for each byte of a line.
-const memory_per_byte = 64
-
-// Replies pile up while a student isn't reading, so their commands wait once there are this many
-// lines of them. The smaller limit is for when memory is short, and has room for a listing of the
-// queue.
-const max_reply_weight = 100_000
-const large_reply_weight = 300
 
 // How long a full connection may show no sign of being read. A slow reader's system only reports
 // progress every few hundred kilobytes. A goodbye has the listener's own limit, which is a minute.
@@ -35,10 +26,8 @@ const max_time_unread = 10m
 const full_connection_pause = 100ms
 
 pub const options: listener.Options = listener.Options {
+  ..memory.listener_options,
   shutdown_timeout: 4s,
-  files_per_connection: 0,
-  memory_per_connection: 256 << 10,  // This gives a place for each 512 KiB of the memory limit.
-  limits: tasks.Limits { cpu: :per_slice(10s), memory: 32 << 20 },
 }
 
 // The lines that a connection is being sent. They're Frozen so that the checks for memory count
@@ -66,7 +55,7 @@ fn leave(student: Student) {
 pub fn serve(edit connection: listener.Connection, grid: Grid) fails listener.EndReason {
   // A connection reads no outbox but the one that it opened, and posts no results.
   claim Store.open.calls.size <= 1
-  claim before Store.take_batch(student) { Store.open returned student }
+  claim before Store.take_batch(student, _) { Store.open returned student }
   claim before Store.post(student, message) {
     Store.open returned student and message is not :step(_) | :finished(_)
   }
@@ -126,7 +115,7 @@ fn converse(
   connection.idle_timeout = forever
   var reader = LineReader.new()
   loop {
-    batch = Batch.of(Store.take_batch(student))
+    batch = Batch.of(Store.take_batch(student, memory.batch_weight))
     send_while_obeying(edit connection, edit batch, edit reader, student, grid)
     connection.mark_idle()
     if not Store.is_current(student) { return }
@@ -134,7 +123,7 @@ fn converse(
     // Commands that arrived together are answered in one batch, which saves a write for each.
     while obey_next(edit connection, edit reader, student, grid, () => has_news(student))
       and connection.buffered().has('\n')
-      and Store.unsent_messages(student) < store.batch_weight {}
+      and Store.unsent_messages(student) < memory.batch_weight {}
   }
 }
 
@@ -201,9 +190,7 @@ fn obey_next(
 }
 
 fn has_too_many_replies(student: Student) -> Bool {
-  weight = Store.reply_weight(student)
-  weight >= max_reply_weight
-    or (weight >= large_reply_weight and not memory.has_room_for(weight * memory.per_message))
+  memory.unsent_replies.is_used_up_by(Store.reply_weight(student))
 }
 
 fn obey(line: [u8], student: Student, grid: Grid) fails listener.EndReason {
@@ -226,9 +213,7 @@ fn obey(line: [u8], student: Student, grid: Grid) fails listener.EndReason {
     or (line.size > 1024 and memory.has_room_for returned false)
   claim if succeeds { Store.post.calls.size + mailbox.call.calls.size == 1 }
 
-  if line.size > max_short_line_size and not memory.has_room_for(memory_per_byte * line.size) {
-    return admission.turn_away(student, :queue_full)
-  }
+  if not memory.has_room_to_compile(line) { return admission.turn_away(student, :queue_full) }
 
   command = commands.parse(line, grid) catch problem {
     return Store.post(student, :error(:syntax(problem)))

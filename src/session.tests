@@ -134,10 +134,10 @@ test "a potential is judged by its exact value, however it's written" (
 test "a line is compiled within the memory that's set aside for it" {
   (command, word) =
     each(("sweep 1", " 0"), ("sweep 1:5", " 0 5"), ("pulses", " 0:1"), ("sweep 1", " 1e-7"))
-  size = each(2060, 33_000, incoming.max_line_size)
+  size = each(2060, 33_000, memory.max_line_size)
   line = command + word.repeat((size - command.size) / word.size)
   grid = Grid { compliance: 2000, step: 0.5, bits: 16 }
-  limits = tasks.Limits { memory: memory_per_byte * line.size }
+  limits = tasks.Limits { memory: memory.room_per_byte * line.size }
   expect tasks
     .isolated(limits, () => verdict(line, grid))
     .starts_with(if word == " 1e-7" { "refused " } else { "compiled" })

@@ -7,9 +7,6 @@ import ./locker { Ended, FetchError, Locker }
 import ./messages { Event, Message, Sample, Summary }
 import ./students { ConnectionId, Name, Student, StudentId, StudentKey }
 
-// Every connection may be stuck in a batch at once, so one has to fit in `memory.per_place`.
-pub const batch_weight = 100
-
 const max_kept_programs = 1000
 
 const outbox_changed = tasks.Notify.new()
@@ -169,7 +166,8 @@ fn Lockers.reply_weight(self, student: Student) -> Int {
   if @is_current(student) { @by_student[student.id].reply_weight() } else { 0 }
 }
 
-fn Lockers.take_batch(edit self, student: Student) -> List<Message> {
+// Takes the oldest messages, until they weigh `full_weight` or there are no more.
+fn Lockers.take_batch(edit self, student: Student, full_weight: Size) -> List<Message> {
   claim @is_current(student) == (old self).is_current(student)
   claim @differs_only_for(old self, student.id)
   claim @keeps_the_same(old self, student.id, none)
@@ -178,7 +176,7 @@ fn Lockers.take_batch(edit self, student: Student) -> List<Message> {
   claim @is_current(student) or identical(self, old self)
 
   if not @is_current(student) { return [] }
-  @by_student[student.id].take_batch(batch_weight)
+  @by_student[student.id].take_batch(full_weight)
 }
 
 // Whether one more program of this many steps fits in the room for kept ones.
