@@ -1,5 +1,7 @@
 // These tests follow a line to its reply, and compare that with exact arithmetic on big integers.
 import big { Integer }
+import tasks
+import ./messages
 import ./units { Millivolts }
 
 // The refusal or error that a line gets, or "compiled".
