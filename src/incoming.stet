@@ -1,9 +1,15 @@
-// Reads a student's lines. When memory is short, the listener ends connections that wait in the
-// middle of a request, however little of it they've sent. So an unfinished line is then taken out
-// of its hands, and only a short one is kept.
+// Reads a student's lines.
+//
+// A line that arrives in pieces usually waits in the listener's buffer. The listener then knows
+// that the student is in the middle of one, and can give a very slow sender's place to a newcomer.
+// But it also ends such connections to free memory, however little they've sent. So when memory is
+// short, an unfinished line is taken out of its buffer, and only a short one is kept.
 import tasks
 import server/listener
 import ./memory { max_line_size, max_short_line_size }
+
+// How long a student may be silent in the middle of a line.
+const max_pause = 1m
 
 // A line that's `dropped` was long, and arrived while memory was short.
 pub type Line = whole(List<u8>) | too_long | dropped
@@ -37,7 +43,15 @@ fn Unfinished.finish(self) -> Line {
 
 pub type LineReader { unfinished: Unfinished? = none }
 
-pub fn LineReader.new() -> LineReader { LineReader {} }
+// Takes over the reading of a connection, and sets its time limits.
+pub fn LineReader.start(edit connection: listener.Connection) -> LineReader {
+  connection.read_timeout = max_pause
+
+  // Between lines, a student may only listen, for as long as the queue takes. TCP keepalive drops a
+  // dead connection.
+  connection.idle_timeout = forever
+  LineReader {}
+}
 
 // Waits for a line. Returns none if `should_stop` is true first, which is tested when `key` is
 // woken. It may also return none after part of a line.
@@ -47,9 +61,11 @@ pub fn LineReader.next(
   key: tasks.Notify,
   should_stop: concurrent nonblocking fn() -> Bool,
 ) -> Line? fails listener.EndReason {
+  // Otherwise the listener would take this wait to be part of the last command, and would hold up a
+  // shutdown for it.
   connection.mark_idle()
-  if connection.wait_for_input_or(key, @time_left(connection), should_stop) is not :input {
-    if @time_left(connection) <= 0s { fail :idle }
+  if connection.wait_for_input_or(key, @time_left(), should_stop) is not :input {
+    if @time_left() <= 0s { fail :idle }
     return none
   }
 
@@ -57,9 +73,11 @@ pub fn LineReader.next(
     return @take_buffered(edit connection)
   }
 
-  // While the listener has the line, it can give a very slow sender's place to a newcomer. It ends
-  // such waits for memory if that's half full and nearly every place is in one, but the room that's
-  // left for so many students keeps it under half.
+  // The line is whole, or there's memory for it to wait in the listener's buffer. That stays safe
+  // even if memory becomes short meanwhile. The listener only ends such waits once half of the
+  // memory limit is in use and their lines hold an eighth of it. At 64 KiB in each 512 KiB, that
+  // takes nearly every place, and the room that's left for so many students keeps the use under
+  // half.
   line = connection.read_line_or(max_line_size, key, should_stop) catch :too_long {
     return @take_buffered(edit connection)
   }
@@ -67,10 +85,10 @@ pub fn LineReader.next(
   :whole(try line)
 }
 
-// How much longer the student may stay silent.
-fn LineReader.time_left(self, connection: listener.Connection) -> Duration {
+// How much longer the student may stay silent. The listener times only the lines that it holds.
+fn LineReader.time_left(self) -> Duration {
   unfinished = @unfinished else return forever
-  (connection.read_timeout else connection.idle_timeout) - (Clock.monotonic() - unfinished.heard_at)
+  max_pause - (Clock.monotonic() - unfinished.heard_at)
 }
 
 // Takes what has arrived of the current line, and returns the line if that was all of it.
