@@ -1,4 +1,4 @@
-// Everything that a student can be told after `hello`, and how it's written.
+// Everything that a student can be told, and how it's written.
 import ./commands { SyntaxError }
 import ./denials { Denial }
 import ./grid { Code, Grid }
@@ -52,6 +52,11 @@ pub type State = waiting | running | finished | aborted
 pub data Summary { program: Int, state: State, measured: Size, step_count: Size }
 
 pub type Problem = syntax(SyntaxError) | line_too_long | denied(Denial)
+
+// The last line of a connection. It never waits in an outbox, so it isn't a Message.
+pub type Goodbye = expected_hello | replaced | timed_out | server_full | shutting_down
+
+pub fn Goodbye.line(self) -> Text { "bye reason={@name}\n" }
 
 // About how many ordinary lines would take as much memory.
 pub fn Message.weight(self) -> Int {

@@ -8,6 +8,7 @@ import ./conversation { Batch }
 import ./dispatch
 import ./grid { Grid }
 import ./memory
+import ./messages { Goodbye }
 import ./program
 import ./store { Store }
 import ./students { Name, Student, StudentKey }
@@ -53,27 +54,33 @@ pub fn serve(edit connection: listener.Connection, grid: Grid) fails listener.En
   // Its programs are compiled for the grid that it was given.
   claim before program.compile(used, _, _) { used == grid }
 
+  // No reply is owed yet, so a shutdown needn't wait for a connection that hasn't said hello.
   connection.mark_idle()
 
   // Any other first line closes the connection, since the client may speak some other protocol.
   (name, key) = commands.parse_hello(connection.read_line(max_hello_size))
-    else return connection.send("bye reason=expected_hello\n")
+    else return connection.send(Goodbye.expected_hello.line())
 
   // The student has left before the goodbye, so waiting for them to read it can't hold the cell.
   var batch = Batch.of([])
   attend(edit connection, edit batch, name, key, grid) catch reason {
-    // The goodbye mustn't begin in the middle of a line.
-    if reason is not :aborted {
-      connection.send(batch.unsent())
-      connection.flush()
-      connection.mark_idle()
-    }
-
+    if reason is not :aborted { finish_batch(edit connection, batch) }
     fail reason
   }
 
   connection.send(batch.unsent())
-  connection.send("bye reason=replaced\n")
+  connection.send(Goodbye.replaced.line())
+}
+
+// Sends the rest of the batch, so that the listener's goodbye doesn't begin in the middle of a
+// line.
+fn finish_batch(edit connection: listener.Connection, batch: Batch) fails listener.EndReason {
+  connection.send(batch.unsent())
+  connection.flush()
+
+  // After a `send`, the listener takes any failure for a reply that broke off, and resets the
+  // connection with no goodbye, unless it's told that the reply is complete.
+  connection.mark_idle()
 }
 
 // Welcomes the student, who is present until this returns or fails.
@@ -92,13 +99,13 @@ fn attend(
 
 // The listener calls this whenever a connection ends, unless `serve` returned normally.
 pub fn send_goodbye(socket: net.Conn, reason: listener.EndReason) {
-  explanation = match reason {
-    :full => "server_full"
-    :draining => "shutting_down"
-    :idle => "timed_out"
-    :too_long => "expected_hello"
+  goodbye: Goodbye = match reason {
+    :full => :server_full
+    :draining => :shutting_down
+    :idle => :timed_out
+    :too_long => :expected_hello
     :stopped(_) | :closed | :aborted => return
   }
 
-  _ = Net.write(socket, "bye reason={explanation}\n")
+  _ = Net.write(socket, goodbye.line())
 }
