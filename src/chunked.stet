@@ -4,12 +4,10 @@
 const chunk_size = 64
 
 pub type Chunked<T> { chunks: Deque<Deque<T>> = Deque() }
-  claim every chunk in @chunks.map(chunk => chunk) { chunk.size > 0 }
+  claim every chunk in @chunks { chunk.size > 0 }
 
 // The items, oldest first.
-pub spec fn Chunked.items(self) -> List<T> {
-  @chunks.map(chunk => chunk).flat_map(chunk => chunk.map(item => item))
-}
+pub spec fn Chunked.items(self) -> List<T> { @chunks.items().flat_map(chunk => chunk.items()) }
 
 pub fn Chunked.new<T>() -> Chunked<T> {
   claim result.items().is_empty()
@@ -21,8 +19,9 @@ pub fn Chunked.first(self) -> read T? {
   claim identical(result, @items().first())
 
   chunk = try @chunks.first()
-  spec all = @chunks.map(each => each)
-  prove identical(all, [chunk] + all[1..])
+
+  // The prover has to be shown that the first chunk's items come first.
+  prove identical(@chunks.items(), [chunk] + @chunks.items()[1..])
   chunk.first()
 }
 

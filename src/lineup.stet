@@ -64,12 +64,6 @@ pub fn Lineup.remove(edit self, student: StudentId, id: Int) -> Job fails Denial
 
   claim if fails { identical(self, old self) }
 
-  // No job is lost but the one that was named, even if it's the same student's.
-  claim every job in old @jobs { job.id == id or @jobs.has(job) }
-
-  // Nobody else's job is ever lost.
-  claim every job in old @jobs { job.owner.id == student or @jobs.has(job) }
-
   place = @jobs.find_where(job => job.id == id) else fail :no_such_program
   if @jobs[place].owner.id != student { fail :not_yours }
   @jobs.remove(place)

@@ -74,14 +74,11 @@ spec fn held(kept: Map<Int, Kept>, dropped: Map<Int, Recording>, id: Int) -> Lis
   dropped.get(id)?.samples(id) else []
 }
 
+// The message that will be sent. A kept step is always held, as Locker claims.
 spec fn meaning(pending: Pending, kept: Map<Int, Kept>, dropped: Map<Int, Recording>) -> Message {
   match pending {
     :message(message) => message
-    :kept_step(id, index) => if held(kept, dropped, id).get(index) is some(sample) {
-      :step(sample)
-    } else {
-      :error(:denied(:no_such_program))
-    }
+    :kept_step(id, index) => :step(held(kept, dropped, id)[index])
   }
 }
 

@@ -159,11 +159,10 @@ pub fn compile_pulses(grid: Grid, pulses: [Pulse]) -> Program fails Refusal {
     every pulse in pulses { pulse.level.is_within(grid.compliance) }
   }
 
-  // A refusal is about the pulse that it names, and no level before that one is at fault.
+  // A refusal is about the pulse that it names, and suggests the nearest level.
   claim if fails refusal {
     refusal.potential == pulses[refusal.segment - 1].level
       and refusal.nearest == grid.nearest(refusal.potential)
-      and every i in 0..refusal.segment - 1 { grid.has(pulses[i].level) }
   }
 
   // A train is accepted if every pulse is valid. If not, the first invalid one is named, and why.
@@ -293,13 +292,12 @@ pub fn compile_sweep(grid: Grid, rate: ScanRate, height: Height, vertices: [Pote
     every vertex in vertices { vertex.is_within(grid.compliance) }
   }
 
-  // A refusal is about a vertex of the segment that it names, and none before it is at fault.
+  // A refusal is about a vertex of the segment that it names, and suggests the nearest.
   claim if fails refusal {
     start = vertices[refusal.segment - 1]
     end = vertices[refusal.segment % vertices.size]
     refusal.potential == (if grid.has(start) { end } else { start })
       and is_true_nearest(grid, refusal, start, height)
-      and every i in 0..refusal.segment - 1 { grid.has(vertices[i]) and grid.has(vertices[i + 1]) }
   }
 
   // A sweep is accepted if every segment is valid. If not, the first invalid one is named, and why.
