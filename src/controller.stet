@@ -336,9 +336,7 @@ fn answer(edit queue: Lineup, request: Request) {
     :fetch(student, id, after) => fetch(student, id, after)
     :forget(student, id) => forget(student, id)
     :leave(student) if student.has_key() => {}
-    :leave(student) => for job in queue.jobs.filter(job => job.owner.id == student.id) {
-      abort(edit queue, student, job.id, :disconnected)
-    }
+    :leave(student) => abort_all(edit queue, student)
   }
 }
 
@@ -394,6 +392,16 @@ fn abort(edit queue: Lineup, student: Student, id: Int, reason: AbortReason) {
 
   logs.aborted(job, reason)
   Store.report(student, id, :aborted(reason))
+}
+
+// Aborts the programs of a student who has disconnected.
+fn abort_all(edit queue: Lineup, student: Student) {
+  owned = queue.jobs.filter(job => job.owner.id == student.id)
+  for i, next in owned {
+    invariant every job in (old queue).jobs { queue.jobs.has(job) == not owned[..i].has(job) }
+
+    abort(edit queue, student, next.id, :disconnected)
+  }
 }
 
 fn fetch(student: Student, id: Int, after: Size) {
