@@ -62,21 +62,12 @@ Connections:
 - A name without a key is only a label, so two connections that give the same one are two students.
 - A connection that's silent for a minute before `hello`, or in the middle of a line, is closed.
   Otherwise it may be silent for any time. Blank lines are ignored after `hello`.
-- The server has a place for one connection in each 512 KiB of its memory limit, if it may open that
-  many files. After that, a newcomer gets `bye reason=server_full`. So does a student's second
-  connection, which needs a place before it can replace the first.
+- The server has fewer places than its memory allows if it can't open that many files. When all are
+  taken, a newcomer gets `bye reason=server_full`. So does a student's second connection, which needs a
+  place before it can replace the first.
 - On a full server, a connection gives way to a newcomer if it has sent nothing at all, or has spent
   over a minute on one line. Its programs are then aborted, unless they're kept. While memory is short,
   a student who spends over a minute on one line keeps their place.
 - A connection that's replaced may miss lines that it hadn't been sent yet, including replies.
 - A connection that's full when it's replaced or timed out has a minute from then to go on reading, or
   it's reset without its `bye`.
-
-Short memory:
-
-- Memory is short once there's only what the connections may need: 176 KiB for each place, taken or
-  not, and 160 KiB more for each student who's connected. So with few students about a third of the
-  limit is free for programs and results, and with every place taken about 4%.
-- When memory is short, a line of over 1 KiB gets `queue_full` without being checked, even if it was
-  only short while part of the line arrived. A program gets it too, unless it's sent without a key and
-  has at most 8 steps and 8 segments.

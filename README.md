@@ -1,12 +1,41 @@
 # Shared potentiostat controller
 
-A TCP server through which students share one simulated electrochemical cell. It compiles cyclic
-sweeps and pulse trains into DAC codes with dwell times, runs them one at a time, and sends each
-program's owner the current at every step. A student who gives a key can leave, and collect the
-results later.
+This server lets a group of students share one electrochemical cell from their own machines. The cell
+is simulated. A student sends a *program*, which is a cyclic sweep or a train of pulses. The server
+checks it against the cell's limits, compiles it into codes for the converter (the DAC), and runs it
+when its turn comes. Its owner is sent the current at every step. A student who gives a key can leave,
+and collect the results later.
 
-    stet build
-    tmp/main --listen 127.0.0.1:9000
+## Running a first sweep
+
+Run this in bash, from the top of the project. It builds and starts the server, sweeps from 0 to 500
+to −500 mV and back at 200 mV/s, saves the steps in tmp/steps.txt, and stops the server. The sweep
+takes ten seconds.
+
+```bash
+stet build
+tmp/main --listen 127.0.0.1:9000 2> tmp/server.log &
+sleep 1
+
+exec 3<> /dev/tcp/127.0.0.1/9000
+printf 'hello ann\nsweep 200 0 500 -500\n' >&3
+sed -E '/^(finished|aborted|refused|error|bye) /q' <&3 > tmp/replies.txt
+exec 3>&-
+grep '^step ' tmp/replies.txt > tmp/steps.txt
+
+kill $!
+```
+
+The file then has 4,001 lines, with times in ms, potentials in mV and currents in µA. It begins:
+
+    step program=1 segment=1 time=2.5 code=32768 potential=0 current=0
+    step program=1 segment=1 time=5 code=32769 potential=0.5 current=0.487657
+
+If you change the sweep and get no steps, the last line of tmp/replies.txt says why.
+
+## Running the server
+
+The server needs `--listen`, and its other options have defaults.
 
 | Option | Default | Meaning |
 |-|-|-|
@@ -18,16 +47,38 @@ results later.
 
 `--compliance` and `--step` take up to six decimals.
 
+The environment variable `STET_MEMORY` sets the server's memory limit, as in `STET_MEMORY=512M`. Without
+it, the limit is that of the container, or else all of the machine's memory.
+
 Compiled, refused, queued, finished, aborted and dropped programs are logged to standard error. Limit
 the log's size: every refusal is logged, and one script that kept retrying wrote nearly 3 MB a second.
 
 Stop the server with SIGTERM or SIGINT. **SIGHUP, which closing its terminal sends, ends it without a
 goodbye:** students get no `bye`, and no program is logged as aborted.
 
+### When memory is short
+
+The server always leaves enough memory for its connections, so that nobody is cut off for lack of it.
+Queued programs, kept results and unread lines share the rest, and **memory is short** when they have
+used that up. It stops being short as programs end, results are dropped or students leave.
+
+There's a *place* for one connection in each 512 KiB of the limit. The server uses up to 70% of the
+limit, and out of that it leaves 176 KiB for each place, taken or not, and 160 KiB more for each student
+who's connected. So with few students about a third of the limit is free for programs and results, and
+with every place taken about 4%.
+
+While memory is short, you can still see the queue, abort and fetch. These things change:
+
+- A program gets `queue_full`, unless it's sent without a key and has at most 8 steps and 8 segments.
+- A line of over 1 KiB gets `queue_full` without being checked, even if memory was only short while
+  part of the line arrived.
+- Fewer of your lines may wait unread: 300 lines of replies and, without a key, 2,000 steps.
+
 ## The protocol
 
-Connect with any line client. Without a key, stay connected until your programs have ended. Here, `>`
-marks what the student sends.
+A student opens a TCP connection, and sends one command on each line. The example above does that
+from bash, and any program that can send and read lines of text will do. Without a key, stay connected
+until your programs have ended, or they're aborted. Here, `>` marks what the student sends.
 
     > hello ann
     welcome name=ann compliance=2000 step=0.5 bits=16
@@ -51,8 +102,8 @@ marks what the student sends.
     > abort 2
     aborted program=2 reason=requested
 
-A sweep moves by one converter step at a time, unless its rate carries a height. This one scans at
-100 mV/s in steps of 5 mV:
+A sweep's first step applies its first vertex. It then moves by one converter step at a time, unless
+its rate carries a height. This one scans at 100 mV/s in steps of 5 mV:
 
     > sweep 100:5 0 10
     queued program=3 place=0 steps=5 duration=250
@@ -161,11 +212,35 @@ Ann disconnects here, with three steps saved. When she comes back, she's sent no
   unless a refusal, `too_many_programs` or `queue_full` applies. One that fits, but whose results the
   memory couldn't hold, gets `queue_full` when it's sent.
 
-## What's proved
+## What's proved and what's tested
 
-Below, the *controller* is the part of the server that runs the queue and the cell, and the *store*
-is the part that holds kept programs' results. A connection's *outbox* has the lines that are waiting
-to be sent to it.
+A *proved* rule has been shown by the compiler to hold for every input. A *tested* one has been tried
+on many examples. For a student, these are proved:
+
+- Your program is compiled to exactly the potentials that you sent, in order, and none is rounded. If
+  that can't be done, it's refused, with the first segment at fault and the nearest potential that the
+  grid and the limits allow.
+- The cell never gets a potential beyond the compliance limit, or a code that the converter lacks. One
+  link in that proof is checked at run time, for every program.
+- One program drives the cell at a time, in the order they were accepted. An aborted one releases the
+  cell before the next starts, and no other student can abort yours.
+- Each step that's run is measured once and in order, and no other student is sent the measurement. If
+  you gave a key, it's kept for you to fetch.
+
+These are only tested:
+
+- Your text is split into lines and words correctly, a number with over six decimals is read
+  correctly, and the server's lines are written correctly and reach you.
+- Steps keep to their times on the clock, your program's turn comes, and the currents are right.
+- Short memory never costs you your connection, and your abort works while you aren't reading.
+- A fetch goes on to your program's end, and slow readers and full servers are handled as described.
+
+`stet prove` checks the proofs, and `stet test --scripts` runs the tests. The rest of this page has the
+details. There, the *controller* is the part of the server that runs the queue and the cell. The
+*store* is the part that holds kept programs' results, and an *outbox* for each connection, with the
+lines that are waiting to be sent to it.
+
+### What's proved
 
 Compiling a program:
 
@@ -228,7 +303,7 @@ Kept programs:
   outbox.
 - Nothing that's done under one name and key changes the results or the outbox of another.
 
-## Where the proofs stop
+### Where the proofs stop
 
 - **Between a connection and the controller.** Each side is proved by itself, and that a request
   arrives as it was sent is left to the library and the tests. So the controller checks at run time
@@ -245,7 +320,7 @@ Kept programs:
 
 Arithmetic that isn't proved to fit is checked at run time.
 
-## What's only tested
+### What's only tested
 
 - Splitting input into lines and words, that a well-formed command is understood, reading `hello` and
   the options, and writing messages to the socket. That includes a step's `segment`, a program's
@@ -259,7 +334,8 @@ Arithmetic that isn't proved to fit is checked at run time.
   simulated currents themselves. The clock is only good to about 1 ms, and after the server has been
   held up, steps are shortened by up to 100 ms in all.
 - That the checks for memory leave enough of it, so that nobody loses their connection to a large
-  program, a backlog or an unfinished line, even with every place taken.
+  program, unread lines or an unfinished line, even with every place taken. The budget is proved to
+  add up, but only from estimates of what each thing takes.
 - The listing in `results`, counting the room for kept programs, and which error comes first. That
   results are dropped soon after their week, and that their memory is really set aside and given back.
 - That a replaced connection is told and closed, that a fetch doesn't hold up the cell, and that
